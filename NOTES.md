@@ -1,0 +1,19 @@
+# Notes
+
+## Open questions
+- **What does "the fewest runs possible" mean for a shared block?** It's taken to mean the fewest
+  that suit everyone who uses the block. One of them alone might have managed with fewer.
+- **Should compatible blocks be shared even if that makes the table larger?** It can, when their
+  entries interleave and break up each other's runs. The point is to pack small, so they aren't.
+- **What is a value?** SPEC.md doesn't say. It's any 32-bit unsigned number.
+
+## Rules that must always hold
+1. A lookup gives me one of the values that I said were acceptable for that entry.
+2. If I gave an entry just one value, I get exactly that value back.
+3. A block that's stored as runs has the fewest runs that its entries allow.
+4. Sharing a block never spoils an answer for the entries that were already using it.
+5. A block isn't stored again if an earlier one could serve for it at no extra cost.
+6. A saved table gives the same answers when it's loaded, and a damaged one is refused.
+
+## Other rules
+- An entry with no acceptable values is refused, and isn't taken to be irrelevant.
