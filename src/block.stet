@@ -1,0 +1,65 @@
+// The acceptable values of 64 neighboring entries.
+//
+// They're kept by value and not by entry: each value has a mask of the entries that accept it. So
+// one word operation asks a question of a whole block.
+
+pub const block_size = 64
+
+// A set of a block's entries, in which bit i stands for entry i.
+pub type Entries = u64
+
+pub const all_entries: Entries = 0xffff_ffff_ffff_ffff
+
+pub type Position = Int where 0 <= it < block_size
+
+pub data Column { value: u32, entries: Entries }
+
+// An irrelevant entry accepts any value, and each other entry accepts the values of the columns
+// that have it. The columns are in rising order of value.
+pub data Block { irrelevant: Entries, columns: List<Column> }
+
+// Values below this are collected in a table, and the others by sorting.
+const small_values = 256
+
+// A block whose entries are still arriving. An entry is irrelevant until it's given a value.
+pub type Draft {
+  relevant: Entries = 0,
+  small: [Entries; small_values] = [0; small_values],
+  small_end: Int where 0 <= it <= small_values = 0,
+  large: List<Column> = [],
+}
+
+pub fn Draft.new() -> Draft { Draft {} }
+
+pub inline fn Draft.allow(edit self, position: Position, value: u32) {
+  entry = u64(1) << position
+  @relevant |= entry
+  if value < small_values {
+    @small[value] |= entry
+    @small_end = max(@small_end, Int(value) + 1)
+  } else {
+    @large.push(Column { value, entries: entry })
+  }
+}
+
+// Returns the block, and leaves the draft ready for the next one.
+pub fn Draft.take_block(edit self) -> Block {
+  var columns = List<Column>()
+  for value in 0..@small_end {
+    entries = replace(edit @small[value], 0)
+    if entries != 0 { columns.push(Column { value: u32(value), entries }) }
+  }
+
+  @large.sort_by(column => column.value)
+  for column in @large {
+    if edit columns.last() is some(last) and last.value == column.value {
+      last.entries |= column.entries
+    } else {
+      columns.push(column)
+    }
+  }
+
+  @small_end = 0
+  @large.clear()
+  Block { irrelevant: ~replace(edit @relevant, 0), columns }
+}

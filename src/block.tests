@@ -1,0 +1,22 @@
+import ./plain { Sample, block_of, entries_of, parse_block, tidied }
+
+test "a block has a column for each value that's mentioned" {
+  expect block_of(parse_block("3 . 31")) == Block {
+    irrelevant: ~u64(0b101),
+    columns: [Column { value: 1, entries: 0b100 }, Column { value: 3, entries: 0b101 }],
+  }
+}
+
+test "a block holds just what was allowed, in rising order" (sample: Sample) {
+  entries = sample.entries(block_size)
+  expect entries_of(block_of(entries)) == tidied(entries)
+}
+
+test "a draft keeps nothing of the block before" {
+  var draft = Draft.new()
+  for value in [u32(0), 255, 256] { draft.allow(63, value) }
+  _ = draft.take_block()
+  draft.allow(0, 255)
+  expect draft.take_block()
+    == Block { irrelevant: ~u64(1), columns: [Column { value: 255, entries: 1 }] }
+}

@@ -1,0 +1,79 @@
+// Slow and obvious versions of the package's rules, and blocks to try them on.
+import random
+
+import ./block { Block, Draft }
+
+// An entry's acceptable values, or none if it's irrelevant.
+pub type Entry = List<u32>?
+
+pub fn is_acceptable(entry: Entry, value: u32) -> Bool {
+  if entry is some(values) { values.has(value) } else { true }
+}
+
+// The sets of values that samples draw from. They reach both ends of a u32.
+pub table Alphabet | values: List<u32> {
+  zero             | [0]
+  two              | [0, 1]
+  four             | [0, 1, 2, 3]
+  scattered        | [0, 1, 5, 63, 64, 255, 256, 257, 70_000, 0xffff_ffff]
+  large            | [0x8000_0000, 0xffff_fffe, 0xffff_ffff]
+}
+
+pub type Percent = Int where 0 <= it <= 100
+
+// A recipe for random entries. An entry's values come in any order, and may repeat.
+pub data Sample {
+  seed: u32,
+  alphabet: Alphabet,
+  irrelevant: Percent,
+  // How often an entry accepts the same first value as the one before, which makes for long runs.
+  steady: Percent,
+  extra_values: Int where 0 <= it <= 3,
+}
+
+pub fn Sample.entries(self, count: Size) -> List<Entry> {
+  values = @alphabet.values
+  var rng = random.new(@seed), entries = List<Entry>()
+  var first = values[rng.below(values.size)]
+  for _ in 0..count {
+    if rng.below(100) >= @steady { first = values[rng.below(values.size)] }
+    var acceptable: List<u32> = [first]
+    for _ in 0..rng.below(@extra_values + 1) { acceptable.push(values[rng.below(values.size)]) }
+    entries.push(if rng.below(100) < @irrelevant { none } else { acceptable })
+  }
+
+  entries
+}
+
+// Reads entries such as "1 . 23", where "." is irrelevant and "23" accepts 2 or 3. It's padded to a
+// whole block with irrelevant ones.
+pub fn parse_block(text: Str) -> List<Entry> {
+  var entries = List<Entry>()
+  for word in text.words() {
+    entries.push(if word == "." { none } else { word.bytes.map(digit => u32(digit - '0')) })
+  }
+
+  entries.grow_to(64, none)
+  entries
+}
+
+pub fn block_of(entries: [Entry]) -> Block {
+  var draft = Draft.new()
+  for position, entry in entries {
+    for value in entry else [] { draft.allow(position, value) }
+  }
+
+  draft.take_block()
+}
+
+// Returns a block's entries, each with its values in the order of the columns.
+pub fn entries_of(block: Block) -> List<Entry> {
+  List.filled_by(64, position => {
+    if (block.irrelevant >> position) & 1 == 1 { return none }
+    some(block.columns.filter(column => (column.entries >> position) & 1 == 1).map(c => c.value))
+  })
+}
+
+pub fn tidied(entries: [Entry]) -> List<Entry> {
+  entries.map(entry => entry.map(values => Set.of(values).keys().sorted()))
+}
