@@ -77,3 +77,31 @@ pub fn entries_of(block: Block) -> List<Entry> {
 pub fn tidied(entries: [Entry]) -> List<Entry> {
   entries.map(entry => entry.map(values => Set.of(values).keys().sorted()))
 }
+
+// The textbook table: the fewest runs that fill the entries so far and end with each value. It only
+// uses values below `limit`, and returns none if those won't do.
+pub fn fewest_runs(entries: [Entry], limit: Int = 1 << 32) -> Int? {
+  var values = Set.of([u32(0)])
+  for entry in entries {
+    values.extend((entry else []).filter(value => value < limit))
+  }
+
+  var runs: List<Int?> = List.filled(values.size, some(1)), best = 1
+  for entry in entries {
+    for i, value in values.keys() {
+      runs[i] = if not is_acceptable(entry, value) {
+        none
+      } else if runs[i] is some(continuing) {
+        min(continuing, best + 1)
+      } else {
+        best + 1
+      }
+    }
+
+    best = try runs.filter_map(count => count).min()
+  }
+
+  best
+}
+
+pub fn count_runs(values: [u32]) -> Int { values.chunks_by(value => value).size }
