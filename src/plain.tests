@@ -105,3 +105,26 @@ pub fn fewest_runs(entries: [Entry], limit: Int = 1 << 32) -> Int? {
 }
 
 pub fn count_runs(values: [u32]) -> Int { values.chunks_by(value => value).size }
+
+// The bits that the format takes for a block, where `runs` is 64 for a plain one.
+fn stored_bits(runs: Int, width: Int) -> Int {
+  runs * width + if runs == 64 { 0 } else { min((runs - 1) * 6, 63) }
+}
+
+// The size of a block in its fewest runs or plain, whichever is smaller, at the best width.
+pub fn smallest_bits(entries: [Entry]) -> Int {
+  fewest = fewest_runs(entries) else panic("an entry has no value")
+  var widths = Set.of([0])
+  for entry in entries {
+    widths.extend((entry else []).map(value => value.bit_width()))
+  }
+
+  var smallest = stored_bits(64, 32)
+  for width in widths {
+    runs = fewest_runs(entries, 1 << width) else continue
+    smallest = min(smallest, stored_bits(64, width))
+    if runs == fewest { smallest = min(smallest, stored_bits(runs, width)) }
+  }
+
+  smallest
+}

@@ -1,0 +1,140 @@
+// How one block is stored. Every field is written lowest bit first.
+//
+// A block's shape is its number of runs and the width of its values. It has no header, since the
+// table keeps blocks of one shape together. It says where its runs start, and then has each run's
+// value. The first run always starts at entry 0, and the others are given in the shorter way:
+//
+//   1 to 11 runs    listed: 6 bits for each
+//   12 to 63 runs   bitmap: a bit for each of entries 1 to 63
+//   64 runs         plain: nothing, since each entry has a value of its own
+import cursor/low_bits
+
+import ./block { Block, Column, Entries, Position, all_entries, block_size }
+import ./runs
+
+const position_bits = 6
+const max_listed = 10
+
+pub type RunCount = Int where 1 <= it <= block_size
+pub type Width = Int where 0 <= it <= 32
+
+// The size of a field that is shorter than a word.
+type BitCount = Int where 0 <= it < 64
+
+pub data Shape { runs: RunCount, width: Width }
+
+type Layout = listed | bitmap | plain
+
+fn Shape.layout(self) -> Layout {
+  if @runs == block_size { :plain } else if @runs - 1 <= max_listed { :listed } else { :bitmap }
+}
+
+fn Shape.start_bits(self) -> BitCount {
+  match @layout() {
+    :listed => (@runs - 1) * position_bits
+    :bitmap => block_size - 1
+    :plain => 0
+  }
+}
+
+pub fn Shape.bits(self) -> Int { @start_bits() + @runs * @width }
+
+// A way to store a block: where its runs start, and a width that each has a value within.
+pub data Plan { starts: Entries where it & 1 == 1, width: Width }
+
+pub fn Plan.shape(self) -> Shape { Shape { runs: @starts.count_ones(), width: @width } }
+
+// Returns the fewest runs, with values as narrow as those allow, or a plain block if that's
+// smaller.
+pub fn best_plan(block: Block) -> Plan {
+  plain = Plan { starts: all_entries, width: narrowest_width(block) }
+  in_runs = plan_in_runs(block, plain.width)
+  if plain.shape().bits() < in_runs.shape().bits() { plain } else { in_runs }
+}
+
+// Returns the least width at which every entry has a value.
+fn narrowest_width(block: Block) -> Width {
+  var served = block.irrelevant, largest: u32 = 0
+  for column in block.columns {
+    if served == all_entries { break }
+    served |= column.entries
+    largest = column.value
+  }
+
+  largest.bit_width()
+}
+
+fn plan_in_runs(block: Block, min_width: Width) -> Plan {
+  starts = runs.fewest_runs(block.irrelevant, block.columns) else panic("an entry has no value")
+  var plan = Plan { starts, width: width_of(block.columns) }
+
+  // Drop the widest values for as long as that doesn't take another run.
+  while plan.width > min_width {
+    narrower = block.columns[..block.columns.partition_point(c => c.value.bit_width() < plan.width)]
+    narrower_starts = runs.fewest_runs(block.irrelevant, narrower) else break
+    if narrower_starts.count_ones() > starts.count_ones() { break }
+    plan = Plan { starts: narrower_starts, width: width_of(narrower) }
+  }
+
+  plan
+}
+
+fn width_of(columns: [Column]) -> Width {
+  if columns.last() is some(largest) { largest.value.bit_width() } else { 0 }
+}
+
+pub fn write(block: Block, plan: Plan, edit out: low_bits.Writer) {
+  match plan.shape().layout() {
+    :listed => {
+      var unwritten = plan.starts - 1
+      while unwritten != 0 {
+        out.put(unwritten.trailing_zeros(), position_bits)
+        unwritten &= unwritten - 1
+      }
+    }
+    :bitmap => {
+      out.put(Int(u32.wrap(plan.starts >> 1)), 32)
+      out.put(Int(plan.starts >> 33), 31)
+    }
+    :plain => {}
+  }
+
+  for value in runs.run_values(block.irrelevant, block.columns, plan.starts) {
+    out.put(value, plan.width)
+  }
+}
+
+// Returns one entry's value, from the block that starts at bit `at`.
+pub inline fn read(bytes: [u8], at: Size, shape: Shape, position: Position) -> u32 {
+  run = match shape.layout() {
+    :listed => count_listed(read_starts(bytes, at, shape), shape.runs - 1, position)
+    :bitmap => (read_starts(bytes, at, shape) & low_mask(position)).count_ones()
+    :plain => position
+  }
+
+  read_number(bytes, at + shape.start_bits() + run * shape.width, shape.width)
+}
+
+pub inline fn read_number(bytes: [u8], at: Size, width: Width) -> u32 {
+  u32.wrap(low_bits.peek_at(bytes, at) & low_mask(width))
+}
+
+// One peek gives only 57 bits for certain, so this takes two.
+inline fn read_starts(bytes: [u8], at: Size, shape: Shape) -> u64 {
+  word = low_bits.peek_at(bytes, at) | (low_bits.peek_at(bytes, at + 32) <<% 32)
+  word & low_mask(shape.start_bits())
+}
+
+inline fn low_mask(bits: BitCount) -> u64 { (u64(1) << bits) - 1 }
+
+// Counts the listed starts that are at or before a position, with no branch. Taking every other
+// field leaves a spare bit above each, so one subtraction compares five of them.
+inline fn count_listed(list: u64, size: Int, position: Position) -> Int {
+  ones: u64 = 0x001_001_001_001_001
+  positions = u64(position + 64) * ones
+  even = (positions - (list & (63 * ones))) & (64 * ones)
+  odd = (positions - ((list >> position_bits) & (63 * ones))) & (64 * ones)
+
+  // The fields past the list's end are zero, and so have been counted.
+  (even | (odd >> 1)).count_ones() - (max_listed - size)
+}
