@@ -115,6 +115,14 @@ pub inline fn read(bytes: [u8], at: Size, shape: Shape, position: Position) -> u
   read_number(bytes, at + shape.start_bits() + run * shape.width, shape.width)
 }
 
+// Whether `read` would stay inside each of a series of blocks. Only a bitmap could take it outside,
+// by marking more runs than the block has values for.
+pub fn are_sound(bytes: [u8], at: Size, shape: Shape, count: Size) -> Bool {
+  shape.layout() is not :bitmap or every block in 0..count {
+    read_starts(bytes, at + block * shape.bits(), shape).count_ones() == shape.runs - 1
+  }
+}
+
 pub inline fn read_number(bytes: [u8], at: Size, width: Width) -> u32 {
   u32.wrap(low_bits.peek_at(bytes, at) & low_mask(width))
 }

@@ -1,0 +1,173 @@
+// A packed table, which is looked up in the same bytes that it's saved as.
+//
+//   "HPK1"
+//   varint   the number of entries
+//   varint   the number of groups. A group is all the stored blocks of one shape
+//   for each group: a byte for its runs, a byte for its width, and a varint for its blocks
+//   index    for each 64 entries, the number of their stored block, counting through the groups
+//   for each group: its blocks, one after another (shape.stet)
+//   4 bytes  the CRC-32 of everything before, little-endian
+//
+// Varints are LEB128. The index's numbers are just wide enough for the last stored block. The index
+// and each group are written lowest bit first, and padded to a whole byte.
+import crc
+import cursor
+import leb128
+import cursor/low_bits
+
+import ./block { Block, block_size }
+import ./shape { Plan, Shape, Width }
+
+const magic = "HPK1"
+const checksum_size = 4
+
+// A stored block's number has to fit in the index's widest field.
+const max_stored = 1 << 32
+
+type StoredCount = Int where 0 <= it <= max_stored
+
+// `first` is the number of the group's first block, which starts at bit `at`.
+type Group { shape: Shape, block_bits: u16, first: StoredCount, count: StoredCount, at: Size }
+
+pub type Table {
+  // The number of entries.
+  pub readonly size: Size,
+  // What to save, for `from_bytes` to load.
+  pub readonly bytes: List<u8>,
+  // The number of blocks that are stored, each of which may serve many parts of the table.
+  pub readonly stored_blocks: StoredCount,
+  index_at: Size,
+  index_width: Width,
+  groups: List<Group>,
+}
+
+// Returns one of the entry's acceptable values, or none if the table has no such entry.
+pub fn Table.get(self, entry: Int) -> u32? {
+  if not (0 <= entry < @size) { return none }
+  number = @stored_number(entry / block_size)
+  group = @groups[@groups.partition_point(group => group.first <= number) - 1]
+  at = group.at + (number - group.first) * group.block_bits
+  shape.read(@bytes, at, group.shape, entry % block_size)
+}
+
+inline fn Table.stored_number(self, block: Size) -> Int {
+  shape.read_number(@bytes, @index_at + block * @index_width, @index_width)
+}
+
+fn index_width(stored_blocks: StoredCount) -> Width { u32(max(stored_blocks - 1, 0)).bit_width() }
+
+// Collects stored blocks, which are numbered from 0 in the order that they're added.
+pub type Writer { groups: Map<Shape, GroupWriter> = Map(), places: List<Place> = [] }
+
+type GroupWriter { id: u16, count: StoredCount = 0, bits: low_bits.Writer }
+type Place { group_id: u16, in_group: u32 }
+
+pub fn Writer.new() -> Writer { Writer {} }
+
+pub fn Writer.add(edit self, block: Block, plan: Plan) {
+  next_id = u16(@groups.size)
+  edit group = @groups.get_or_insert_by(plan.shape(), () => {
+    GroupWriter { id: next_id, bits: low_bits.Writer.new() }
+  })
+
+  @places.push(Place { group_id: group.id, in_group: u32(group.count) })
+  group.count += 1
+  shape.write(block, plan, edit group.bits)
+}
+
+// Returns the table's bytes. `index` has a stored block's number for each 64 entries.
+pub fn Writer.finish(take self, size: Size, index: [u32]) -> List<u8> {
+  require index.size == size.ceil_div(block_size)
+
+  var header = copy magic.bytes, firsts = List<Int>(), stored_blocks = 0
+  leb128.put(edit header, u64(size))
+  leb128.put(edit header, u64(@groups.size))
+  for group_shape, group in @groups {
+    header.extend([u8(group_shape.runs), u8(group_shape.width)])
+    leb128.put(edit header, u64(group.count))
+    firsts.push(stored_blocks)
+    stored_blocks += group.count
+  }
+
+  width = index_width(stored_blocks)
+  var out = low_bits.Writer.append_to(header)
+  for number in index {
+    place = @places[number]
+    out.put(firsts[place.group_id] + place.in_group, width)
+  }
+
+  var bytes = out.finish()
+  for _, edit group in @groups {
+    group.bits.align()
+    bytes.extend(group.bits.bytes())
+  }
+
+  bytes.put_le32(crc.crc32(0, bytes))
+  bytes
+}
+
+pub type LoadError = not_a_table | bad_checksum | malformed
+
+LoadError is Shown {
+  fn text(self) -> Text {
+    match self {
+      :not_a_table => "this isn't a packed table, or is from a later version of hintpack"
+      :bad_checksum => "the table is damaged or cut short: its checksum is wrong"
+      :malformed => "the table has the right checksum, but its parts don't fit together"
+    }
+  }
+}
+
+// Loads a table, after checking all that a lookup relies on. It keeps the bytes, and unpacks
+// nothing.
+pub fn Table.from_bytes(take bytes: List<u8>) -> Table fails LoadError {
+  if not bytes.starts_with(magic) { fail :not_a_table }
+  end = bytes.size - checksum_size
+  if end < magic.size or bytes.le32(end) != crc.crc32(0, bytes[..end]) { fail :bad_checksum }
+
+  loaded = lay_out(bytes, end) catch _ { fail :malformed }
+  if not (loaded.has_sound_index() and loaded.has_sound_blocks()) { fail :malformed }
+  loaded
+}
+
+// Reads the header, and works out where each part is. They have to stop just at byte `end`.
+fn lay_out(take bytes: List<u8>, end: Size) -> Table {
+  require end <= bytes.size
+
+  var input = cursor.new(bytes[..end])
+  _ = input.bytes(magic.size)
+  size = input.varint_size()
+  var counts = List<(Shape, StoredCount)>(), stored_blocks: StoredCount = 0
+  for _ in 0..input.varint_size() {
+    runs = shape.RunCount.of(input.u8()) else fail LoadError.malformed
+    width = Width.of(input.u8()) else fail LoadError.malformed
+    count = input.varint_size()
+    if count > max_stored - stored_blocks { fail LoadError.malformed }
+    counts.push((Shape { runs, width }, count))
+    stored_blocks += count
+  }
+
+  index_at = 8 * input.position()
+  _ = input.bytes((size.ceil_div(block_size) * index_width(stored_blocks)).ceil_div(8))
+
+  var groups = List<Group>(), first = 0
+  for (group_shape, count) in counts {
+    block_bits = u16(group_shape.bits())
+    groups.push(Group { shape: group_shape, block_bits, first, count, at: 8 * input.position() })
+    _ = input.bytes((count * block_bits).ceil_div(8))
+    first += count
+  }
+
+  if not input.is_at_end() { fail LoadError.malformed }
+  Table { size, bytes, stored_blocks, index_at, index_width: index_width(stored_blocks), groups }
+}
+
+fn Table.has_sound_index(self) -> Bool {
+  // An index of no width takes no bytes however long it is, so it mustn't be read through.
+  if @index_width == 0 { return @size == 0 or @stored_blocks == 1 }
+  every block in 0..@size.ceil_div(block_size) { @stored_number(block) < @stored_blocks }
+}
+
+fn Table.has_sound_blocks(self) -> Bool {
+  @groups.all(group => shape.are_sound(@bytes, group.at, group.shape, group.count))
+}
