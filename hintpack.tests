@@ -64,3 +64,38 @@ test "an entry with no values is refused, and the packer carries on" {
   packer.add_exact(5)
   expect answers(packer.finish()) == [4, 5]
 }
+
+fn blocks(texts: [Text]) -> List<Entry> { texts.flat_map(text => plain.parse_block(text)) }
+
+test "a later block uses the freedom that an earlier one left" {
+  hints = pack(blocks(["12 . 3", "2 2 ."]))
+  expect hints.stored_blocks == 1
+  expect answers(hints)[..3] == [2, 2, 3] and answers(hints)[64..67] == [2, 2, 3]
+}
+
+test "a block that suits the first user but not the second is stored apart" {
+  entries = blocks(["12 3", "1 3", "2 3"])
+  hints = pack(entries)
+  expect hints.stored_blocks == 2 and is_faithful(hints, entries)
+}
+
+test "compatible blocks stay apart if they'd break up each other's runs" {
+  expect pack(blocks(["8 . ".repeat(32), ". 9 ".repeat(32)])).stored_blocks == 2
+}
+
+test "blocks are shared as the plain version shares them" (sample: plain.SparseSample) {
+  entries = sample.entries(12 * 64 - 5)
+  expected = plain.share(entries)
+  hints = pack(entries)
+  expect is_faithful(hints, entries)
+  expect hints.stored_blocks == expected.stored.size
+
+  // Each block has the fewest runs that suit all of its users, unless it's smaller plain.
+  for i, values in answers(hints)[..11 * 64].chunks(64).list() {
+    users = expected.stored[expected.index[i]]
+    expect every position, value in values { is_acceptable(users[position], value) }
+    width = values.map(value => value.bit_width()).max() else 0
+    expect plain.count_runs(values) == plain.fewest_runs(users)
+      or plain.smallest_bits(users) == 64 * width
+  }
+}

@@ -18,6 +18,36 @@ pub data Column { value: u32, entries: Entries }
 // that have it. The columns are in rising order of value.
 pub data Block { irrelevant: Entries, columns: List<Column> }
 
+// Returns a block in which each entry accepts just the values that it does in both of these, or
+// none if that would leave some entry with no value.
+pub fn Block.intersection(self, other: Block) -> Block? {
+  irrelevant = @irrelevant & other.irrelevant
+  var columns = List<Column>(), served = irrelevant
+  var mine: Size = 0, theirs: Size = 0
+  while mine < @columns.size or theirs < other.columns.size {
+    value = min(@value_at(mine), other.value_at(theirs))
+    in_mine = @read_entries(edit mine, value)
+    in_theirs = other.read_entries(edit theirs, value)
+    entries = in_mine & in_theirs & ~irrelevant
+    if entries != 0 { columns.push(Column { value, entries }) }
+    served |= entries
+  }
+
+  if served == all_entries { Block { irrelevant, columns } } else { none }
+}
+
+// Past the last column this is the largest value, so that the other block's columns go first.
+inline fn Block.value_at(self, at: Size) -> u32 {
+  if at < @columns.size { @columns[at].value } else { u32.max_value() }
+}
+
+// Returns the entries that accept a value, and moves `at` past its column if it has one.
+inline fn Block.read_entries(self, edit at: Size, value: u32) -> Entries {
+  if at >= @columns.size or @columns[at].value != value { return @irrelevant }
+  at += 1
+  @irrelevant | @columns[at - 1].entries
+}
+
 // Values below this are collected in a table, and the others by sorting.
 const small_values = 256
 

@@ -20,3 +20,10 @@ test "a draft keeps nothing of the block before" {
   expect draft.take_block()
     == Block { irrelevant: ~u64(1), columns: [Column { value: 255, entries: 1 }] }
 }
+
+test "an intersection has the values in common, if every entry has one" (sample: Sample) {
+  entries = sample.entries(2 * block_size)
+  (a, b) = (entries[..block_size], entries[block_size..])
+  expect block_of(a).intersection(block_of(b)) == plain.intersection(a, b).map(e => block_of(e))
+  expect block_of(a).intersection(block_of(a)) == block_of(a)
+}

@@ -128,3 +128,48 @@ pub fn smallest_bits(entries: [Entry]) -> Int {
 
   smallest
 }
+
+// The values that each entry has in common, or none if some entry has none.
+pub fn intersection(a: [Entry], b: [Entry]) -> List<Entry>? {
+  var both = List<Entry>()
+  for i, entry in a {
+    common = if entry is some(values) {
+      some(values.filter(v => is_acceptable(b[i], v)))
+    } else {
+      b[i]
+    }
+
+    if common is some([]) { return none }
+    both.push(common)
+  }
+
+  both
+}
+
+// A stored block is what all of its users accept.
+pub data Sharing { stored: List<List<Entry>>, index: List<Int> }
+
+// Gives each block to the first stored one that can take it without costing more than it saves.
+pub fn share(entries: [Entry]) -> Sharing {
+  var stored = List<List<Entry>>(), index = List<Int>()
+  for chunk in entries.chunks(64) {
+    var block = copy chunk
+    block.grow_to(64, none)
+    host = stored.find_where(earlier => {
+      intersection(earlier, block) is some(both)
+        and smallest_bits(both) <= smallest_bits(earlier) + smallest_bits(block)
+    })
+
+    index.push(host else stored.size)
+    if host is some(number) {
+      stored[number] = intersection(stored[number], block) else panic("they're compatible")
+    } else {
+      stored.push(block)
+    }
+  }
+
+  Sharing { stored, index }
+}
+
+// A sample in which so few entries matter that its blocks are often compatible.
+pub type SparseSample = Sample where it.irrelevant >= 60

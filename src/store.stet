@@ -1,17 +1,30 @@
-// Decides which stored block serves each block of the table.
+// Decides which stored block serves each block of the table: the earliest that can, or else a new
+// one.
 import ./block { Block }
 import ./packed
-import ./shape
+import ./stored { Stored }
 
-pub type Store { index: List<u32>, writer: packed.Writer }
+pub type Store { index: List<u32>, blocks: List<Stored> }
 
-pub fn Store.new() -> Store { Store { index: [], writer: packed.Writer.new() } }
+pub fn Store.new() -> Store { Store { index: [], blocks: [] } }
 
 // Adds the table's next block.
 pub fn Store.add(edit self, take block: Block) {
-  @index.push(u32(@index.size))
-  @writer.add(block, shape.best_plan(block))
+  newcomer = Stored.new(block)
+  for number, edit earlier in @blocks {
+    if earlier.share_with(newcomer) {
+      @index.push(u32(number))
+      return
+    }
+  }
+
+  @index.push(u32(@blocks.size))
+  @blocks.push(newcomer)
 }
 
 // Returns the bytes of a table of `size` entries.
-pub fn Store.finish(take self, size: Size) -> List<u8> { @writer.finish(size, @index) }
+pub fn Store.finish(take self, size: Size) -> List<u8> {
+  var writer = packed.Writer.new()
+  for each in @blocks { writer.add(each.block, each.plan) }
+  writer.finish(size, @index)
+}

@@ -1,0 +1,23 @@
+// A stored block, which any number of the table's blocks may share.
+//
+// Its values aren't chosen until it's written. Till then it keeps the values that all of its users
+// accept, so a newcomer can use whatever freedom they've left, and can never overrule them.
+import ./block { Block }
+import ./shape { Plan }
+
+pub type Stored { pub readonly block: Block, pub readonly plan: Plan }
+
+pub fn Stored.new(take block: Block) -> Stored { Stored { plan: shape.best_plan(block), block } }
+
+fn Stored.bits(self) -> Int { @plan.shape().bits() }
+
+// Narrows this block so that it serves the newcomer too, and returns true. It's left alone if the
+// two conflict, or if they'd take more room together than apart.
+pub fn Stored.share_with(edit self, newcomer: Stored) -> Bool {
+  both = @block.intersection(newcomer.block) else return false
+  if both == @block { return true }
+  together = Stored.new(both)
+  if together.bits() > @bits() + newcomer.bits() { return false }
+  self = together
+  true
+}
