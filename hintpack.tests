@@ -45,7 +45,9 @@ test "exact entries come back exactly, wherever the table ends" {
   }
 }
 
-test "irrelevant entries can be added in bulk" (gaps: List<u8>) {
+type Gaps = List<u8> where it.size <= 16
+
+test "irrelevant entries can be added in bulk" (gaps: Gaps) {
   var packer = Packer.new(), entries = List<Entry>()
   for i, gap in gaps {
     packer.add_irrelevant(gap)

@@ -2,29 +2,27 @@
 // one.
 import ./block { Block }
 import ./packed
-import ./stored { Stored }
+import ./shelf { Newcomer, Shelf }
+import ./sieve
 
-pub type Store { index: List<u32>, blocks: List<Stored> }
+pub type Store { index: List<u32>, shelves: List<Shelf> }
 
-pub fn Store.new() -> Store { Store { index: [], blocks: [] } }
+pub fn Store.new() -> Store { Store { index: [], shelves: [] } }
 
 // Adds the table's next block.
 pub fn Store.add(edit self, take block: Block) {
-  newcomer = Stored.new(block)
-  for number, edit earlier in @blocks {
-    if earlier.share_with(newcomer) {
-      @index.push(u32(number))
-      return
-    }
+  newcomer = Newcomer.new(block)
+  for at in 0..=@shelves.size {
+    if at == @shelves.size { @shelves.push(Shelf.new(sieve.capacity)) }
+    slot = @shelves[at].place(newcomer) else continue
+    @index.push(u32(at * sieve.capacity + slot))
+    return
   }
-
-  @index.push(u32(@blocks.size))
-  @blocks.push(newcomer)
 }
 
 // Returns the bytes of a table of `size` entries.
 pub fn Store.finish(take self, size: Size) -> List<u8> {
   var writer = packed.Writer.new()
-  for each in @blocks { writer.add(each.block, each.plan) }
+  for each in @shelves { each.write(edit writer) }
   writer.finish(size, @index)
 }

@@ -11,13 +11,10 @@ pub fn Stored.new(take block: Block) -> Stored { Stored { plan: shape.best_plan(
 
 fn Stored.bits(self) -> Int { @plan.shape().bits() }
 
-// Narrows this block so that it serves the newcomer too, and returns true. It's left alone if the
-// two conflict, or if they'd take more room together than apart.
-pub fn Stored.share_with(edit self, newcomer: Stored) -> Bool {
-  both = @block.intersection(newcomer.block) else return false
-  if both == @block { return true }
-  together = Stored.new(both)
-  if together.bits() > @bits() + newcomer.bits() { return false }
-  self = together
-  true
+// Returns this block, narrowed so that it serves the newcomer too. Returns none if the two
+// conflict, or if they'd take more room together than apart.
+pub fn Stored.shared_with(self, newcomer: Stored) -> Stored? {
+  both = try @block.intersection(newcomer.block)
+  together = if both == @block { Stored { block: both, plan: @plan } } else { Stored.new(both) }
+  if together.bits() <= @bits() + newcomer.bits() { together } else { none }
 }
