@@ -11,6 +11,8 @@ pub fn Newcomer.new(take block: Block) -> Newcomer {
   Newcomer { query: Query.new(block), alone: Stored.new(block) }
 }
 
+pub fn Newcomer.prefetch(self) { @query.prefetch() }
+
 pub type Capacity = Int where 1 <= it <= sieve.capacity
 
 pub type Shelf { capacity: Capacity, blocks: List<Stored>, sieve: Sieve }

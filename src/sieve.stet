@@ -108,6 +108,12 @@ pub fn Query.new(block: Block) -> Query {
   Query { probes }
 }
 
+// Fetches the first two cache lines of probes, which are all that most searches read.
+pub fn Query.prefetch(self) {
+  @probes.prefetch(0)
+  @probes.prefetch(32)
+}
+
 // Returns the slots whose blocks may be compatible, or none if there are none.
 pub simd fn Sieve.candidates(self, query: Query) -> Row? {
   var left = @occupied, accepting = empty_row

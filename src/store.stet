@@ -12,6 +12,8 @@ import ./packed
 import ./shelf { Newcomer, Shelf }
 import ./sieve
 
+const prefetch_distance = 4
+
 // These only affect speed. Tests make them small, to fill many shelves with few blocks.
 pub data Tuning { batch_size: Size = 1024, shelf_capacity: shelf.Capacity = sieve.capacity }
 
@@ -63,11 +65,19 @@ fn Store.run_round(edit self) {
 }
 
 fn Stage.place_waiting(edit self) {
-  @waiting.retain(waiting => {
-    slot = @shelf.place(waiting.newcomer) else return true
-    @placed.push(Placed { at: waiting.at, number: u32(@first + slot) })
-    false
-  })
+  var unplaced = 0
+  for i in 0..@waiting.size {
+    // The batch was last on another core, so each search would start with a cache miss.
+    if @waiting.get(i + prefetch_distance) is some(later) { later.newcomer.prefetch() }
+    if @shelf.place(@waiting[i].newcomer) is some(slot) {
+      @placed.push(Placed { at: @waiting[i].at, number: u32(@first + slot) })
+    } else {
+      if unplaced < i { @waiting.swap(unplaced, i) }
+      unplaced += 1
+    }
+  }
+
+  @waiting.truncate(unplaced)
 }
 
 // Returns the bytes of a table of `size` entries.
