@@ -27,7 +27,14 @@ pub type Packer {
   store: Store,
 }
 
-pub fn Packer.new() -> Packer { Packer { size: 0, draft: Draft.new(), store: Store.new() } }
+// By default each block is compared with every stored one, so if few can be shared, the time grows
+// with the square of the table's size. With a `window`, only about that many of the newest stored
+// blocks are kept open for sharing. That takes linear time and less memory, and packs less tightly.
+pub fn Packer.new(window: Size? = none) -> Packer {
+  claim result.size == 0
+
+  Packer { size: 0, draft: Draft.new(), store: Store.new(window) }
+}
 
 // Adds an entry that may be answered with any of these values. Their order doesn't matter.
 pub fn Packer.add_one_of(edit self, values: [u32]) fails NoAcceptableValue {

@@ -4,6 +4,8 @@
 //   bench lights-out             all 2^25 boards of Lights Out
 //   bench regions ENTRIES        long stretches of impossible boards and of similar hints
 //   bench noise ENTRIES          random hints, half of them irrelevant: the hardest kind to search
+//
+// Set WINDOW to pack with a window of that many blocks.
 import hintpack { Packer, Table }
 import random
 
@@ -13,7 +15,7 @@ data Usage {}
 
 Usage is Shown {
   fn text(self) -> Text {
-    "usage: bench sliding ROWS COLUMNS | lights-out | regions ENTRIES | noise ENTRIES"
+    "usage: [WINDOW=BLOCKS] bench sliding ROWS COLUMNS | lights-out | regions ENTRIES | noise ENTRIES"
   }
 }
 
@@ -38,8 +40,9 @@ fn main() {
 
 // `hints_for` gives a bit for each of an entry's acceptable values, or 0 if it's irrelevant.
 fn measure(size: Size, hints_for: fn(Int) -> u32) {
+  window = Env.get("WINDOW").map(text => Size.of(text.to_int() else -1) else fail Usage {})
   start = Clock.monotonic()
-  var packer = Packer.new(), values = List<u32>()
+  var packer = Packer.new(window), values = List<u32>()
   for entry in 0..size {
     var hints = hints_for(entry)
     values.clear()

@@ -14,8 +14,11 @@ import ./sieve
 
 const prefetch_distance = 4
 
-// These only affect speed. Tests make them small, to fill many shelves with few blocks.
-pub data Tuning { batch_size: Size = 1024, shelf_capacity: shelf.Capacity = sieve.capacity }
+type BatchSize = Size where it > 0
+
+// With no window, these only affect speed. Tests make them small, to fill many shelves with few
+// blocks.
+pub data Tuning { batch_size: BatchSize = 1024, shelf_capacity: shelf.Capacity = sieve.capacity }
 
 // `at` is the block's place in the index.
 type Arrival { at: Size, block: Block }
@@ -26,13 +29,20 @@ type Placed { at: Size, number: u32 }
 type Stage { shelf: Shelf, first: Size, waiting: List<Waiting> = [], placed: List<Placed> = [] }
 
 pub type Store {
+  // How many of the newest stored blocks have to stay open for sharing, or none for all of them.
+  window: Size?,
   tuning: Tuning,
   index: List<u32> = [],
   arrivals: List<Arrival> = [],
   stages: List<Stage> = [],
+  next_first: Size = 0,
+  // The shelves that have been closed.
+  writer: packed.Writer,
 }
 
-pub fn Store.new(tuning: Tuning = Tuning {}) -> Store { Store { tuning } }
+pub fn Store.new(window: Size?, tuning: Tuning = Tuning {}) -> Store {
+  Store { window, tuning, writer: packed.Writer.new() }
+}
 
 // Adds the table's next block.
 pub fn Store.add(edit self, take block: Block) {
@@ -42,19 +52,17 @@ pub fn Store.add(edit self, take block: Block) {
   // Any stored block suits one that's all irrelevant, and the first block is always stored as 0.
   if at > 0 and block.irrelevant == all_entries { return }
   @arrivals.push(Arrival { at, block })
-  if @arrivals.size >= @tuning.batch_size { @run_round() }
+  while @arrivals.size >= @tuning.batch_size { @run_round() }
 }
 
 fn Store.run_round(edit self) {
-  var passed_on = parallel.map(@arrivals, arrival => {
-    Waiting { at: arrival.at, newcomer: Newcomer.new(arrival.block) }
-  })
-
-  @arrivals.clear()
+  // A round does just one of these, or two batches would merge and load the cores unevenly.
+  var passed_on = if @is_past_window() { @close_oldest_shelf() } else { @admit_arrivals() }
   for edit stage in @stages { swap(edit stage.waiting, edit passed_on) }
   if not passed_on.is_empty() {
-    first = @stages.size * @tuning.shelf_capacity
-    @stages.push(Stage { shelf: Shelf.new(@tuning.shelf_capacity), first, waiting: passed_on })
+    capacity = @tuning.shelf_capacity
+    @stages.push(Stage { shelf: Shelf.new(capacity), first: @next_first, waiting: passed_on })
+    @next_first += capacity
   }
 
   @stages.parallel_each((_, edit stage) => stage.place_waiting())
@@ -62,6 +70,25 @@ fn Store.run_round(edit self) {
     for placed in stage.placed { @index[placed.at] = placed.number }
     stage.placed.clear()
   }
+}
+
+// Whether the window would be full without the oldest shelf. The newest may be nearly empty, so it
+// isn't counted either.
+fn Store.is_past_window(self) -> Bool {
+  @window is some(window) and (@stages.size - 2) * @tuning.shelf_capacity >= window
+}
+
+// Chooses the values of the oldest shelf's blocks, and returns the blocks that it couldn't place.
+fn Store.close_oldest_shelf(edit self) -> List<Waiting> {
+  oldest = @stages.remove(0)
+  oldest.shelf.write(edit @writer)
+  oldest.waiting
+}
+
+fn Store.admit_arrivals(edit self) -> List<Waiting> {
+  parallel.map(replace(edit @arrivals, []), arrival => {
+    Waiting { at: arrival.at, newcomer: Newcomer.new(arrival.block) }
+  })
 }
 
 fn Stage.place_waiting(edit self) {
@@ -86,7 +113,6 @@ pub fn Store.finish(take self, size: Size) -> List<u8> {
     @run_round()
   }
 
-  var writer = packed.Writer.new()
-  for stage in @stages { stage.shelf.write(edit writer) }
-  writer.finish(size, @index)
+  for stage in @stages { stage.shelf.write(edit @writer) }
+  @writer.finish(size, @index)
 }

@@ -3,8 +3,8 @@ import ./shape
 
 type Few = Int where 1 <= it <= 5
 
-fn pack(entries: [Entry], tuning: Tuning) -> List<u8> {
-  var store = Store.new(tuning)
+fn pack(entries: [Entry], window: Size?, tuning: Tuning) -> List<u8> {
+  var store = Store.new(window, tuning)
   for chunk in entries.chunks(64) { store.add(block_of(chunk)) }
   store.finish(entries.size)
 }
@@ -21,13 +21,13 @@ test "the pipeline gives the plain version's table, whatever its tuning" (
     writer.add(block, shape.best_plan(block))
   }
 
-  expect pack(entries, Tuning { batch_size, shelf_capacity })
+  expect pack(entries, none, Tuning { batch_size, shelf_capacity })
     == writer.finish(entries.size, expected.index.map(number => u32(number)))
 }
 
 test "a block is found again after several full shelves" {
   distinct = 3 * sieve.capacity + 7
-  var store = Store.new()
+  var store = Store.new(none)
   for _ in 0..2 {
     for n in 0..distinct {
       store.add(block_of([some([u32(n % 60)]), some([u32(n / 60)])]))
@@ -39,5 +39,34 @@ test "a block is found again after several full shelves" {
   for n in 0..2 * distinct {
     expect hints.get(64 * n) == u32(n % distinct % 60)
       and hints.get(64 * n + 1) == u32(n % distinct / 60)
+  }
+}
+
+test "closing shelves spoils no answer" (
+  sample: SparseSample,
+  window: Few,
+  batch_size: Few,
+  shelf_capacity: Few,
+) {
+  entries = sample.entries(40 * 64)
+  hints = packed.Table.from_bytes(pack(entries, window - 1, Tuning { batch_size, shelf_capacity }))
+  for i, entry in entries {
+    expect hints.get(i) is some(value) and plain.is_acceptable(entry, value)
+  }
+}
+
+// Stores `distinct` different blocks and then one of them again, and counts the stored blocks.
+fn stored_after_repeat(distinct: Size, repeated: Size, window: Size, tuning: Tuning) -> Int {
+  var store = Store.new(window, tuning)
+  for n in 0..distinct { store.add(block_of([some([u32(n)])])) }
+  store.add(block_of([some([u32(repeated)])]))
+  packed.Table.from_bytes(store.finish(64 * (distinct + 1))).stored_blocks
+}
+
+test "a block in the window is found, and one far outside it isn't" {
+  tuning = Tuning { batch_size: each(1, 2, 5), shelf_capacity: each(1, 3) }
+  for distinct in 100..107 {
+    expect stored_after_repeat(distinct, distinct - 6, 6, tuning) == distinct
+    expect stored_after_repeat(distinct, 0, 6, tuning) == distinct + 1
   }
 }
