@@ -18,13 +18,55 @@ pub data Column { value: u32, entries: Entries }
 // that have it. The columns are in rising order of value.
 pub data Block { irrelevant: Entries, columns: List<Column> }
 
+// Whether the entry at a position may be answered with a value.
+pub spec fn Block.accepts(self, position: Int, value: u32) -> Bool {
+  has_bit(@irrelevant, position) or is_listed(@columns, position, value)
+}
+
+pub spec fn is_listed(columns: [Column], position: Int, value: u32) -> Bool {
+  any column in columns { column.value == value and has_bit(column.entries, position) }
+}
+
+// Whether every answer that this block allows is one that the other allows too.
+pub spec fn Block.is_within(self, other: Block) -> Bool {
+  every position in 0..block_size {
+    every value: u32 {
+      if @accepts(position, value) { other.accepts(position, value) }
+    }
+  }
+}
+
+// Whether every entry has an answer.
+pub spec fn Block.is_fillable(self) -> Bool {
+  every position in 0..block_size {
+    has_bit(@irrelevant, position) or any column in @columns { has_bit(column.entries, position) }
+  }
+}
+
 // Returns a block in which each entry accepts just the values that it does in both of these, or
 // none if that would leave some entry with no value.
 pub fn Block.intersection(self, other: Block) -> Block? {
+  claim if result is some(both) { both.is_within(self) and both.is_within(other) }
+  claim if result is some(both) { both.is_fillable() }
+
   irrelevant = @irrelevant & other.irrelevant
   var columns = List<Column>(), served = irrelevant
   var mine: Size = 0, theirs: Size = 0
   while mine < @columns.size or theirs < other.columns.size {
+    invariant every column in columns {
+      every position in 0..block_size {
+        if has_bit(column.entries, position) {
+          @accepts(position, column.value) and other.accepts(position, column.value)
+        }
+      }
+    }
+
+    invariant every position in 0..block_size {
+      if has_bit(served, position) {
+        has_bit(irrelevant, position) or any column in columns { has_bit(column.entries, position) }
+      }
+    }
+
     value = min(@value_at(mine), other.value_at(theirs))
     in_mine = @read_entries(edit mine, value)
     in_theirs = other.read_entries(edit theirs, value)
@@ -43,6 +85,10 @@ inline fn Block.value_at(self, at: Size) -> u32 {
 
 // Returns the entries that accept a value, and moves `at` past its column if it has one.
 inline fn Block.read_entries(self, edit at: Size, value: u32) -> Entries {
+  claim every position in 0..block_size {
+    if has_bit(result, position) { @accepts(position, value) }
+  }
+
   if at >= @columns.size or @columns[at].value != value { return @irrelevant }
   at += 1
   @irrelevant | @columns[at - 1].entries

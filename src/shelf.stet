@@ -22,6 +22,13 @@ pub fn Shelf.new(capacity: Capacity) -> Shelf { Shelf { capacity, blocks: [], si
 // Returns the slot that now serves the newcomer, which is the first that could share or else a new
 // one. Returns none if it can't share and the shelf is full.
 pub fn Shelf.place(edit self, newcomer: Newcomer) -> Slot? {
+  // Every answer that a slot can give now is one that all of its earlier users accepted.
+  claim @blocks.size >= old @blocks.size
+  claim every slot, before in old @blocks { @blocks[slot].block.is_within(before.block) }
+  claim if result is some(slot) {
+    slot < @blocks.size and @blocks[slot].block.is_within(newcomer.alone.block)
+  }
+
   if @share(newcomer) is some(slot) { return slot }
   slot = @blocks.size
   if slot == @capacity { return none }
