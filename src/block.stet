@@ -16,7 +16,14 @@ pub data Column { value: u32, entries: Entries }
 
 // An irrelevant entry accepts any value, and each other entry accepts the values of the columns
 // that have it. The columns are in rising order of value.
-pub data Block { irrelevant: Entries, columns: List<Column> }
+pub type Block { pub readonly irrelevant: Entries, pub readonly columns: List<Column> }
+  claim are_rising(@columns)
+
+pub spec fn are_rising(columns: [Column]) -> Bool {
+  every i in 0..columns.size {
+    every j in 0..i { columns[j].value < columns[i].value }
+  }
+}
 
 // Whether the entry at a position may be answered with a value.
 pub spec fn Block.accepts(self, position: Int, value: u32) -> Bool {
@@ -67,6 +74,12 @@ pub fn Block.intersection(self, other: Block) -> Block? {
       }
     }
 
+    invariant are_rising(columns)
+    invariant every column in columns {
+      (mine >= @columns.size or column.value < @columns[mine].value)
+        and (theirs >= other.columns.size or column.value < other.columns[theirs].value)
+    }
+
     value = min(@value_at(mine), other.value_at(theirs))
     in_mine = @read_entries(edit mine, value)
     in_theirs = other.read_entries(edit theirs, value)
@@ -85,6 +98,8 @@ inline fn Block.value_at(self, at: Size) -> u32 {
 
 // Returns the entries that accept a value, and moves `at` past its column if it has one.
 inline fn Block.read_entries(self, edit at: Size, value: u32) -> Entries {
+  claim at
+    == old at + if old at < @columns.size and @columns[old at].value == value { 1 } else { 0 }
   claim every position in 0..block_size {
     if has_bit(result, position) { @accepts(position, value) }
   }
@@ -104,6 +119,7 @@ pub type Draft {
   small_end: Int where 0 <= it <= small_values = 0,
   large: List<Column> = [],
 }
+  claim every column in @large { column.value >= small_values }
 
 pub fn Draft.new() -> Draft { Draft {} }
 
@@ -122,12 +138,19 @@ pub inline fn Draft.allow(edit self, position: Position, value: u32) {
 pub fn Draft.take_block(edit self) -> Block {
   var columns = List<Column>()
   for value in 0..@small_end {
+    invariant are_rising(columns) and every column in columns { column.value < value }
+
     entries = replace(edit @small[value], 0)
     if entries != 0 { columns.push(Column { value: u32(value), entries }) }
   }
 
   @large.sort_by(column => column.value)
-  for column in @large {
+  for at, column in @large {
+    invariant are_rising(columns)
+    invariant every done in columns {
+      done.value < small_values or at > 0 and done.value <= @large[at - 1].value
+    }
+
     if edit columns.last() is some(last) and last.value == column.value {
       last.entries |= column.entries
     } else {

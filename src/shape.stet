@@ -47,9 +47,18 @@ pub fn Plan.shape(self) -> Shape { Shape { runs: @starts.count_ones(), width: @w
 // Returns the fewest runs, with values as narrow as those allow, or a plain block if that's
 // smaller.
 pub fn best_plan(block: Block) -> Plan {
+  claim result.starts == all_entries or has_fewest_runs(block, result)
+
   plain = Plan { starts: all_entries, width: narrowest_width(block) }
   in_runs = plan_in_runs(block, plain.width)
   if plain.shape().bits() < in_runs.shape().bits() { plain } else { in_runs }
+}
+
+// Whether no acceptable values for a block make fewer runs than a plan has.
+pub spec fn has_fewest_runs(block: Block, plan: Plan) -> Bool {
+  every values: [u32; block_size] {
+    if runs.is_filling(block, values) { plan.starts.count_ones() <= runs.count_runs(values) }
+  }
 }
 
 // Returns the least width at which every entry has a value.
@@ -65,11 +74,21 @@ fn narrowest_width(block: Block) -> Width {
 }
 
 fn plan_in_runs(block: Block, min_width: Width) -> Plan {
+  claim has_fewest_runs(block, result)
+
   starts = runs.fewest_runs(block.irrelevant, block.columns) else panic("an entry has no value")
+  prove every values: [u32; block_size] {
+    if runs.is_filling(block, values) { starts.count_ones() <= runs.count_runs(values) }
+  } by {
+    runs.nothing_has_fewer_runs(block, starts, values)
+  }
+
   var plan = Plan { starts, width: width_of(block.columns) }
 
   // Drop the widest values for as long as that doesn't take another run.
   while plan.width > min_width {
+    invariant plan.starts.count_ones() <= starts.count_ones()
+
     narrower = block.columns[..block.columns.partition_point(c => c.value.bit_width() < plan.width)]
     narrower_starts = runs.fewest_runs(block.irrelevant, narrower) else break
     if narrower_starts.count_ones() > starts.count_ones() { break }

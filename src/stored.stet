@@ -2,10 +2,12 @@
 //
 // Its values aren't chosen until it's written. Till then it keeps the values that all of its users
 // accept, so a newcomer can use whatever freedom they've left, and can never overrule them.
-import ./block { Block }
+import ./block { Block, all_entries }
 import ./shape { Plan }
 
 pub type Stored { pub readonly block: Block, pub readonly plan: Plan }
+  // However it has been narrowed, a block is plain or has the fewest runs that it can.
+  claim @plan.starts == all_entries or shape.has_fewest_runs(@block, @plan)
 
 pub fn Stored.new(take block: Block) -> Stored {
   claim result.block == old block
