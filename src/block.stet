@@ -55,6 +55,13 @@ pub spec fn Block.is_fillable(self) -> Bool {
 pub fn Block.intersection(self, other: Block) -> Block? {
   claim if result is some(both) { both.is_within(self) and both.is_within(other) }
   claim if result is some(both) { both.is_fillable() }
+  claim if result is none {
+    any position in 0..block_size {
+      every value: u32 {
+        not (@accepts(position, value) and other.accepts(position, value))
+      }
+    }
+  }
 
   irrelevant = @irrelevant & other.irrelevant
   var columns = List<Column>(), served = irrelevant
@@ -74,6 +81,27 @@ pub fn Block.intersection(self, other: Block) -> Block? {
       }
     }
 
+    invariant mine <= @columns.size and theirs <= other.columns.size and irrelevant & ~served == 0
+    invariant every i in 0..mine {
+      theirs >= other.columns.size or @columns[i].value < other.columns[theirs].value
+    }
+
+    invariant every i in 0..theirs {
+      mine >= @columns.size or other.columns[i].value < @columns[mine].value
+    }
+
+    invariant every position in 0..block_size {
+      has_bit(served, position)
+        or (every i in 0..mine {
+          not (has_bit(@columns[i].entries, position)
+            and other.accepts(position, @columns[i].value))
+        })
+          and (every i in 0..theirs {
+            not (has_bit(other.columns[i].entries, position)
+              and @accepts(position, other.columns[i].value))
+          })
+    }
+
     invariant are_rising(columns)
     invariant every column in columns {
       (mine >= @columns.size or column.value < @columns[mine].value)
@@ -88,6 +116,8 @@ pub fn Block.intersection(self, other: Block) -> Block? {
     served |= entries
   }
 
+  prove served == all_entries
+    or not has_bit(served, (~served).trailing_zeros()) and (~served).trailing_zeros() < 64
   if served == all_entries { Block { irrelevant, columns } } else { none }
 }
 
@@ -98,11 +128,11 @@ inline fn Block.value_at(self, at: Size) -> u32 {
 
 // Returns the entries that accept a value, and moves `at` past its column if it has one.
 inline fn Block.read_entries(self, edit at: Size, value: u32) -> Entries {
+  proved require at <= @columns.size and value <= @value_at(at)
+  proved require every i in 0..at { @columns[i].value < value }
   claim at
     == old at + if old at < @columns.size and @columns[old at].value == value { 1 } else { 0 }
-  claim every position in 0..block_size {
-    if has_bit(result, position) { @accepts(position, value) }
-  }
+  claim every position in 0..block_size { has_bit(result, position) == @accepts(position, value) }
 
   if at >= @columns.size or @columns[at].value != value { return @irrelevant }
   at += 1

@@ -121,6 +121,8 @@ LoadError is Shown {
 // Loads a table, after checking all that a lookup relies on. It keeps the bytes, and unpacks
 // nothing.
 pub fn Table.from_bytes(take bytes: List<u8>) -> Table fails LoadError {
+  claim never panics
+
   if not bytes.starts_with(magic) { fail :not_a_table }
   end = bytes.size - checksum_size
   if end < magic.size or bytes.le32(end) != crc.crc32(0, bytes[..end]) { fail :bad_checksum }
@@ -137,25 +139,24 @@ fn lay_out(take bytes: List<u8>, end: Size) -> Table {
   var input = cursor.new(bytes[..end])
   _ = input.bytes(magic.size)
   size = input.varint_size()
-  var counts = List<(Shape, StoredCount)>(), stored_blocks: StoredCount = 0
+  var groups = List<Group>(), stored_blocks: StoredCount = 0
   for _ in 0..input.varint_size() {
     runs = shape.RunCount.of(input.u8()) else fail LoadError.malformed
     width = Width.of(input.u8()) else fail LoadError.malformed
     count = input.varint_size()
     if count > max_stored - stored_blocks { fail LoadError.malformed }
-    counts.push((Shape { runs, width }, count))
+    group_shape = Shape { runs, width }
+    block_bits = u16(group_shape.bits())
+    groups.push(Group { shape: group_shape, block_bits, first: stored_blocks, count, at: 0 })
     stored_blocks += count
   }
 
   index_at = 8 * input.position()
   _ = input.bytes((size.ceil_div(block_size) * index_width(stored_blocks)).ceil_div(8))
 
-  var groups = List<Group>(), first = 0
-  for (group_shape, count) in counts {
-    block_bits = u16(group_shape.bits())
-    groups.push(Group { shape: group_shape, block_bits, first, count, at: 8 * input.position() })
-    _ = input.bytes((count * block_bits).ceil_div(8))
-    first += count
+  for edit group in groups {
+    group.at = 8 * input.position()
+    _ = input.bytes((group.count * group.block_bits).ceil_div(8))
   }
 
   if not input.is_at_end() { fail LoadError.malformed }
