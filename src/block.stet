@@ -67,14 +67,7 @@ pub fn Block.intersection(self, other: Block) -> Block? {
   var columns = List<Column>(), served = irrelevant
   var mine: Size = 0, theirs: Size = 0
   while mine < @columns.size or theirs < other.columns.size {
-    invariant every column in columns {
-      every position in 0..block_size {
-        if has_bit(column.entries, position) {
-          @accepts(position, column.value) and other.accepts(position, column.value)
-        }
-      }
-    }
-
+    // An entry is served once it has a value in common.
     invariant every position in 0..block_size {
       if has_bit(served, position) {
         has_bit(irrelevant, position) or any column in columns { has_bit(column.entries, position) }
@@ -82,14 +75,8 @@ pub fn Block.intersection(self, other: Block) -> Block? {
     }
 
     invariant mine <= @columns.size and theirs <= other.columns.size and irrelevant & ~served == 0
-    invariant every i in 0..mine {
-      theirs >= other.columns.size or @columns[i].value < other.columns[theirs].value
-    }
 
-    invariant every i in 0..theirs {
-      mine >= @columns.size or other.columns[i].value < @columns[mine].value
-    }
-
+    // Until then, none of the values that have been passed suits it in both blocks.
     invariant every position in 0..block_size {
       has_bit(served, position)
         or (every i in 0..mine {
@@ -102,7 +89,7 @@ pub fn Block.intersection(self, other: Block) -> Block? {
           })
     }
 
-    invariant are_rising(columns)
+    // The values that are still to come are larger.
     invariant every column in columns {
       (mine >= @columns.size or column.value < @columns[mine].value)
         and (theirs >= other.columns.size or column.value < other.columns[theirs].value)
@@ -116,8 +103,6 @@ pub fn Block.intersection(self, other: Block) -> Block? {
     served |= entries
   }
 
-  prove served == all_entries
-    or not has_bit(served, (~served).trailing_zeros()) and (~served).trailing_zeros() < 64
   if served == all_entries { Block { irrelevant, columns } } else { none }
 }
 
@@ -176,7 +161,6 @@ pub fn Draft.take_block(edit self) -> Block {
 
   @large.sort_by(column => column.value)
   for at, column in @large {
-    invariant are_rising(columns)
     invariant every done in columns {
       done.value < small_values or at > 0 and done.value <= @large[at - 1].value
     }

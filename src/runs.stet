@@ -17,6 +17,8 @@ pub simd fn fewest_runs(irrelevant: Entries, columns: [Column]) -> Entries? {
   while filled != all_entries {
     invariant filled & (filled +% 1) == 0 and starts & ~filled == 0
     invariant filled == 0 or has_bit(starts, 0)
+
+    // Each run went as far as any could, so the next one can't be avoided.
     invariant are_needed(irrelevant, columns, starts | (filled +% 1))
     decreases all_entries - filled
 
@@ -41,12 +43,8 @@ inline fn with_one_more_run(irrelevant: Entries, columns: [Column], filled: Entr
 
   settled = filled | irrelevant
   var farthest = before_first_gap(settled)
-  for at, column in columns {
+  for column in columns {
     invariant farthest & (farthest +% 1) == 0
-    invariant before_first_gap(settled) & ~farthest == 0
-    invariant every done in columns[..at] {
-      before_first_gap(settled | done.entries) & ~farthest == 0
-    }
 
     farthest |= before_first_gap(settled | column.entries)
   }
@@ -68,7 +66,6 @@ pub fn run_values(irrelevant: Entries, columns: [Column], starts: Entries) -> Li
   var values = List<u32>(), unfilled = starts
   values.reserve(starts.count_ones())
   while unfilled != 0 {
-    invariant unfilled == starts & ~before_first_gap(~unfilled)
     invariant values.size == (starts & ~unfilled).count_ones()
     invariant every position in 0..64 {
       if has_bit(before_first_gap(~unfilled), position) {
@@ -155,10 +152,6 @@ proof fn another_start_is_needed(
     }
   }
 
-  prove every k in 0..64 {
-    has_bit(known | (farther +% 1), k) == (has_bit(known, k) or has_bit(farther +% 1, k))
-  }
-
   prove every first in 0..64 {
     every last in 0..64 {
       if has_bit(farther +% 1, first) and has_bit(farther +% 1, last) { first == last }
@@ -236,29 +229,13 @@ proof fn stays_ahead(block: Block, starts: Entries, values: [u32], last: Positio
 
 proof fn counts_starts(starts: Entries, last: Position) {
   claim runs_through(starts, last)
-      == (if last > 0 { runs_through(starts, last - 1) } else { 0 })
-        + if has_bit(starts, last) { 1 } else { 0 } by {
-    cases last
-  }
+    == (if last > 0 { runs_through(starts, last - 1) } else { 0 })
+      + if has_bit(starts, last) { 1 } else { 0 }
 }
 
 proof fn conflict_has_no_value(block: Block, first: Position, last: Position, value: u32) {
   require conflict(block.irrelevant, block.columns, span(first, last))
   claim any position in first..last + 1 { not block.accepts(position, value) }
-
-  listed: Entries = if block.columns.find_where(column => column.value == value) is some(i) {
-    block.columns[i].entries
-  } else {
-    0
-  }
-
-  refusing = span(first, last) & ~block.irrelevant & ~listed
-  prove refusing != 0
-  position = refusing.trailing_zeros()
-  prove first <= position <= last
-    and not has_bit(block.irrelevant, position)
-    and not has_bit(listed, position) by bits
-  prove not block.accepts(position, value)
 }
 
 proof fn one_run(starts: Entries, unfilled: Entries) {

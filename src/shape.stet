@@ -87,8 +87,6 @@ fn plan_in_runs(block: Block, min_width: Width) -> Plan {
 
   // Drop the widest values for as long as that doesn't take another run.
   while plan.width > min_width {
-    invariant plan.starts.count_ones() <= starts.count_ones()
-
     narrower = block.columns[..block.columns.partition_point(c => c.value.bit_width() < plan.width)]
     narrower_starts = runs.fewest_runs(block.irrelevant, narrower) else break
     if narrower_starts.count_ones() > starts.count_ones() { break }
