@@ -3,6 +3,7 @@
 //   bench sliding ROWS COLUMNS   a sliding puzzle of up to 12 cells
 //   bench lights-out             all 2^25 boards of Lights Out
 //   bench regions ENTRIES        long stretches of impossible boards and of similar hints
+//   bench sparse ENTRIES VALUES  few entries matter, and neighbors have the same one of many values
 //   bench noise ENTRIES          random hints, half of them irrelevant: the hardest kind to search
 //
 // Set WINDOW to pack with a window of that many blocks.
@@ -15,7 +16,7 @@ data Usage {}
 
 Usage is Shown {
   fn text(self) -> Text {
-    "usage: [WINDOW=BLOCKS] bench sliding ROWS COLUMNS | lights-out | regions ENTRIES | noise ENTRIES"
+    "usage: bench sliding ROWS COLUMNS | lights-out | regions N | sparse N VALUES | noise N"
   }
 }
 
@@ -26,29 +27,39 @@ fn main() {
   match numbers {
     [rows, columns] if kind == "sliding" and 2 <= rows <= 6 and 2 <= columns <= 12 / rows => {
       moves = Puzzle { rows, columns }.best_moves()
-      measure(moves.size, entry => moves[entry])
+      measure(moves.size, entry => Hints { mask: moves[entry] })
     }
     [] if kind == "lights-out" => {
       presses = lights_out()
-      measure(presses.size, entry => presses[entry])
+      measure(presses.size, entry => Hints { mask: presses[entry] })
     }
     [size] if kind == "regions" and size > 0 => measure(size, region_hints)
+    [size, values] if kind == "sparse" and size > 0 and 0 < values <= 1 << 32 => {
+      measure(size, entry => sparse_hints(entry, u64(values)))
+    }
     [size] if kind == "noise" and size > 0 => measure(size, noise_hints)
     else => fail Usage {}
   }
 }
 
-// `hints_for` gives a bit for each of an entry's acceptable values, or 0 if it's irrelevant.
-fn measure(size: Size, hints_for: fn(Int) -> u32) {
+// An entry accepts `base + i` for each bit i of the mask, and is irrelevant if there are none.
+data Hints { mask: u32, base: u32 = 0 }
+
+fn Hints.accepts(self, value: u32) -> Bool {
+  bit = Int(value) - @base
+  @mask == 0 or 0 <= bit < 32 and (@mask >> bit) & 1 == 1
+}
+
+fn measure(size: Size, hints_for: fn(Int) -> Hints) {
   window = Env.get("WINDOW").map(text => Size.of(text.to_int() else -1) else fail Usage {})
   start = Clock.monotonic()
   var packer = Packer.new(window), values = List<u32>()
   for entry in 0..size {
     var hints = hints_for(entry)
     values.clear()
-    while hints != 0 {
-      values.push(u32(hints.trailing_zeros()))
-      hints &= hints - 1
+    while hints.mask != 0 {
+      values.push(hints.base + u32(hints.mask.trailing_zeros()))
+      hints.mask &= hints.mask - 1
     }
 
     if values.is_empty() { packer.add_irrelevant() } else { packer.add_one_of(values) }
@@ -61,8 +72,7 @@ fn measure(size: Size, hints_for: fn(Int) -> u32) {
   Console.print("{packed.stored_blocks.with_commas()} stored blocks")
 
   for entry in 0..size {
-    hints = hints_for(entry)
-    if hints != 0 and (hints >> answer(packed, entry)) & 1 == 0 { panic("entry {entry} is wrong") }
+    if not hints_for(entry).accepts(answer(packed, entry)) { panic("entry {entry} is wrong") }
   }
 
   Console.print("every answer is acceptable")
@@ -112,14 +122,21 @@ fn scrambled(n: Int, salt: u64) -> u64 {
   second ^ (second >> 32)
 }
 
-fn region_hints(entry: Int) -> u32 {
+const irrelevant = Hints { mask: 0 }
+
+fn region_hints(entry: Int) -> Hints {
   noise = scrambled(entry, 0)
-  if scrambled(entry / 1000, 1 << 40) % 4 != 0 or noise % 2 == 0 { return 0 }
+  if scrambled(entry / 1000, 1 << 40) % 4 != 0 or noise % 2 == 0 { return irrelevant }
   usual = scrambled(entry / 23, 2 << 40) % 8
-  (u32(1) << usual) | (u32(1) << ((noise >> 8) % 8))
+  Hints { mask: (u32(1) << usual) | (u32(1) << ((noise >> 8) % 8)) }
 }
 
-fn noise_hints(entry: Int) -> u32 {
+fn sparse_hints(entry: Int, values: u64) -> Hints {
+  if scrambled(entry, 0) % 16 != 0 { return irrelevant }
+  Hints { mask: 1, base: u32(scrambled(entry / 200, 1 << 40) % values) }
+}
+
+fn noise_hints(entry: Int) -> Hints {
   noise = scrambled(entry, 0)
-  if noise % 2 == 0 { 0 } else { u32(1) << ((noise >> 8) % 4) }
+  if noise % 2 == 0 { irrelevant } else { Hints { mask: u32(1) << ((noise >> 8) % 4) } }
 }
