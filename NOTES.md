@@ -5,6 +5,9 @@
   that suit everyone who uses the block. One of them alone might have managed with fewer.
 - **Should compatible blocks be shared even if that makes the table larger?** It can, when their
   entries interleave and break up each other's runs. The point is to pack small, so they aren't.
+  And after 16 such misses (`patience`), a block stops asking others to change for it, and shares
+  only one whose values already suit it. Trying them all made sparse tables over 30 times as slow
+  to pack, for 3% less space.
 - **What is a value?** SPEC.md doesn't say. It's any 32-bit unsigned number.
 
 ## Rules that must always hold
@@ -12,8 +15,13 @@
 2. If I gave an entry just one value, I get exactly that value back.
 3. A block that's stored as runs has the fewest runs that its entries allow.
 4. Sharing a block never spoils an answer for the entries that were already using it.
-5. A block isn't stored again if an earlier one could serve for it at no extra cost.
+5. A block isn't stored again if the values of an earlier one already suit it, however far back
+   that is, unless I've asked for a window.
 6. A saved table gives the same answers when it's loaded, and a damaged one is refused.
 
 ## Other rules
 - An entry with no acceptable values is refused, and isn't taken to be irrelevant.
+- Refusing an entry changes nothing, so the next one that's added takes its number.
+- The same entries and options always give the same bytes, on any number of cores.
+- A window is rounded up to whole shelves of 1,024 blocks, with up to two shelves more.
+- A table can store 2^32 different blocks. That's far beyond memory, and one more is a panic.

@@ -19,6 +19,8 @@ NoAcceptableValue is Shown {
   fn text(self) -> Text { "entry {@entry} has no acceptable value" }
 }
 
+pub const default_patience = 16
+
 // Takes a table's entries in order, starting with entry 0.
 pub type Packer {
   // The number of entries so far.
@@ -30,10 +32,13 @@ pub type Packer {
 // By default each block is compared with every stored one, so if few can be shared, the time grows
 // with the square of the table's size. With a `window`, only about that many of the newest stored
 // blocks are kept open for sharing. That takes linear time and less memory, and packs less tightly.
-pub fn Packer.new(window: Size? = none) -> Packer {
+//
+// `patience` is how many compatible blocks may turn out too costly to share, before a block settles
+// for one whose values already suit it, or is stored by itself.
+pub fn Packer.new(window: Size? = none, patience: Size = default_patience) -> Packer {
   claim result.size == 0
 
-  Packer { size: 0, draft: Draft.new(), store: Store.new(window) }
+  Packer { size: 0, draft: Draft.new(), store: Store.new(window, patience) }
 }
 
 // Adds an entry that may be answered with any of these values. Their order doesn't matter.

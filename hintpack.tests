@@ -1,7 +1,7 @@
 import ./src/plain { Entry, Sample, is_acceptable }
 
-fn pack(entries: [Entry]) -> Table {
-  var packer = Packer.new()
+fn pack(entries: [Entry], patience: Size = default_patience) -> Table {
+  var packer = Packer.new(patience: patience)
   for entry in entries {
     match entry {
       none => packer.add_irrelevant()
@@ -85,16 +85,31 @@ test "compatible blocks stay apart if they'd break up each other's runs" {
   expect pack(blocks(["8 . ".repeat(32), ". 9 ".repeat(32)])).stored_blocks == 2
 }
 
+test "a block that has run out of patience shares only the values that are there" {
+  costly = "8 . ".repeat(32)
+  to_narrow = blocks([costly, "79 ".repeat(64), ". 9 ".repeat(32)])
+  expect pack(to_narrow, patience: 2).stored_blocks == 2
+  expect pack(to_narrow, patience: 1).stored_blocks == 3
+
+  ready = blocks([costly, "9 ".repeat(64), ". 9 ".repeat(32)])
+  expect pack(ready, patience: 0).stored_blocks == 2
+}
+
+test "values that already suit are preferred to narrowing an earlier block" {
+  expect answers(pack(blocks(["12 1", "2 3", "2"])))[128..130] == [2, 3]
+}
+
 test "blocks are shared as the plain version shares them" (sample: plain.SparseSample) {
   entries = sample.entries(12 * 64 - 5)
-  expected = plain.share(entries)
+  expected = plain.share(entries, 1024, default_patience)
   hints = pack(entries)
   expect is_faithful(hints, entries)
   expect hints.stored_blocks == expected.stored.size
 
   // Each block has the fewest runs that suit all of its users, unless it's smaller plain.
   for i, values in answers(hints)[..11 * 64].chunks(64).list() {
-    users = expected.stored[expected.index[i]]
+    users = expected.stored[expected.index[i]].users
+    expect values == expected.stored[expected.index[i]].filling
     expect every position, value in values { is_acceptable(users[position], value) }
     width = values.map(value => value.bit_width()).max() else 0
     expect plain.count_runs(values) == plain.fewest_runs(users)

@@ -111,22 +111,52 @@ fn stored_bits(runs: Int, width: Int) -> Int {
   runs * width + if runs == 64 { 0 } else { min((runs - 1) * 6, 63) }
 }
 
-// The size of a block in its fewest runs or plain, whichever is smaller, at the best width.
-pub fn smallest_bits(entries: [Entry]) -> Int {
-  fewest = fewest_runs(entries) else panic("an entry has no value")
+// The least width at which the entries can be filled with this many runs.
+fn narrowest(entries: [Entry], runs: Int) -> Int {
   var widths = Set.of([0])
   for entry in entries {
     widths.extend((entry else []).map(value => value.bit_width()))
   }
 
-  var smallest = stored_bits(64, 32)
-  for width in widths {
-    runs = fewest_runs(entries, 1 << width) else continue
-    smallest = min(smallest, stored_bits(64, width))
-    if runs == fewest { smallest = min(smallest, stored_bits(runs, width)) }
+  widths.keys().sorted().first_where(width => {
+    fewest_runs(entries, 1 << width) is some(needed) and needed <= runs
+  }) else panic("no width will do")
+}
+
+// A block's runs and width: its fewest runs, or 64 if it's smaller plain.
+fn smallest_shape(entries: [Entry]) -> (Int, Int) {
+  fewest = fewest_runs(entries) else panic("an entry has no value")
+  (width, plain_width) = (narrowest(entries, fewest), narrowest(entries, 64))
+  if stored_bits(64, plain_width) < stored_bits(fewest, width) {
+    (64, plain_width)
+  } else {
+    (fewest, width)
+  }
+}
+
+pub fn smallest_bits(entries: [Entry]) -> Int {
+  (runs, width) = smallest_shape(entries)
+  stored_bits(runs, width)
+}
+
+// The values that a block is stored with. Each run is as long as it can be, and has the least
+// value.
+pub fn filling(entries: [Entry]) -> List<u32> {
+  (runs, width) = smallest_shape(entries)
+  var values = List<u32>()
+  while values.size < 64 {
+    rest = if runs == 64 { entries[values.size..values.size + 1] } else { entries[values.size..] }
+    choices = (rest.filter_map(entry => entry).first() else [0]).sorted()
+    var best: u32 = 0, longest = 0
+    for value in choices.filter(value => value.bit_width() <= width) {
+      length = rest.find_where(entry => not is_acceptable(entry, value)) else rest.size
+      if length > longest { (best, longest) = (value, length) }
+    }
+
+    values.grow_by(longest, best)
   }
 
-  smallest
+  values
 }
 
 // The values that each entry has in common, or none if some entry has none.
@@ -146,29 +176,49 @@ pub fn intersection(a: [Entry], b: [Entry]) -> List<Entry>? {
   both
 }
 
-// A stored block is what all of its users accept.
-pub data Sharing { stored: List<List<Entry>>, index: List<Int> }
+// `users` is the values that all of a stored block's users accept.
+pub data Host { users: List<Entry>, filling: List<u32> }
+pub data Sharing { stored: List<Host>, index: List<Int> }
 
-// Gives each block to the first stored one that can take it without costing more than it saves.
-pub fn share(entries: [Entry]) -> Sharing {
-  var stored = List<List<Entry>>(), index = List<Int>()
+// Places the blocks one at a time, by trying each stored block in turn.
+pub fn share(entries: [Entry], shelf_capacity: Size, patience: Size) -> Sharing {
+  var stored = List<Host>(), index = List<Int>()
   for chunk in entries.chunks(64) {
-    var block = copy chunk
-    block.grow_to(64, none)
-    host = stored.find_where(earlier => {
-      intersection(earlier, block) is some(both)
-        and smallest_bits(both) <= smallest_bits(earlier) + smallest_bits(block)
-    })
-
-    index.push(host else stored.size)
-    if host is some(number) {
-      stored[number] = intersection(stored[number], block) else panic("they're compatible")
+    var users = copy chunk
+    users.grow_to(64, none)
+    number = find_host(stored, users, shelf_capacity, patience) else stored.size
+    index.push(number)
+    if number < stored.size {
+      users = intersection(stored[number].users, users) else panic("they're compatible")
+      stored[number] = Host { filling: filling(users), users }
     } else {
-      stored.push(block)
+      stored.push(Host { filling: filling(users), users })
     }
   }
 
   Sharing { stored, index }
+}
+
+fn find_host(stored: [Host], block: [Entry], shelf_capacity: Size, patience: Size) -> Int? {
+  var too_costly = 0
+  for first in 0..stored.size by shelf_capacity {
+    shelf = stored[first..min(first + shelf_capacity, stored.size)]
+    for slot, host in shelf {
+      if every i, entry in block { is_acceptable(entry, host.filling[i]) } { return first + slot }
+    }
+
+    for slot, host in shelf {
+      if too_costly == patience { break }
+      both = intersection(host.users, block) else continue
+      if smallest_bits(both) <= smallest_bits(host.users) + smallest_bits(block) {
+        return first + slot
+      }
+
+      too_costly += 1
+    }
+  }
+
+  none
 }
 
 // A sample in which so few entries matter that its blocks are often compatible.

@@ -9,7 +9,7 @@
 //   64 runs         plain: nothing, since each entry has a value of its own
 import cursor/low_bits
 
-import ./block { Block, Column, Entries, Position, all_entries, block_size }
+import ./block { Block, Column, Draft, Entries, Position, all_entries, block_size }
 import ./runs
 
 const position_bits = 6
@@ -98,6 +98,18 @@ fn plan_in_runs(block: Block, min_width: Width) -> Plan {
 
 fn width_of(columns: [Column]) -> Width {
   if columns.last() is some(largest) { largest.value.bit_width() } else { 0 }
+}
+
+// Returns the values that a plan gives, as a block in which each entry accepts only its own.
+pub fn filling(block: Block, plan: Plan) -> Block {
+  values = runs.run_values(block.irrelevant, block.columns, plan.starts)
+  var draft = Draft.new(), run = -1
+  for position in 0..block_size {
+    run += Int((plan.starts >> position) & 1)
+    draft.allow(position, values[run])
+  }
+
+  draft.take_block()
 }
 
 pub fn write(block: Block, plan: Plan, edit out: low_bits.Writer) {

@@ -1,60 +1,119 @@
 // As many stored blocks as one sieve can search.
+//
+// A newcomer looks first for a block whose present values suit it, which costs nothing to share,
+// and then for one that can be narrowed to suit it.
 import ./block { Block }
 import ./packed
+import ./shape
 import ./sieve { Query, Sieve, Slot }
 import ./stored { Stored }
 
 // A block that's looking for a place. It has its own plan, in case it can't share.
-pub type Newcomer { alone: Stored, query: Query }
+//
+// In a sparse table, most blocks can be compatible and yet too costly to share, which only planning
+// each pair would show. So `patience` is how many more of those it will try.
+pub type Newcomer { alone: Stored, query: Query, patience: Size }
 
-pub fn Newcomer.new(take block: Block) -> Newcomer {
-  Newcomer { query: Query.new(block), alone: Stored.new(block) }
+pub fn Newcomer.new(take block: Block, patience: Size) -> Newcomer {
+  Newcomer { query: Query.new(block), alone: Stored.new(block), patience }
 }
 
 pub fn Newcomer.prefetch(self) { @query.prefetch() }
 
 pub type Capacity = Int where 1 <= it <= sieve.capacity
 
-pub type Shelf { capacity: Capacity, blocks: List<Stored>, sieve: Sieve }
+// A block's filling is the values that it would be written with now.
+pub type Shelf {
+  capacity: Capacity,
+  blocks: List<Stored> = [],
+  block_sieve: Sieve,
+  fillings: List<Block> = [],
+  filling_sieve: Sieve,
+}
 
-pub fn Shelf.new(capacity: Capacity) -> Shelf { Shelf { capacity, blocks: [], sieve: Sieve.new() } }
+pub fn Shelf.new(capacity: Capacity) -> Shelf {
+  Shelf { capacity, block_sieve: Sieve.new(), filling_sieve: Sieve.new() }
+}
 
-// Returns the slot that now serves the newcomer, which is the first that could share or else a new
-// one. Returns none if it can't share and the shelf is full.
-pub fn Shelf.place(edit self, newcomer: Newcomer) -> Slot? {
+// Returns the slot that now serves the newcomer, which is a shared one or else a new one. Returns
+// none if it can't share and the shelf is full.
+pub fn Shelf.place(edit self, edit newcomer: Newcomer) -> Slot? {
   // Every answer that a slot can give now is one that all of its earlier users accepted.
   claim @blocks.size >= old @blocks.size
   claim every slot, before in old @blocks { @blocks[slot].block.is_within(before.block) }
   claim if result is some(slot) {
-    slot < @blocks.size and @blocks[slot].block.is_within(newcomer.alone.block)
+    slot < @blocks.size and @blocks[slot].block.is_within(old newcomer.alone.block)
   }
 
-  if @share(newcomer) is some(slot) { return slot }
+  claim newcomer.alone.block == old newcomer.alone.block
+
+  if @find_host(edit newcomer) is some((slot, narrowed)) {
+    @narrow(slot, narrowed)
+    return slot
+  }
+
   slot = @blocks.size
   if slot == @capacity { return none }
-  @sieve.add(slot, newcomer.alone.block)
+  filling = shape.filling(newcomer.alone.block, newcomer.alone.plan)
+  @block_sieve.add(slot, newcomer.alone.block)
+  @filling_sieve.add(slot, filling)
   @blocks.push(newcomer.alone)
+  @fillings.push(filling)
   slot
 }
 
-fn Shelf.share(edit self, newcomer: Newcomer) -> Slot? {
-  for word_number, word in try @sieve.candidates(newcomer.query) {
-    var untried = word
-    while untried != 0 {
-      slot = 64 * word_number + untried.trailing_zeros()
-      untried &= untried - 1
-      together = @blocks[slot].shared_with(newcomer.alone) else continue
-      if together.block != @blocks[slot].block {
-        @sieve.remove(slot, @blocks[slot].block)
-        @sieve.add(slot, together.block)
-        @blocks[slot] = together
-      }
+// Returns a slot that the newcomer can share, and what its block would become.
+fn Shelf.find_host(self, edit newcomer: Newcomer) -> (Slot, Stored)? {
+  claim newcomer.alone.block == old newcomer.alone.block
+  claim if result is some((slot, narrowed)) {
+    slot < @blocks.size
+      and narrowed.block.is_within(@blocks[slot].block)
+      and narrowed.block.is_within(newcomer.alone.block)
+  }
 
-      return slot
+  // If nothing is compatible then no filling is either, so most shelves take just this one search.
+  compatible = if newcomer.patience > 0 {
+    try @block_sieve.candidates(newcomer.query)
+  } else {
+    sieve.empty_row
+  }
+
+  if @find_filling(newcomer) is some(slot) {
+    narrowed = @blocks[slot].shared_with(newcomer.alone) catch _ {
+      panic("a filling that suits is free")
     }
+
+    return (slot, narrowed)
+  }
+
+  for slot in sieve.slots(compatible) {
+    narrowed = @blocks[slot].shared_with(newcomer.alone) catch refusal {
+      if refusal is :too_costly { newcomer.patience -= 1 }
+      if newcomer.patience == 0 { break }
+      continue
+    }
+
+    return (slot, narrowed)
   }
 
   none
+}
+
+fn Shelf.find_filling(self, newcomer: Newcomer) -> Slot? {
+  for slot in sieve.slots(try @filling_sieve.candidates(newcomer.query)) {
+    if @fillings[slot].intersection(newcomer.alone.block) is not none { return slot }
+  }
+
+  none
+}
+
+fn Shelf.narrow(edit self, slot: Slot, take narrowed: Stored) {
+  if narrowed.block == @blocks[slot].block { return }
+  filling = shape.filling(narrowed.block, narrowed.plan)
+  @block_sieve.change(slot, @blocks[slot].block, narrowed.block)
+  @filling_sieve.change(slot, @fillings[slot], filling)
+  @blocks[slot] = narrowed
+  @fillings[slot] = filling
 }
 
 pub fn Shelf.write(self, edit writer: packed.Writer) {

@@ -17,7 +17,7 @@ pub type Slot = Int where 0 <= it < capacity
 // A bit for each slot.
 pub type Row = [u64; row_words]
 
-const empty_row: Row = [0; row_words]
+pub const empty_row: Row = [0; row_words]
 
 // A lane is a row for each position. Lane 0 is for irrelevant entries, and the rest are for values.
 const value_lanes = 64
@@ -38,8 +38,12 @@ pub fn Sieve.new() -> Sieve {
 
 pub fn Sieve.add(edit self, slot: Slot, block: Block) { @mark(slot, block, is_present: true) }
 
-// Takes out a block that was added in this slot.
-pub fn Sieve.remove(edit self, slot: Slot, block: Block) { @mark(slot, block, is_present: false) }
+// Replaces the block that was added in this slot.
+pub fn Sieve.change(edit self, slot: Slot, before: Block, after: Block) {
+  if before == after { return }
+  @mark(slot, before, is_present: false)
+  @mark(slot, after, is_present: true)
+}
 
 inline fn Sieve.mark(edit self, slot: Slot, block: Block, is_present: Bool) {
   set_bit(edit @occupied, slot, is_present)
@@ -135,4 +139,25 @@ pub simd fn Sieve.candidates(self, query: Query) -> Row? {
   }
 
   left
+}
+
+// A row's slots, in rising order.
+pub type Slots { row: Row, word: Size }
+
+pub fn slots(row: Row) -> Slots { Slots { row, word: 0 } }
+
+pub Slots is Iterator {
+  fn next(edit self) -> Slot? {
+    while @word < row_words {
+      left = @row[@word]
+      if left != 0 {
+        @row[@word] = left & (left - 1)
+        return 64 * @word + left.trailing_zeros()
+      }
+
+      @word += 1
+    }
+
+    none
+  }
 }

@@ -22,8 +22,7 @@ test "no compatible block is missed, and with small values no other is left" (
   for i, entries in blocks {
     // What was in the slot before must leave no trace.
     sieve.add(93 * i, block_of(blocks[0]))
-    sieve.remove(93 * i, block_of(blocks[0]))
-    sieve.add(93 * i, block_of(entries))
+    sieve.change(93 * i, block_of(blocks[0]), block_of(entries))
   }
 
   has_small_values = sample.alphabet.values.all(value => value < 64)

@@ -1,5 +1,5 @@
-// Decides which stored block serves each block of the table: the earliest that can, or else a new
-// one.
+// Decides which stored block serves each block of the table: one from the earliest shelf that can,
+// or else a new one.
 //
 // The shelves form a pipeline. In each round, every shelf places what it can of a batch of blocks,
 // and passes the rest to the next. So the shelves work on separate cores, and each sieve stays in
@@ -16,8 +16,7 @@ const prefetch_distance = 4
 
 type BatchSize = Size where it > 0
 
-// With no window, these only affect speed. Tests make them small, to fill many shelves with few
-// blocks.
+// Tests make these small, to fill many shelves with few blocks.
 pub data Tuning { batch_size: BatchSize = 1024, shelf_capacity: shelf.Capacity = sieve.capacity }
 
 // `at` is the block's place in the index.
@@ -31,6 +30,7 @@ type Stage { shelf: Shelf, first: Size, waiting: List<Waiting> = [], placed: Lis
 pub type Store {
   // How many of the newest stored blocks have to stay open for sharing, or none for all of them.
   window: Size?,
+  patience: Size,
   tuning: Tuning,
   index: List<u32> = [],
   arrivals: List<Arrival> = [],
@@ -40,8 +40,8 @@ pub type Store {
   writer: packed.Writer,
 }
 
-pub fn Store.new(window: Size?, tuning: Tuning = Tuning {}) -> Store {
-  Store { window, tuning, writer: packed.Writer.new() }
+pub fn Store.new(window: Size?, patience: Size, tuning: Tuning = Tuning {}) -> Store {
+  Store { window, patience, tuning, writer: packed.Writer.new() }
 }
 
 // Adds the table's next block.
@@ -87,7 +87,7 @@ fn Store.close_oldest_shelf(edit self) -> List<Waiting> {
 
 fn Store.admit_arrivals(edit self) -> List<Waiting> {
   parallel.map(replace(edit @arrivals, []), arrival => {
-    Waiting { at: arrival.at, newcomer: Newcomer.new(arrival.block) }
+    Waiting { at: arrival.at, newcomer: Newcomer.new(arrival.block, @patience) }
   })
 }
 
@@ -96,7 +96,7 @@ fn Stage.place_waiting(edit self) {
   for i in 0..@waiting.size {
     // The batch was last on another core, so each search would start with a cache miss.
     if @waiting.get(i + prefetch_distance) is some(later) { later.newcomer.prefetch() }
-    if @shelf.place(@waiting[i].newcomer) is some(slot) {
+    if @shelf.place(edit @waiting[i].newcomer) is some(slot) {
       @placed.push(Placed { at: @waiting[i].at, number: u32(@first + slot) })
     } else {
       if unplaced < i { @waiting.swap(unplaced, i) }

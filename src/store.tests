@@ -2,32 +2,34 @@ import ./plain { Entry, SparseSample, block_of }
 import ./shape
 
 type Few = Int where 1 <= it <= 5
+type Patience = Int where 0 <= it <= 20
 
-fn pack(entries: [Entry], window: Size?, tuning: Tuning) -> List<u8> {
-  var store = Store.new(window, tuning)
+fn pack(entries: [Entry], window: Size?, patience: Size, tuning: Tuning) -> List<u8> {
+  var store = Store.new(window, patience, tuning)
   for chunk in entries.chunks(64) { store.add(block_of(chunk)) }
   store.finish(entries.size)
 }
 
-test "the pipeline gives the plain version's table, whatever its tuning" (
+test "the pipeline gives the plain version's table, whatever its batches" (
   sample: SparseSample,
+  patience: Patience,
   batch_size: Few,
   shelf_capacity: Few,
 ) {
   entries = sample.entries(20 * 64)
-  expected = plain.share(entries)
+  expected = plain.share(entries, shelf_capacity, patience)
   var writer = packed.Writer.new()
-  for block in expected.stored.map(users => block_of(users)) {
+  for block in expected.stored.map(host => block_of(host.users)) {
     writer.add(block, shape.best_plan(block))
   }
 
-  expect pack(entries, none, Tuning { batch_size, shelf_capacity })
+  expect pack(entries, none, patience, Tuning { batch_size, shelf_capacity })
     == writer.finish(entries.size, expected.index.map(number => u32(number)))
 }
 
 test "a block is found again after several full shelves" {
   distinct = 3 * sieve.capacity + 7
-  var store = Store.new(none)
+  var store = Store.new(none, 16)
   for _ in 0..2 {
     for n in 0..distinct {
       store.add(block_of([some([u32(n % 60)]), some([u32(n / 60)])]))
@@ -49,7 +51,8 @@ test "closing shelves spoils no answer" (
   shelf_capacity: Few,
 ) {
   entries = sample.entries(40 * 64)
-  hints = packed.Table.from_bytes(pack(entries, window - 1, Tuning { batch_size, shelf_capacity }))
+  hints =
+    packed.Table.from_bytes(pack(entries, window - 1, 2, Tuning { batch_size, shelf_capacity }))
   for i, entry in entries {
     expect hints.get(i) is some(value) and plain.is_acceptable(entry, value)
   }
@@ -57,7 +60,7 @@ test "closing shelves spoils no answer" (
 
 // Stores `distinct` different blocks and then one of them again, and counts the stored blocks.
 fn stored_after_repeat(distinct: Size, repeated: Size, window: Size, tuning: Tuning) -> Int {
-  var store = Store.new(window, tuning)
+  var store = Store.new(window, 0, tuning)
   for n in 0..distinct { store.add(block_of([some([u32(n)])])) }
   store.add(block_of([some([u32(repeated)])]))
   packed.Table.from_bytes(store.finish(64 * (distinct + 1))).stored_blocks

@@ -17,17 +17,20 @@ pub fn Stored.new(take block: Block) -> Stored {
 
 fn Stored.bits(self) -> Int { @plan.shape().bits() }
 
-// Returns this block, narrowed so that it serves the newcomer too. Returns none if the two
-// conflict, or if they'd take more room together than apart.
-pub fn Stored.shared_with(self, newcomer: Stored) -> Stored? {
-  claim if result is some(narrowed) {
-    narrowed.block.is_within(@block) and narrowed.block.is_within(newcomer.block)
+pub type Refusal = conflict | too_costly
+
+// Returns this block, narrowed so that it serves the newcomer too. It fails if the two conflict, or
+// if they'd take more room together than apart.
+pub fn Stored.shared_with(self, newcomer: Stored) -> Stored fails Refusal {
+  claim if succeeds {
+    result.block.is_within(@block) and result.block.is_within(newcomer.block)
   }
 
-  claim if result is some(narrowed) { narrowed.block.is_fillable() }
-  claim if result is some(narrowed) { narrowed.bits() <= @bits() + newcomer.bits() }
+  claim if succeeds { result.block.is_fillable() }
+  claim if succeeds { result.bits() <= @bits() + newcomer.bits() }
 
-  both = try @block.intersection(newcomer.block)
+  both = @block.intersection(newcomer.block) else fail :conflict
   together = if both == @block { Stored { block: both, plan: @plan } } else { Stored.new(both) }
-  if together.bits() <= @bits() + newcomer.bits() { together } else { none }
+  if together.bits() > @bits() + newcomer.bits() { fail :too_costly }
+  together
 }
