@@ -116,3 +116,18 @@ test "blocks are shared as the plain version shares them" (sample: plain.SparseS
       or plain.smallest_bits(users) == 64 * width
   }
 }
+
+// A block whose first entry accepts 300 large values, which is enough to fill every lane of a
+// sieve.
+fn varied_block(first: u32) -> List<Entry> {
+  var entries = plain.parse_block("")
+  entries[0] = List.filled_by(300, i => first + u32(i))
+  entries
+}
+
+test "a block with hundreds of values spends its patience on conflicts" {
+  entries = varied_block(1000) + varied_block(2000) + varied_block(2100)
+  expect pack(entries, patience: 2).stored_blocks == 2
+  expect pack(entries, patience: 1).stored_blocks == 3
+  expect is_faithful(pack(entries, patience: each(1, 2)), entries)
+}

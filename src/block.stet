@@ -124,6 +124,21 @@ inline fn Block.read_entries(self, edit at: Size, value: u32) -> Entries {
   @irrelevant | @columns[at - 1].entries
 }
 
+// Whether each entry accepts every value that the other block lists for it. It stops at the first
+// that isn't accepted, so it's quick however many values this block has.
+pub fn Block.allows(self, other: Block) -> Bool {
+  other.columns.all(column => {
+    at = @columns.partition_point(mine => mine.value < column.value)
+    listed = if @columns.get(at) is some(mine) and mine.value == column.value {
+      mine.entries
+    } else {
+      0
+    }
+
+    column.entries & ~(@irrelevant | listed) == 0
+  })
+}
+
 // Values below this are collected in a table, and the others by sorting.
 const small_values = 256
 

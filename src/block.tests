@@ -27,3 +27,12 @@ test "an intersection has the values in common, if every entry has one" (sample:
   expect block_of(a).intersection(block_of(b)) == plain.intersection(a, b).map(e => block_of(e))
   expect block_of(a).intersection(block_of(a)) == block_of(a)
 }
+
+test "a block allows a filling if every entry accepts its value" (sample: plain.SparseSample) {
+  entries = sample.entries(2 * block_size)
+  wanted = entries[..block_size]
+  for values in [plain.filling(wanted), plain.filling(entries[block_size..])] {
+    is_acceptable = every i, value in values { plain.is_acceptable(wanted[i], value) }
+    expect block_of(wanted).allows(block_of(values.map(value => some([value])))) == is_acceptable
+  }
+}

@@ -18,6 +18,10 @@ pub fn Newcomer.new(take block: Block, patience: Size) -> Newcomer {
   Newcomer { query: Query.new(block), alone: Stored.new(block), patience }
 }
 
+// A block with more different values than a byte has can swamp the sieve, and is slow to compare.
+// So its patience is spent on conflicts too.
+fn Newcomer.is_varied(self) -> Bool { @alone.block.columns.size > 256 }
+
 pub fn Newcomer.prefetch(self) { @query.prefetch() }
 
 pub type Capacity = Int where 1 <= it <= sieve.capacity
@@ -88,7 +92,7 @@ fn Shelf.find_host(self, edit newcomer: Newcomer) -> (Slot, Stored)? {
 
   for slot in sieve.slots(compatible) {
     narrowed = @blocks[slot].shared_with(newcomer.alone) catch refusal {
-      if refusal is :too_costly { newcomer.patience -= 1 }
+      if refusal is :too_costly or newcomer.is_varied() { newcomer.patience -= 1 }
       if newcomer.patience == 0 { break }
       continue
     }
@@ -101,7 +105,7 @@ fn Shelf.find_host(self, edit newcomer: Newcomer) -> (Slot, Stored)? {
 
 fn Shelf.find_filling(self, newcomer: Newcomer) -> Slot? {
   for slot in sieve.slots(try @filling_sieve.candidates(newcomer.query)) {
-    if @fillings[slot].intersection(newcomer.alone.block) is not none { return slot }
+    if newcomer.alone.block.allows(@fillings[slot]) { return slot }
   }
 
   none
