@@ -25,5 +25,5 @@
 - The same entries and options always give the same bytes, on any number of cores.
 - A block with over 256 different values also spends patience on conflicts that the search couldn't
   rule out cheaply.
-- A window is rounded up to whole shelves of 1,024 blocks, with up to two shelves more.
+- A window is the least that's searched, and some older blocks may be found too.
 - A table can store 2^32 different blocks. That's far beyond memory, and one more is a panic.

@@ -69,9 +69,8 @@ of the made-up tables took under 700 MB of memory.
 
 ## What's proved, and what's tested
 These are proved, for every input:
-- When a block is shared, it's left only with answers that the newcomer and all of its earlier users
-  accept, and no other stored block gains an answer. Two blocks are found to conflict only if some
-  entry has no value in common.
+- When a block is shared, it's left with exactly the answers that the newcomer and all of its
+  earlier users accept, and no other stored block changes.
 - The value that's picked for a run is acceptable to every entry in it, so an entry with one value
   gets that value. That each run has such a value is checked on every call.
 - Unless a stored block is plain, no values that suit all of its users would make fewer runs.

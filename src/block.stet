@@ -43,6 +43,15 @@ pub spec fn Block.is_within(self, other: Block) -> Bool {
   }
 }
 
+// Whether this block allows every answer that the other two agree on.
+pub spec fn Block.keeps_common(self, a: Block, b: Block) -> Bool {
+  every position in 0..block_size {
+    every value: u32 {
+      if a.accepts(position, value) and b.accepts(position, value) { @accepts(position, value) }
+    }
+  }
+}
+
 // Whether every entry has an answer.
 pub spec fn Block.is_fillable(self) -> Bool {
   every position in 0..block_size {
@@ -54,7 +63,7 @@ pub spec fn Block.is_fillable(self) -> Bool {
 // none if that would leave some entry with no value.
 pub fn Block.intersection(self, other: Block) -> Block? {
   claim if result is some(both) { both.is_within(self) and both.is_within(other) }
-  claim if result is some(both) { both.is_fillable() }
+  claim if result is some(both) { both.is_fillable() and both.keeps_common(self, other) }
   claim if result is none {
     any position in 0..block_size {
       every value: u32 {
@@ -87,6 +96,16 @@ pub fn Block.intersection(self, other: Block) -> Block? {
             not (has_bit(other.columns[i].entries, position)
               and @accepts(position, other.columns[i].value))
           })
+    }
+
+    // A value that has been passed is kept wherever both blocks accept it.
+    invariant every position in 0..block_size {
+      every value: u32 {
+        if (is_listed(@columns[..mine], position, value) and other.accepts(position, value))
+            or (is_listed(other.columns[..theirs], position, value) and @accepts(position, value)) {
+          has_bit(irrelevant, position) or is_listed(columns, position, value)
+        }
+      }
     }
 
     // The values that are still to come are larger.

@@ -49,6 +49,19 @@ pub fn Shelf.place(edit self, edit newcomer: Newcomer) -> Slot? {
     slot < @blocks.size and @blocks[slot].block.is_within(old newcomer.alone.block)
   }
 
+  // No block gives up an answer unless its new user refuses it.
+  claim every slot, before in old @blocks {
+    if result == slot {
+      @blocks[slot].block.keeps_common(before.block, old newcomer.alone.block)
+    } else {
+      @blocks[slot].block == before.block
+    }
+  }
+
+  claim if result is some(slot) and slot >= old @blocks.size {
+    @blocks[slot].block == old newcomer.alone.block
+  }
+
   claim newcomer.alone.block == old newcomer.alone.block
 
   if @find_host(edit newcomer) is some((slot, narrowed)) {
@@ -73,6 +86,7 @@ fn Shelf.find_host(self, edit newcomer: Newcomer) -> (Slot, Stored)? {
     slot < @blocks.size
       and narrowed.block.is_within(@blocks[slot].block)
       and narrowed.block.is_within(newcomer.alone.block)
+      and narrowed.block.keeps_common(@blocks[slot].block, newcomer.alone.block)
   }
 
   // If nothing is compatible then no filling is either, so most shelves take just this one search.
