@@ -17,6 +17,7 @@ pub simd fn fewest_runs(irrelevant: Entries, columns: [Column]) -> Entries? {
 
   var starts: Entries = 0, filled: Entries = 0
   while filled != all_entries {
+    // A row is always an unbroken stretch from entry 0.
     invariant filled & (filled +% 1) == 0 and starts & ~filled == 0
     invariant filled == 0 or has_bit(starts, 0)
 
@@ -44,11 +45,7 @@ inline fn with_one_more_run(irrelevant: Entries, columns: [Column], filled: Entr
 
   settled = filled | irrelevant
   var farthest = before_first_gap(settled)
-  for column in columns {
-    invariant farthest & (farthest +% 1) == 0
-
-    farthest |= before_first_gap(settled | column.entries)
-  }
+  for column in columns { farthest |= before_first_gap(settled | column.entries) }
 
   farthest
 }
