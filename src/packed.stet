@@ -40,9 +40,15 @@ pub type Table {
   index_width: Width,
   groups: List<Group>,
 }
+  // Any number in the index leads to a group, and every part starts inside the bytes.
+  claim @size == 0 or @groups.size > 0 and @groups[0].first == 0
+  claim @index_at <= 8 * @bytes.size and every group in @groups { group.at <= 8 * @bytes.size }
 
 // Returns one of the entry's acceptable values, or none if the table has no such entry.
 pub fn Table.get(self, entry: Int) -> u32? {
+  claim never panics
+  claim (result is not none) == (0 <= entry < @size)
+
   if not (0 <= entry < @size) { return none }
   number = @stored_number(entry / block_size)
   group = @groups[@groups.partition_point(group => group.first <= number) - 1]
@@ -159,7 +165,7 @@ fn lay_out(take bytes: List<u8>, end: Size) -> Table {
     _ = input.bytes((group.count * group.block_bits).ceil_div(8))
   }
 
-  if not input.is_at_end() { fail LoadError.malformed }
+  if not input.is_at_end() or size > 0 and groups.is_empty() { fail LoadError.malformed }
   Table { size, bytes, stored_blocks, index_at, index_width: index_width(stored_blocks), groups }
 }
 

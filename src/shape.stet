@@ -167,6 +167,10 @@ inline fn low_mask(bits: BitCount) -> u64 { (u64(1) << bits) - 1 }
 // Counts the listed starts that are at or before a position, with no branch. Taking every other
 // field leaves a spare bit above each, so one subtraction compares five of them.
 inline fn count_listed(list: u64, size: Int, position: Position) -> Int {
+  proved require 0 <= size <= max_listed and list >> (size * position_bits) == 0
+  claim never panics
+  claim 0 <= result <= size
+
   ones: u64 = 0x001_001_001_001_001
   positions = u64(position + 64) * ones
   even = (positions - (list & (63 * ones))) & (64 * ones)
