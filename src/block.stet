@@ -18,6 +18,8 @@ pub data Column { value: u32, entries: Entries }
 // that have it. The columns are in rising order of value.
 pub type Block { pub readonly irrelevant: Entries, pub readonly columns: List<Column> }
   claim are_rising(@columns)
+  claim every column in @columns { column.entries & @irrelevant == 0 }
+  claim is_fillable(@irrelevant, @columns)
 
 pub spec fn are_rising(columns: [Column]) -> Bool {
   every i in 0..columns.size {
@@ -53,9 +55,9 @@ pub spec fn Block.keeps_common(self, a: Block, b: Block) -> Bool {
 }
 
 // Whether every entry has an answer.
-pub spec fn Block.is_fillable(self) -> Bool {
+pub spec fn is_fillable(irrelevant: Entries, columns: [Column]) -> Bool {
   every position in 0..block_size {
-    has_bit(@irrelevant, position) or any column in @columns { has_bit(column.entries, position) }
+    has_bit(irrelevant, position) or any column in columns { has_bit(column.entries, position) }
   }
 }
 
@@ -63,7 +65,7 @@ pub spec fn Block.is_fillable(self) -> Bool {
 // none if that would leave some entry with no value.
 pub fn Block.intersection(self, other: Block) -> Block? {
   claim if result is some(both) { both.is_within(self) and both.is_within(other) }
-  claim if result is some(both) { both.is_fillable() and both.keeps_common(self, other) }
+  claim if result is some(both) { both.keeps_common(self, other) }
   claim if result is none {
     any position in 0..block_size {
       every value: u32 {
@@ -83,6 +85,7 @@ pub fn Block.intersection(self, other: Block) -> Block? {
       }
     }
 
+    invariant every column in columns { column.entries & irrelevant == 0 }
     invariant mine <= @columns.size and theirs <= other.columns.size and irrelevant & ~served == 0
 
     // Until then, none of the values that have been passed suits it in both blocks.
@@ -168,11 +171,55 @@ pub type Draft {
   small_end: Int where 0 <= it <= small_values = 0,
   large: List<Column> = [],
 }
-  claim every column in @large { column.value >= small_values }
+  claim every column in @large {
+    column.value >= small_values and column.entries & ~@relevant == 0
+  }
+  claim every value in 0..small_values { @small[value] & ~@relevant == 0 }
+  claim every value in @small_end..small_values { @small[value] == 0 }
+  claim every position in 0..block_size {
+    if has_bit(@relevant, position) {
+      any value: u32 { has_value(@small, @large, position, value) }
+    }
+  }
 
-pub fn Draft.new() -> Draft { Draft {} }
+spec fn has_value(
+  small: [Entries; small_values],
+  large: [Column],
+  position: Int,
+  value: u32,
+) -> Bool {
+  if value < small_values {
+    has_bit(small[value], position)
+  } else {
+    is_listed(large, position, value)
+  }
+}
+
+// Whether an entry has been given a value.
+pub spec fn Draft.lists(self, position: Int, value: u32) -> Bool {
+  has_value(@small, @large, position, value)
+}
+
+// Whether an entry has been given no values.
+pub spec fn Draft.is_blank(self, position: Int) -> Bool { not has_bit(@relevant, position) }
+
+pub fn Draft.new() -> Draft {
+  claim every position in 0..block_size { result.is_blank(position) }
+
+  Draft {}
+}
 
 pub inline fn Draft.allow(edit self, position: Position, value: u32) {
+  claim every at in 0..block_size {
+    @is_blank(at) == ((old self).is_blank(at) and at != position)
+  }
+
+  claim every at in 0..block_size {
+    every other: u32 {
+      @lists(at, other) == ((old self).lists(at, other) or at == position and other == value)
+    }
+  }
+
   entry = u64(1) << position
   @relevant |= entry
   if value < small_values {
@@ -181,13 +228,37 @@ pub inline fn Draft.allow(edit self, position: Position, value: u32) {
   } else {
     @large.push(Column { value, entries: entry })
   }
+
+  prove every at in 0..block_size {
+    every other: u32 {
+      has_value(@small, @large, at, other)
+        == ((old self).lists(at, other) or at == position and other == value)
+    }
+  }
 }
 
 // Returns the block, and leaves the draft ready for the next one.
 pub fn Draft.take_block(edit self) -> Block {
+  claim every position in 0..block_size {
+    every value: u32 {
+      result.accepts(position, value)
+        == ((old self).is_blank(position) or (old self).lists(position, value))
+    }
+  }
+
+  claim every position in 0..block_size { @is_blank(position) }
+
   var columns = List<Column>()
   for value in 0..@small_end {
     invariant are_rising(columns) and every column in columns { column.value < value }
+    invariant every other in 0..small_values {
+      @small[other] == if other < value { 0 } else { (old @small)[other] }
+    }
+
+    invariant every column in columns { column.entries == (old @small)[column.value] }
+    invariant every other in 0..value {
+      (old @small)[other] == 0 or any column in columns { column.value == other }
+    }
 
     entries = replace(edit @small[value], 0)
     if entries != 0 { columns.push(Column { value: u32(value), entries }) }
@@ -199,10 +270,23 @@ pub fn Draft.take_block(edit self) -> Block {
       done.value < small_values or at > 0 and done.value <= @large[at - 1].value
     }
 
+    invariant every done in columns { done.entries & ~@relevant == 0 }
+    invariant every position in 0..block_size {
+      every value: u32 {
+        is_listed(columns, position, value) == has_value(old @small, @large[..at], position, value)
+      }
+    }
+
     if edit columns.last() is some(last) and last.value == column.value {
       last.entries |= column.entries
     } else {
       columns.push(column)
+    }
+  }
+
+  prove every position in 0..block_size {
+    every value: u32 {
+      is_listed(columns, position, value) == (old self).lists(position, value)
     }
   }
 

@@ -26,10 +26,7 @@ pub fn Stored.shared_with(self, newcomer: Stored) -> Stored fails Refusal {
     result.block.is_within(@block) and result.block.is_within(newcomer.block)
   }
 
-  claim if succeeds {
-    result.block.is_fillable() and result.block.keeps_common(@block, newcomer.block)
-  }
-
+  claim if succeeds { result.block.keeps_common(@block, newcomer.block) }
   claim if succeeds { result.bits() <= @bits() + newcomer.bits() }
 
   both = @block.intersection(newcomer.block) else fail :conflict
