@@ -97,6 +97,7 @@ pub spec fn count_runs(values: [u32]) -> Int {
 
 // The number of runs that have started by a position.
 pub spec fn runs_through(starts: Entries, last: Position) -> Int {
+  opaque
   (starts & span(0, last)).count_ones()
 }
 
@@ -153,11 +154,21 @@ proof fn one_run(starts: Entries, unfilled: Entries) {
   require unfilled != 0, unfilled == starts & ~before_first_gap(~unfilled)
 
   spec later = unfilled & (unfilled - 1)
+  spec run = before_first_gap(~later) & ~before_first_gap(~unfilled)
   claim later == starts & ~before_first_gap(~later) by bits
   claim (starts & ~later).count_ones() == (starts & ~unfilled).count_ones() + 1
+  claim run_around(starts, unfilled.trailing_zeros()) == run
   claim every position in 0..64 {
-    if has_bit(before_first_gap(~later) & ~before_first_gap(~unfilled), position) {
-      starts & span(0, position) == starts & ~later
+    if has_bit(before_first_gap(~later), position)
+        and not has_bit(before_first_gap(~unfilled), position) {
+      runs_through(starts, position) == (starts & ~later).count_ones()
+        and run_around(starts, position) == run
     }
-  } by bits
+  } by {
+    prove has_bit(run, position)
+    next_run_is_whole(starts, unfilled, position)
+  }
+
+  prove has_bit(run, unfilled.trailing_zeros()) by bits
+  next_run_is_whole(starts, unfilled, unfilled.trailing_zeros())
 }

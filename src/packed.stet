@@ -71,6 +71,8 @@ type Place { group_id: u16, in_group: u32 }
 pub fn Writer.new() -> Writer { Writer {} }
 
 pub fn Writer.add(edit self, block: Block, plan: Plan) {
+  proved require plan.fits(block)
+
   next_id = u16(@groups.size)
   edit group = @groups.get_or_insert_by(plan.shape(), () => {
     GroupWriter { id: next_id, bits: low_bits.Writer.new() }

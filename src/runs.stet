@@ -5,15 +5,19 @@
 // reaches the last entry gives the fewest runs.
 //
 // The functions take a block's parts, so that a caller can leave out its larger values.
-part fewest_proof
+part fewest_proof, values_proof
 
-import ./block { Block, Column, Entries, Position, all_entries, is_listed }
+import ./block { Block, Column, Entries, Position, all_entries, are_rising, is_fillable, is_listed }
 
 // Returns the first entry of each run, or none if some entry accepts none of these values.
 pub simd fn fewest_runs(irrelevant: Entries, columns: [Column]) -> Entries? {
   claim if result is some(starts) {
     has_bit(starts, 0) and are_needed(irrelevant, columns, starts)
   }
+
+  claim if result is some(starts) { are_enough(irrelevant, columns, starts, 32) }
+  claim (result is not none) == is_fillable(irrelevant, columns)
+  claim never panics
 
   var starts: Entries = 0, filled: Entries = 0
   while filled != all_entries {
@@ -24,12 +28,26 @@ pub simd fn fewest_runs(irrelevant: Entries, columns: [Column]) -> Entries? {
     // Each run went as far as any could, so the next one can't be avoided.
     invariant are_needed(irrelevant, columns, starts | (filled +% 1))
 
+    // Each run so far has a value.
+    invariant every position in 0..64 {
+      if has_bit(filled, position) {
+        has_value(irrelevant, columns, run_around(starts | (filled +% 1), position), 32)
+      }
+    }
+
     farther = with_one_more_run(irrelevant, columns, filled)
-    if farther == filled { return none }
+    if farther == filled {
+      proof stuck_entry_has_no_value(irrelevant, columns, filled)
+      return none
+    }
+
+    proof another_run_has_a_value(irrelevant, columns, starts, filled, farther)
     proof another_start_is_needed(irrelevant, columns, starts, filled, farther)
     starts |= filled + 1
     filled = farther
   }
+
+  proof enough_runs_fill_a_block(irrelevant, columns, starts, 32)
 
   starts
 }
@@ -43,9 +61,19 @@ inline fn with_one_more_run(irrelevant: Entries, columns: [Column], filled: Entr
     before_first_gap(filled | irrelevant | column.entries) & ~result == 0
   }
 
+  claim result == before_first_gap(filled | irrelevant) or any column in columns {
+    result == before_first_gap(filled | irrelevant | column.entries)
+  }
+
   settled = filled | irrelevant
   var farthest = before_first_gap(settled)
-  for column in columns { farthest |= before_first_gap(settled | column.entries) }
+  for column in columns {
+    invariant farthest == before_first_gap(settled)
+      or any best in columns { farthest == before_first_gap(settled | best.entries) }
+
+    proof longer_row_wins(farthest, before_first_gap(settled | column.entries))
+    farthest |= before_first_gap(settled | column.entries)
+  }
 
   farthest
 }
@@ -55,10 +83,12 @@ inline fn before_first_gap(entries: Entries) -> Entries { entries & ~(entries +%
 // Returns the smallest value that each run can have. Every run must have one.
 pub fn run_values(irrelevant: Entries, columns: [Column], starts: Entries) -> List<u32> {
   require starts & 1 == 1
+  proved require are_enough(irrelevant, columns, starts, 32)
+  claim never panics
   claim result.size == starts.count_ones()
   claim every position in 0..64 {
-    has_bit(irrelevant, position)
-      or is_listed(columns, position, result[runs_through(starts, position) - 1])
+    result[runs_through(starts, position) - 1]
+      == picked_value(irrelevant, columns, starts, position)
   }
 
   var values = List<u32>(), unfilled = starts
@@ -68,14 +98,15 @@ pub fn run_values(irrelevant: Entries, columns: [Column], starts: Entries) -> Li
     invariant every position in 0..64 {
       if has_bit(before_first_gap(~unfilled), position) {
         1 <= runs_through(starts, position) <= values.size
-          and (has_bit(irrelevant, position)
-            or is_listed(columns, position, values[runs_through(starts, position) - 1]))
+          and values[runs_through(starts, position) - 1]
+            == picked_value(irrelevant, columns, starts, position)
       }
     }
 
     later = unfilled & (unfilled - 1)
     run = before_first_gap(~later) & ~before_first_gap(~unfilled)
     proof one_run(starts, unfilled)
+    prove has_value(irrelevant, columns, run_around(starts, unfilled.trailing_zeros()), 32)
     values.push(smallest_value(columns, run & ~irrelevant) else panic("a run has no value"))
     unfilled = later
   }
@@ -84,11 +115,8 @@ pub fn run_values(irrelevant: Entries, columns: [Column], starts: Entries) -> Li
 }
 
 inline fn smallest_value(columns: [Column], entries: Entries) -> u32? {
-  claim if result is some(value) {
-    every position in 0..64 {
-      if has_bit(entries, position) { is_listed(columns, position, value) }
-    }
-  }
+  claim if result is some(value) { value == first_value(columns, entries) }
+  claim if has_value(0, columns, entries, 32) { result is not none }
 
   if entries == 0 { return 0 }
   columns.first_where(column => entries & ~column.entries == 0)?.value

@@ -44,10 +44,33 @@ pub data Plan { starts: Entries where it & 1 == 1, width: Width }
 
 pub fn Plan.shape(self) -> Shape { Shape { runs: @starts.count_ones(), width: @width } }
 
+// Whether each run has a value that all of its entries accept, and that's no wider than the plan.
+pub spec fn Plan.fits(self, block: Block) -> Bool {
+  runs.are_enough(block.irrelevant, block.columns, @starts, @width)
+}
+
+// The value that a plan gives an entry.
+pub spec fn Plan.value(self, block: Block, position: Position) -> u32 {
+  runs.picked_value(block.irrelevant, block.columns, @starts, position)
+}
+
+// A plan's values are acceptable, and lose no bits when they're written.
+pub proof fn values_fit(block: Block, plan: Plan) {
+  require plan.fits(block)
+  claim every position in 0..block_size {
+    block.accepts(position, plan.value(block, position))
+      and plan.value(block, position).bit_width() <= plan.width
+  } by {
+    runs.picked_value_fits(block, plan.starts, plan.width, position)
+  }
+}
+
 // Returns the fewest runs, with values as narrow as those allow, or a plain block if that's
 // smaller.
 pub fn best_plan(block: Block) -> Plan {
   claim result.starts == all_entries or has_fewest_runs(block, result)
+  claim result.fits(block)
+  claim never panics
 
   plain = Plan { starts: all_entries, width: narrowest_width(block) }
   in_runs = plan_in_runs(block, plain.width)
@@ -63,18 +86,28 @@ pub spec fn has_fewest_runs(block: Block, plan: Plan) -> Bool {
 
 // Returns the least width at which every entry has a value.
 fn narrowest_width(block: Block) -> Width {
+  claim runs.are_enough(block.irrelevant, block.columns, all_entries, result)
+
   var served = block.irrelevant, largest: u32 = 0
-  for column in block.columns {
+  for at, column in block.columns {
+    invariant at == 0 or largest == block.columns[at - 1].value
+    invariant every position in 0..block_size {
+      has_bit(served, position)
+        == (has_bit(block.irrelevant, position)
+          or any done in block.columns[..at] { has_bit(done.entries, position) })
+    }
+
     if served == all_entries { break }
     served |= column.entries
     largest = column.value
   }
 
+  proof runs.plain_is_enough(block.irrelevant, block.columns, largest)
   largest.bit_width()
 }
 
 fn plan_in_runs(block: Block, min_width: Width) -> Plan {
-  claim has_fewest_runs(block, result)
+  claim has_fewest_runs(block, result) and result.fits(block)
 
   starts = runs.fewest_runs(block.irrelevant, block.columns) else panic("an entry has no value")
   prove every values: [u32; block_size] {
@@ -84,13 +117,17 @@ fn plan_in_runs(block: Block, min_width: Width) -> Plan {
   }
 
   var plan = Plan { starts, width: width_of(block.columns) }
+  proof runs.fits_largest_value(block, block.columns.size, starts, plan.width)
 
   // Drop the widest values for as long as that doesn't take another run.
   while plan.width > min_width {
+    invariant plan.fits(block)
+
     narrower = block.columns[..block.columns.partition_point(c => c.value.bit_width() < plan.width)]
     narrower_starts = runs.fewest_runs(block.irrelevant, narrower) else break
     if narrower_starts.count_ones() > starts.count_ones() { break }
     plan = Plan { starts: narrower_starts, width: width_of(narrower) }
+    proof runs.fits_largest_value(block, narrower.size, plan.starts, plan.width)
   }
 
   plan
@@ -102,6 +139,8 @@ fn width_of(columns: [Column]) -> Width {
 
 // Returns the values that a plan gives, as a block in which each entry accepts only its own.
 pub fn filling(block: Block, plan: Plan) -> Block {
+  proved require plan.fits(block)
+
   values = runs.run_values(block.irrelevant, block.columns, plan.starts)
   var draft = Draft.new(), run = -1
   for position in 0..block_size {
@@ -113,6 +152,8 @@ pub fn filling(block: Block, plan: Plan) -> Block {
 }
 
 pub fn write(block: Block, plan: Plan, edit out: low_bits.Writer) {
+  proved require plan.fits(block)
+
   match plan.shape().layout() {
     :listed => {
       var unwritten = plan.starts - 1
