@@ -90,6 +90,8 @@ proof fn stops_short(
 
 // The number of runs in a list of values.
 pub spec fn count_runs(values: [u32]) -> Int {
+  claim 0 <= result <= values.size
+
   if values.size <= 1 { return values.size }
   last = values.size - 1
   count_runs(values[..last]) + if values[last] != values[last - 1] { 1 } else { 0 }
@@ -101,17 +103,25 @@ pub spec fn runs_through(starts: Entries, last: Position) -> Int {
   (starts & span(0, last)).count_ones()
 }
 
-pub spec fn is_filling(block: Block, values: [u32]) -> Bool {
-  values.size == 64 and every position in 0..64 { block.accepts(position, values[position]) }
+// Whether these are acceptable values for a whole block.
+pub spec fn is_filling(irrelevant: Entries, columns: [Column], values: [u32]) -> Bool {
+  values.size == 64 and every position in 0..64 {
+    has_bit(irrelevant, position) or is_listed(columns, position, values[position])
+  }
 }
 
 // No acceptable values make fewer runs.
-pub proof fn nothing_has_fewer_runs(block: Block, starts: Entries, values: [u32]) {
-  require has_bit(starts, 0), are_needed(block.irrelevant, block.columns, starts)
-  require is_filling(block, values)
+pub proof fn nothing_has_fewer_runs(
+  irrelevant: Entries,
+  columns: [Column],
+  starts: Entries,
+  values: [u32],
+) {
+  require has_bit(starts, 0), are_needed(irrelevant, columns, starts)
+  require are_rising(columns), is_filling(irrelevant, columns, values)
   claim starts.count_ones() <= count_runs(values)
 
-  stays_ahead(block, starts, values, 63)
+  stays_ahead(irrelevant, columns, starts, values, 63)
 }
 
 spec fn latest_start(starts: Entries, last: Position) -> Int {
@@ -122,9 +132,15 @@ spec fn latest_start(starts: Entries, last: Position) -> Int {
 
 // Other values never take fewer runs to reach a position. If they take as few, their latest run
 // began no later than ours.
-proof fn stays_ahead(block: Block, starts: Entries, values: [u32], last: Position) {
-  require has_bit(starts, 0), are_needed(block.irrelevant, block.columns, starts)
-  require is_filling(block, values)
+proof fn stays_ahead(
+  irrelevant: Entries,
+  columns: [Column],
+  starts: Entries,
+  values: [u32],
+  last: Position,
+) {
+  require has_bit(starts, 0), are_needed(irrelevant, columns, starts)
+  require are_rising(columns), is_filling(irrelevant, columns, values)
   claim runs_through(starts, last) <= count_runs(values[..last + 1])
   claim if runs_through(starts, last) == count_runs(values[..last + 1]) {
     every position in latest_start(starts, last)..last + 1 { values[position] == values[last] }
@@ -132,9 +148,11 @@ proof fn stays_ahead(block: Block, starts: Entries, values: [u32], last: Positio
 
   counts_starts(starts, last)
   if last > 0 {
-    stays_ahead(block, starts, values, last - 1)
+    stays_ahead(irrelevant, columns, starts, values, last - 1)
     first = latest_start(starts, last - 1)
-    if has_bit(starts, last) { conflict_has_no_value(block, first, last, values[last]) }
+    if has_bit(starts, last) {
+      conflict_has_no_value(irrelevant, columns, first, last, values[last])
+    }
   }
 }
 
@@ -144,9 +162,17 @@ proof fn counts_starts(starts: Entries, last: Position) {
       + if has_bit(starts, last) { 1 } else { 0 }
 }
 
-proof fn conflict_has_no_value(block: Block, first: Position, last: Position, value: u32) {
-  require conflict(block.irrelevant, block.columns, span(first, last))
-  claim any position in first..last + 1 { not block.accepts(position, value) }
+proof fn conflict_has_no_value(
+  irrelevant: Entries,
+  columns: [Column],
+  first: Position,
+  last: Position,
+  value: u32,
+) {
+  require are_rising(columns), conflict(irrelevant, columns, span(first, last))
+  claim any position in first..last + 1 {
+    not has_bit(irrelevant, position) and not is_listed(columns, position, value)
+  }
 }
 
 // The entries from the first unfilled start to the next all belong to one run.

@@ -7,9 +7,13 @@
 //   1 to 11 runs    listed: 6 bits for each
 //   12 to 63 runs   bitmap: a bit for each of entries 1 to 63
 //   64 runs         plain: nothing, since each entry has a value of its own
+part plan_proof
+
 import cursor/low_bits
 
-import ./block { Block, Column, Draft, Entries, Position, all_entries, block_size }
+import ./block {
+  Block, Column, Draft, Entries, Position, all_entries, block_size, is_fillable, is_listed,
+}
 import ./runs
 
 const position_bits = 6
@@ -54,6 +58,21 @@ pub spec fn Plan.value(self, block: Block, position: Position) -> u32 {
   runs.picked_value(block.irrelevant, block.columns, @starts, position)
 }
 
+pub spec fn Plan.values(self, block: Block) -> [u32; block_size] {
+  opaque
+
+  claim every position in 0..block_size { result[position] == @value(block, position) }
+
+  var values = [u32(0); block_size]
+  for position in 0..block_size {
+    invariant every done in 0..position { values[done] == @value(block, done) }
+
+    values[position] = @value(block, position)
+  }
+
+  values
+}
+
 // A plan's values are acceptable, and lose no bits when they're written.
 pub proof fn values_fit(block: Block, plan: Plan) {
   require plan.fits(block)
@@ -69,24 +88,56 @@ pub proof fn values_fit(block: Block, plan: Plan) {
 // smaller.
 pub fn best_plan(block: Block) -> Plan {
   claim result.starts == all_entries or has_fewest_runs(block, result)
+  claim is_smallest(block, result)
   claim result.fits(block)
   claim never panics
 
   plain = Plan { starts: all_entries, width: narrowest_width(block) }
   in_runs = plan_in_runs(block, plain.width)
+  proof smaller_plan_is_smallest(block, plain, in_runs)
   if plain.shape().bits() < in_runs.shape().bits() { plain } else { in_runs }
+}
+
+spec fn is_filling(block: Block, values: [u32]) -> Bool {
+  runs.is_filling(block.irrelevant, block.columns, values)
+}
+
+spec fn are_within(values: [u32], width: Int) -> Bool {
+  every value in values { value.bit_width() <= width }
 }
 
 // Whether no acceptable values for a block make fewer runs than a plan has.
 pub spec fn has_fewest_runs(block: Block, plan: Plan) -> Bool {
+  needs_runs(block, plan.starts.count_ones())
+}
+
+spec fn needs_runs(block: Block, count: Int) -> Bool {
   every values: [u32; block_size] {
-    if runs.is_filling(block, values) { plan.starts.count_ones() <= runs.count_runs(values) }
+    if is_filling(block, values) { count <= runs.count_runs(values) }
+  }
+}
+
+// Whether no acceptable values would take less room than a plan, either plain or in the fewest
+// runs. If the two take the same room, the plan has to be the one in runs.
+pub spec fn is_smallest(block: Block, plan: Plan) -> Bool {
+  opaque
+  every values: [u32; block_size] {
+    every other: Shape {
+      if is_filling(block, values) and are_within(values, other.width) {
+        is_in_fewest = runs.count_runs(values) == other.runs and needs_runs(block, other.runs)
+        plan.shape().bits() <= block_size * other.width
+          and (not is_in_fewest
+            or plan.shape().bits() < other.bits()
+            or plan.shape().runs == other.runs and plan.width <= other.width)
+      }
+    }
   }
 }
 
 // Returns the least width at which every entry has a value.
 fn narrowest_width(block: Block) -> Width {
   claim runs.are_enough(block.irrelevant, block.columns, all_entries, result)
+  claim is_narrowest(block, block_size, result)
 
   var served = block.irrelevant, largest: u32 = 0
   for at, column in block.columns {
@@ -97,7 +148,10 @@ fn narrowest_width(block: Block) -> Width {
           or any done in block.columns[..at] { has_bit(done.entries, position) })
     }
 
+    invariant is_narrowest(block, block_size, largest.bit_width())
+
     if served == all_entries { break }
+    proof column_is_needed(block, at, served)
     served |= column.entries
     largest = column.value
   }
@@ -107,13 +161,15 @@ fn narrowest_width(block: Block) -> Width {
 }
 
 fn plan_in_runs(block: Block, min_width: Width) -> Plan {
+  proved require is_narrowest(block, block_size, min_width)
   claim has_fewest_runs(block, result) and result.fits(block)
+  claim is_narrowest(block, result.starts.count_ones(), result.width)
 
   starts = runs.fewest_runs(block.irrelevant, block.columns) else panic("an entry has no value")
   prove every values: [u32; block_size] {
-    if runs.is_filling(block, values) { starts.count_ones() <= runs.count_runs(values) }
+    if is_filling(block, values) { starts.count_ones() <= runs.count_runs(values) }
   } by {
-    runs.nothing_has_fewer_runs(block, starts, values)
+    runs.nothing_has_fewer_runs(block.irrelevant, block.columns, starts, values)
   }
 
   var plan = Plan { starts, width: width_of(block.columns) }
@@ -121,11 +177,19 @@ fn plan_in_runs(block: Block, min_width: Width) -> Plan {
 
   // Drop the widest values for as long as that doesn't take another run.
   while plan.width > min_width {
-    invariant plan.fits(block)
+    invariant plan.fits(block) and plan.starts.count_ones() <= starts.count_ones()
 
     narrower = block.columns[..block.columns.partition_point(c => c.value.bit_width() < plan.width)]
-    narrower_starts = runs.fewest_runs(block.irrelevant, narrower) else break
-    if narrower_starts.count_ones() > starts.count_ones() { break }
+    narrower_starts = runs.fewest_runs(block.irrelevant, narrower) else {
+      proof narrower_values_fail(block, narrower.size, plan, none)
+      break
+    }
+
+    if narrower_starts.count_ones() > starts.count_ones() {
+      proof narrower_values_fail(block, narrower.size, plan, narrower_starts)
+      break
+    }
+
     plan = Plan { starts: narrower_starts, width: width_of(narrower) }
     proof runs.fits_largest_value(block, narrower.size, plan.starts, plan.width)
   }

@@ -213,3 +213,30 @@ proof fn next_run_is_whole(starts: Entries, unfilled: Entries, position: Positio
     run_around(starts, position) == run and starts & span(0, position) == starts & ~later
   } by bits
 }
+
+pub proof fn picked_values_keep_runs(
+  irrelevant: Entries,
+  columns: [Column],
+  starts: Entries,
+  values: [u32],
+  last: Position,
+) {
+  require has_bit(starts, 0), values.size == 64
+  require every position in 0..64 {
+    values[position] == picked_value(irrelevant, columns, starts, position)
+  }
+
+  claim count_runs(values[..last + 1]) <= runs_through(starts, last)
+
+  counts_starts(starts, last)
+  if last > 0 {
+    picked_values_keep_runs(irrelevant, columns, starts, values, last - 1)
+    run_continues(starts, last)
+  }
+}
+
+proof fn run_continues(starts: Entries, position: Position) {
+  claim if position > 0 and not has_bit(starts, position) {
+    run_around(starts, position) == run_around(starts, position - 1)
+  } by bits
+}

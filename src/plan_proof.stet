@@ -1,0 +1,112 @@
+// The proof that a block's plan is its smallest. Nothing here is compiled.
+part of shape
+
+// Whether all acceptable values that make at most this many runs need this width.
+spec fn is_narrowest(block: Block, max_runs: Int, width: Int) -> Bool {
+  every values: [u32; block_size] {
+    if is_filling(block, values) and runs.count_runs(values) <= max_runs {
+      width <= 0 or not are_within(values, width - 1)
+    }
+  }
+}
+
+// An entry that none of the earlier columns serves needs a value as wide as the next one.
+proof fn column_is_needed(block: Block, at: Int, served: Entries) {
+  require 0 <= at < block.columns.size, served != all_entries
+  require every position in 0..block_size {
+    has_bit(served, position)
+      == (has_bit(block.irrelevant, position)
+        or any done in block.columns[..at] { has_bit(done.entries, position) })
+  }
+
+  spec least = block.columns[at].value
+  claim is_narrowest(block, block_size, least.bit_width())
+
+  unserved = (~served).trailing_zeros()
+  prove 0 <= unserved < 64 and not has_bit(served, unserved) by bits
+  prove every values: [u32; block_size] {
+    if is_filling(block, values) {
+      values[unserved] >= least and values[unserved].bit_width() >= least.bit_width()
+    }
+  }
+}
+
+// `starts` is the fewest runs of the first `count` columns, which are all that are narrower than
+// the plan.
+proof fn narrower_values_fail(block: Block, count: Int, plan: Plan, starts: Entries?) {
+  require 0 <= count <= block.columns.size
+  require count == block.columns.size or block.columns[count].value.bit_width() >= plan.width
+
+  spec narrower = block.columns[..count]
+
+  require if starts is some(more) {
+    has_bit(more, 0)
+      and runs.are_needed(block.irrelevant, narrower, more)
+      and more.count_ones() > plan.starts.count_ones()
+  } else {
+    not is_fillable(block.irrelevant, narrower)
+  }
+
+  claim is_narrowest(block, plan.starts.count_ones(), plan.width)
+
+  prove every at in count..block.columns.size { block.columns[at].value.bit_width() >= plan.width }
+  prove every values: [u32; block_size] {
+    if is_filling(block, values) and are_within(values, plan.width - 1) {
+      runs.count_runs(values) > plan.starts.count_ones()
+    }
+  } by {
+    prove runs.is_filling(block.irrelevant, narrower, values)
+    prove is_fillable(block.irrelevant, narrower) by {
+      filling_fills(block.irrelevant, narrower, values)
+    }
+
+    if starts is some(more) {
+      runs.nothing_has_fewer_runs(block.irrelevant, narrower, more, values)
+    }
+  }
+}
+
+proof fn filling_fills(irrelevant: Entries, columns: [Column], values: [u32]) {
+  require runs.is_filling(irrelevant, columns, values)
+  claim is_fillable(irrelevant, columns)
+
+  prove every position in 0..block_size {
+    has_bit(irrelevant, position) or any column in columns { has_bit(column.entries, position) }
+  } by {
+    prove has_bit(irrelevant, position) or is_listed(columns, position, values[position])
+  }
+}
+
+proof fn smaller_plan_is_smallest(block: Block, plain: Plan, in_runs: Plan) {
+  require plain.starts == all_entries, is_narrowest(block, block_size, plain.width)
+  require in_runs.fits(block), has_fewest_runs(block, in_runs)
+  require is_narrowest(block, in_runs.starts.count_ones(), in_runs.width)
+  claim is_smallest(
+    block,
+    if plain.shape().bits() < in_runs.shape().bits() { plain } else { in_runs },
+  )
+
+  values_make_its_runs(block, in_runs)
+  prove every other: Shape {
+    if needs_runs(block, other.runs) { other.runs <= in_runs.shape().runs }
+  }
+
+  prove every values: [u32; block_size] {
+    every other: Shape {
+      if is_filling(block, values) and are_within(values, other.width) {
+        plain.width <= other.width
+          and (runs.count_runs(values) > in_runs.shape().runs or in_runs.width <= other.width)
+      }
+    }
+  }
+}
+
+// A plan's values are acceptable, and change only where its runs start.
+pub proof fn values_make_its_runs(block: Block, plan: Plan) {
+  require plan.fits(block)
+  claim is_filling(block, plan.values(block))
+  claim runs.count_runs(plan.values(block)) <= plan.starts.count_ones()
+
+  values_fit(block, plan)
+  runs.picked_values_keep_runs(block.irrelevant, block.columns, plan.starts, plan.values(block), 63)
+}
