@@ -86,6 +86,10 @@ pub fn run_values(irrelevant: Entries, columns: [Column], starts: Entries) -> Li
   proved require are_enough(irrelevant, columns, starts, 32)
   claim never panics
   claim result.size == starts.count_ones()
+  claim every value in result {
+    any position in 0..64 { value == picked_value(irrelevant, columns, starts, position) }
+  }
+
   claim every position in 0..64 {
     result[runs_through(starts, position) - 1]
       == picked_value(irrelevant, columns, starts, position)
@@ -95,6 +99,10 @@ pub fn run_values(irrelevant: Entries, columns: [Column], starts: Entries) -> Li
   values.reserve(starts.count_ones())
   while unfilled != 0 {
     invariant values.size == (starts & ~unfilled).count_ones()
+    invariant every value in values {
+      any position in 0..64 { value == picked_value(irrelevant, columns, starts, position) }
+    }
+
     invariant every position in 0..64 {
       if has_bit(before_first_gap(~unfilled), position) {
         1 <= runs_through(starts, position) <= values.size
@@ -108,6 +116,8 @@ pub fn run_values(irrelevant: Entries, columns: [Column], starts: Entries) -> Li
     proof one_run(starts, unfilled)
     prove has_value(irrelevant, columns, run_around(starts, unfilled.trailing_zeros()), 32)
     values.push(smallest_value(columns, run & ~irrelevant) else panic("a run has no value"))
+    prove values[values.size - 1]
+      == picked_value(irrelevant, columns, starts, unfilled.trailing_zeros())
     unfilled = later
   }
 

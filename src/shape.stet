@@ -7,13 +7,14 @@
 //   1 to 11 runs    listed: 6 bits for each
 //   12 to 63 runs   bitmap: a bit for each of entries 1 to 63
 //   64 runs         plain: nothing, since each entry has a value of its own
-part plan_proof
+part plan_proof, format_proof
 
-import cursor/low_bits
+import cursor/low_bits { number_at }
 
 import ./block {
   Block, Column, Draft, Entries, Position, all_entries, block_size, is_fillable, is_listed,
 }
+import ./fields { written }
 import ./runs
 
 const position_bits = 6
@@ -218,34 +219,64 @@ pub fn filling(block: Block, plan: Plan) -> Block {
 pub fn write(block: Block, plan: Plan, edit out: low_bits.Writer) {
   proved require plan.fits(block)
 
+  spec at = (old out).position()
+  claim is_written(written(out), at, block, plan)
+  claim fields.follows(out, old out) and out.position() == at + plan.shape().bits()
+
+  write_starts(plan, edit out)
+  spec with_starts = out
+  values = runs.run_values(block.irrelevant, block.columns, plan.starts)
+  proof values_fit(block, plan)
+  prove every value in values { value.bit_width() <= plan.width }
+  fields.put_all(edit out, values, plan.width)
+  proof copy_has_runs(written(out), 0, written(with_starts), 0, with_starts.position(), at, plan)
+  proof runs_and_values_are_written(written(out), at, block, plan, values)
+}
+
+inline fn write_starts(plan: Plan, edit out: low_bits.Writer) {
+  spec at = (old out).position()
+  claim has_runs(written(out), at, plan)
+  claim fields.follows(out, old out) and out.position() == at + plan.shape().start_bits()
+
   match plan.shape().layout() {
     :listed => {
       var unwritten = plan.starts - 1
+      proof nothing_is_listed(out)
       while unwritten != 0 {
-        out.put(unwritten.trailing_zeros(), position_bits)
+        invariant unwritten & ~plan.starts == 0 and has_bit(plan.starts & ~unwritten, 0)
+        invariant fields.follows(out, old out) and has_listed(out, at, plan.starts & ~unwritten)
+
+        spec before = out
+        fields.put(edit out, unwritten.trailing_zeros(), position_bits)
+        proof one_more_is_listed(out, before, at, plan.starts, unwritten)
         unwritten &= unwritten - 1
       }
     }
     :bitmap => {
-      out.put(Int(u32.wrap(plan.starts >> 1)), 32)
-      out.put(Int(plan.starts >> 33), 31)
+      fields.put(edit out, Int(u32.wrap(plan.starts >> 1)), 32)
+      spec half = out
+      fields.put(edit out, Int(plan.starts >> 33), 31)
+      proof fields.copy_has_number(written(out), 0, written(half), 0, half.position(), at, 32)
+      proof bitmap_has_runs(written(out), at, plan)
     }
-    :plain => {}
-  }
-
-  for value in runs.run_values(block.irrelevant, block.columns, plan.starts) {
-    out.put(value, plan.width)
+    :plain => {
+      proof plain_has_runs(written(out), at, plan)
+    }
   }
 }
 
 // Returns one entry's value, from the block that starts at bit `at`.
 pub inline fn read(bytes: [u8], at: Size, shape: Shape, position: Position) -> u32 {
+  claim result == value_at(bytes, at, shape, position)
+
+  proof if shape.layout() is :listed { word_has_list(bytes, at, shape.runs - 1, position) }
   run = match shape.layout() {
     :listed => count_listed(read_starts(bytes, at, shape), shape.runs - 1, position)
     :bitmap => (read_starts(bytes, at, shape) & low_mask(position)).count_ones()
     :plain => position
   }
 
+  prove run == run_at(bytes, at, shape, position)
   read_number(bytes, at + shape.start_bits() + run * shape.width, shape.width)
 }
 
@@ -258,11 +289,23 @@ pub fn are_sound(bytes: [u8], at: Size, shape: Shape, count: Size) -> Bool {
 }
 
 pub inline fn read_number(bytes: [u8], at: Size, width: Width) -> u32 {
+  claim result == number_at(bytes, at, width)
+
+  proof low_bits.buffer_has_number(low_bits.peek_at(bytes, at), bytes, at, 64 - (at & 7), width)
   u32.wrap(low_bits.peek_at(bytes, at) & low_mask(width))
 }
 
 // One peek gives only 57 bits for certain, so this takes two.
 inline fn read_starts(bytes: [u8], at: Size, shape: Shape) -> u64 {
+  claim result == low_bits.word_at(bytes, at) & low_bits.low_mask(shape.start_bits())
+
+  proof {
+    peek_has_word(bytes, at)
+    peek_has_word(bytes, at + 32)
+    low_bits.shift_advances_word(bytes, at, 32)
+    two_peeks_have_word(low_bits.word_at(bytes, at), low_bits.word_at(bytes, at + 32), at & 7)
+  }
+
   word = low_bits.peek_at(bytes, at) | (low_bits.peek_at(bytes, at + 32) <<% 32)
   word & low_mask(shape.start_bits())
 }
@@ -275,6 +318,7 @@ inline fn count_listed(list: u64, size: Int, position: Position) -> Int {
   proved require 0 <= size <= max_listed and list >> (size * position_bits) == 0
   claim never panics
   claim 0 <= result <= size
+  claim result == count_one_by_one(list, size, position) by bits
 
   ones: u64 = 0x001_001_001_001_001
   positions = u64(position + 64) * ones

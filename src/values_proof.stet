@@ -240,3 +240,16 @@ proof fn run_continues(starts: Entries, position: Position) {
     run_around(starts, position) == run_around(starts, position - 1)
   } by bits
 }
+
+pub proof fn is_a_run(starts: Entries, position: Position) {
+  require has_bit(starts, 0)
+  claim 1 <= runs_through(starts, position) <= starts.count_ones()
+}
+
+pub proof fn one_more_start(starts: Entries, start: Position, position: Position) {
+  require not has_bit(starts, start)
+
+  spec more = starts | (u64(1) << start)
+  claim more.count_ones() == starts.count_ones() + 1
+  claim runs_through(more, position) == runs_through(starts, position) + Int(start <= position)
+}
