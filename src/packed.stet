@@ -12,19 +12,15 @@
 // and each group are written lowest bit first, and padded to a whole byte.
 import crc
 import cursor
-import leb128
 import cursor/low_bits
 
 import ./block { Block, block_size }
+import ./header { Header, magic }
 import ./shape { Plan, Shape, Width }
 
-const magic = "HPK1"
 const checksum_size = 4
 
-// A stored block's number has to fit in the index's widest field.
-const max_stored = 1 << 32
-
-type StoredCount = Int where 0 <= it <= max_stored
+type StoredCount = Int where 0 <= it <= header.max_stored
 
 // `first` is the number of the group's first block, which starts at bit `at`.
 type Group { shape: Shape, block_bits: u16, first: StoredCount, count: StoredCount, at: Size }
@@ -87,21 +83,14 @@ pub fn Writer.add(edit self, block: Block, plan: Plan) {
 pub fn Writer.finish(take self, size: Size, index: [u32]) -> List<u8> {
   require index.size == size.ceil_div(block_size)
 
-  var header = copy magic.bytes, firsts = List<Int>(), stored_blocks = 0
-  leb128.put(edit header, u64(size))
-  leb128.put(edit header, u64(@groups.size))
-  for group_shape, group in @groups {
-    header.extend([u8(group_shape.runs), u8(group_shape.width)])
-    leb128.put(edit header, u64(group.count))
-    firsts.push(stored_blocks)
-    stored_blocks += group.count
-  }
+  var head = Header.new(size)
+  for group_shape, group in @groups { head.add(group_shape, group.count) }
 
-  width = index_width(stored_blocks)
-  var out = low_bits.Writer.append_to(header)
+  width = index_width(head.stored_blocks)
+  var out = low_bits.Writer.append_to(head.bytes())
   for number in index {
     place = @places[number]
-    out.put(firsts[place.group_id] + place.in_group, width)
+    out.put(head.groups[place.group_id].first + place.in_group, width)
   }
 
   var bytes = out.finish()
@@ -145,26 +134,24 @@ fn lay_out(take bytes: List<u8>, end: Size) -> Table {
   require end <= bytes.size
 
   var input = cursor.new(bytes[..end])
-  _ = input.bytes(magic.size)
-  size = input.varint_size()
-  var groups = List<Group>(), stored_blocks: StoredCount = 0
-  for _ in 0..input.varint_size() {
-    runs = shape.RunCount.of(input.u8()) else fail LoadError.malformed
-    width = Width.of(input.u8()) else fail LoadError.malformed
-    count = input.varint_size()
-    if count > max_stored - stored_blocks { fail LoadError.malformed }
-    group_shape = Shape { runs, width }
-    block_bits = u16(group_shape.bits())
-    groups.push(Group { shape: group_shape, block_bits, first: stored_blocks, count, at: 0 })
-    stored_blocks += count
-  }
-
+  head = header.read(edit input)
+  Header { size, stored_blocks, .. } = head
   index_at = 8 * input.position()
   _ = input.bytes((size.ceil_div(block_size) * index_width(stored_blocks)).ceil_div(8))
 
-  for edit group in groups {
-    group.at = 8 * input.position()
-    _ = input.bytes((group.count * group.block_bits).ceil_div(8))
+  var groups = List<Group>()
+  for group in head.groups {
+    block_bits = u16(group.shape.bits())
+    at = 8 * input.position()
+    groups.push(Group {
+      shape: group.shape,
+      block_bits,
+      first: group.first,
+      count: group.count,
+      at,
+    })
+
+    _ = input.bytes((group.count * block_bits).ceil_div(8))
   }
 
   if not input.is_at_end() or size > 0 and groups.is_empty() { fail LoadError.malformed }
