@@ -49,6 +49,18 @@ pub spec fn is_written(bytes: [u8], at: Int, block: Block, plan: Plan) -> Bool {
   }
 }
 
+// Whether the block at bit `at` has a value for each run that it marks.
+pub spec fn is_sound(bytes: [u8], at: Int, shape: Shape) -> Bool {
+  shape.layout() is not :bitmap or bitmap_at(bytes, at).count_ones() == shape.runs - 1
+}
+
+pub proof fn written_is_sound(bytes: [u8], at: Int, block: Block, plan: Plan) {
+  require is_written(bytes, at, block, plan)
+  claim is_sound(bytes, at, plan.shape())
+
+  prove run_at(bytes, at, plan.shape(), 63) == plan.starts.count_ones() - 1
+}
+
 // ## Copying a block
 
 pub proof fn copy_is_written(

@@ -3,6 +3,7 @@
 import cursor
 import leb128
 
+import ./block { block_size }
 import ./shape { RunCount, Shape, Width }
 
 pub const magic = "HPK1"
@@ -42,6 +43,26 @@ pub fn Header.add(edit self, shape: Shape, count: StoredCount) {
 
   @groups.push(Group { shape, first: @stored_blocks, count })
   @stored_blocks += count
+}
+
+pub fn Header.index_width(self) -> Width { u32(max(@stored_blocks - 1, 0)).bit_width() }
+
+// The byte at which a group's blocks start. After the last group, that's where the checksum is.
+pub spec fn Header.start(self, group: Int) -> Int {
+  require 0 <= group <= @groups.size
+  decreases group
+  claim result >= @encoding().size
+
+  if group == 0 {
+    return @encoding().size + (@size.ceil_div(block_size) * @index_width()).ceil_div(8)
+  }
+
+  @start(group - 1) + (@groups[group - 1].count * @groups[group - 1].shape.bits()).ceil_div(8)
+}
+
+pub proof fn starts_rise(head: Header, earlier: Int, later: Int) {
+  require 0 <= earlier <= later <= head.groups.size
+  claim head.start(earlier) <= head.start(later)
 }
 
 spec fn group_bytes(group: Group) -> List<u8> {

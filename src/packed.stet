@@ -10,13 +10,16 @@
 //
 // Varints are LEB128. The index's numbers are just wide enough for the last stored block. The index
 // and each group are written lowest bit first, and padded to a whole byte.
+part packed_proof
+
 import crc
 import cursor
-import cursor/low_bits
+import cursor/low_bits { number_at }
 
 import ./block { Block, block_size }
 import ./header { Header, magic }
 import ./shape { Plan, Shape, Width }
+import ./stored { Stored }
 
 const checksum_size = 4
 
@@ -39,15 +42,28 @@ pub type Table {
   // Any number in the index leads to a group, and every part starts inside the bytes.
   claim @size == 0 or @groups.size > 0 and @groups[0].first == 0
   claim @index_at <= 8 * @bytes.size and every group in @groups { group.at <= 8 * @bytes.size }
+  claim every i, group in @groups {
+    group.block_bits == group.shape.bits()
+      and every j in i + 1..@groups.size { group.first + group.count <= @groups[j].first }
+  }
 
 // Returns one of the entry's acceptable values, or none if the table has no such entry.
 pub fn Table.get(self, entry: Int) -> u32? {
   claim never panics
   claim (result is not none) == (0 <= entry < @size)
+  claim every stored: Stored {
+    if 0 <= entry < @size and leads_to(self, entry / block_size, stored) {
+      result == stored.plan.value(stored.block, entry % block_size)
+    }
+  }
 
   if not (0 <= entry < @size) { return none }
   number = @stored_number(entry / block_size)
   group = @groups[@groups.partition_point(group => group.first <= number) - 1]
+  prove every other in @groups {
+    if other.has(number) { other == group }
+  }
+
   at = group.at + (number - group.first) * group.block_bits
   shape.read(@bytes, at, group.shape, entry % block_size)
 }
@@ -55,8 +71,6 @@ pub fn Table.get(self, entry: Int) -> u32? {
 inline fn Table.stored_number(self, block: Size) -> Int {
   shape.read_number(@bytes, @index_at + block * @index_width, @index_width)
 }
-
-fn index_width(stored_blocks: StoredCount) -> Width { u32(max(stored_blocks - 1, 0)).bit_width() }
 
 // Collects stored blocks, which are numbered from 0 in the order that they're added.
 pub type Writer { groups: Map<Shape, GroupWriter> = Map(), places: List<Place> = [] }
@@ -86,7 +100,7 @@ pub fn Writer.finish(take self, size: Size, index: [u32]) -> List<u8> {
   var head = Header.new(size)
   for group_shape, group in @groups { head.add(group_shape, group.count) }
 
-  width = index_width(head.stored_blocks)
+  width = head.index_width()
   var out = low_bits.Writer.append_to(head.bytes())
   for number in index {
     place = @places[number]
@@ -119,6 +133,10 @@ LoadError is Shown {
 // nothing.
 pub fn Table.from_bytes(take bytes: List<u8>) -> Table fails LoadError {
   claim never panics
+  claim if succeeds { result.bytes == old bytes and is_sealed(old bytes) }
+  claim every head: Header {
+    if is_table(old bytes, head) { succeeds and result.is_laid_out(head) }
+  }
 
   if not bytes.starts_with(magic) { fail :not_a_table }
   end = bytes.size - checksum_size
@@ -132,15 +150,33 @@ pub fn Table.from_bytes(take bytes: List<u8>) -> Table fails LoadError {
 // Reads the header, and works out where each part is. They have to stop just at byte `end`.
 fn lay_out(take bytes: List<u8>, end: Size) -> Table {
   require end <= bytes.size
+  claim if succeeds { result.bytes == old bytes }
+  claim every head: Header {
+    if has_parts((old bytes)[..end], head) { succeeds and result.is_laid_out(head) }
+  }
 
   var input = cursor.new(bytes[..end])
-  head = header.read(edit input)
-  Header { size, stored_blocks, .. } = head
+  found = header.read(edit input)
+  Header { size, stored_blocks, .. } = found
+  index_width = found.index_width()
   index_at = 8 * input.position()
-  _ = input.bytes((size.ceil_div(block_size) * index_width(stored_blocks)).ceil_div(8))
+  proof header.starts_rise(found, 0, found.groups.size)
+  _ = input.bytes((size.ceil_div(block_size) * index_width).ceil_div(8))
 
   var groups = List<Group>()
-  for group in head.groups {
+  for i, group in found.groups {
+    invariant groups.size == i and every j, done in groups {
+      done.at <= 8 * end and done.block_bits == done.shape.bits() and done.is_for(found.groups[j])
+    }
+
+    invariant if has_parts(bytes[..end], found) {
+      input.position() == found.start(i)
+        and every j, done in groups { done.at == 8 * found.start(j) }
+    }
+
+    invariant input.position() + input.remaining() == end
+
+    proof header.starts_rise(found, i + 1, found.groups.size)
     block_bits = u16(group.shape.bits())
     at = 8 * input.position()
     groups.push(Group {
@@ -155,15 +191,40 @@ fn lay_out(take bytes: List<u8>, end: Size) -> Table {
   }
 
   if not input.is_at_end() or size > 0 and groups.is_empty() { fail LoadError.malformed }
-  Table { size, bytes, stored_blocks, index_at, index_width: index_width(stored_blocks), groups }
+  Table { size, bytes, stored_blocks, index_at, index_width, groups }
 }
 
 fn Table.has_sound_index(self) -> Bool {
+  claim every head: Header {
+    if @is_laid_out(head) and index_is_sound(@bytes, head) { result }
+  }
+
   // An index of no width takes no bytes however long it is, so it mustn't be read through.
+  prove every head: Header {
+    if @is_laid_out(head) and index_is_sound(@bytes, head) and @size > 0 {
+      number_for(@bytes, head, 0) < @stored_blocks
+    }
+  }
+
   if @index_width == 0 { return @size == 0 or @stored_blocks == 1 }
-  every block in 0..@size.ceil_div(block_size) { @stored_number(block) < @stored_blocks }
+  for block in 0..@size.ceil_div(block_size) {
+    prove every head: Header {
+      if @is_laid_out(head) {
+        number_for(@bytes, head, block)
+          == number_at(@bytes, @index_at + block * @index_width, @index_width)
+      }
+    }
+
+    if @stored_number(block) >= @stored_blocks { return false }
+  }
+
+  true
 }
 
 fn Table.has_sound_blocks(self) -> Bool {
+  claim every head: Header {
+    if @is_laid_out(head) and blocks_are_sound(@bytes, head) { result }
+  }
+
   @groups.all(group => shape.are_sound(@bytes, group.at, group.shape, group.count))
 }

@@ -283,9 +283,19 @@ pub inline fn read(bytes: [u8], at: Size, shape: Shape, position: Position) -> u
 // Whether `read` would stay inside each of a series of blocks. Only a bitmap could take it outside,
 // by marking more runs than the block has values for.
 pub fn are_sound(bytes: [u8], at: Size, shape: Shape, count: Size) -> Bool {
-  shape.layout() is not :bitmap or every block in 0..count {
-    read_starts(bytes, at + block * shape.bits(), shape).count_ones() == shape.runs - 1
+  claim result == every block in 0..count { is_sound(bytes, at + block * shape.bits(), shape) }
+
+  if shape.layout() is not :bitmap { return true }
+  for block in 0..count {
+    invariant every done in 0..block { is_sound(bytes, at + done * shape.bits(), shape) }
+
+    if read_starts(bytes, at + block * shape.bits(), shape).count_ones() != shape.runs - 1 {
+      prove not is_sound(bytes, at + block * shape.bits(), shape)
+      return false
+    }
   }
+
+  true
 }
 
 pub inline fn read_number(bytes: [u8], at: Size, width: Width) -> u32 {
