@@ -10,6 +10,7 @@ pub inline fn put(edit out: Writer, number: Int, width: Int) {
   proved require 0 <= width <= 32 and 0 <= number < pow2(width)
   claim out.position() == (old out).position() + width and follows(out, old out)
   claim number_at(written(out), (old out).position(), width) == number
+  claim out.out.starts_with(old out.out)
 
   spec before = out
   out.put(number, width)
@@ -41,6 +42,16 @@ pub inline fn put_all(edit out: Writer, numbers: [u32], width: Int) {
     put(edit out, number, width)
     proof one_more(out, before, at, width, numbers, done)
   }
+}
+
+// Returns what has been written, padded to a whole byte.
+pub fn finish(take out: Writer) -> List<u8> {
+  claim result.starts_with(old out.out) and result.size == (old out).position().ceil_div(8)
+  claim is_copy(result, 0, written(old out), 0, (old out).position())
+
+  proof has_written_bits(out)
+  out.align()
+  out.finish()
 }
 
 // A writer's bytes, followed by the bits that are waiting in it.
@@ -92,6 +103,29 @@ proof fn has_written_bit(out: Writer, i: Int) {
 proof fn has_bit_of_byte(word: u64, k: Int) {
   require 0 <= k < 64
   claim Int(u8.wrap(word >> (8 * (k / 8))) >> (k % 8)) % 2 == Int(has_bit(word, k)) by bits
+}
+
+pub proof fn has_part(bytes: [u8], at: Int, part: [u8]) {
+  require appears_at(bytes, part, at)
+  claim is_copy(bytes, 8 * at, part, 0, 8 * part.size)
+
+  prove every i in 0..8 * part.size { bit_at(bytes, 8 * at + i) == bit_at(part, i) } by {
+    prove (8 * at + i) / 8 == at + i / 8 and (8 * at + i) % 8 == i % 8
+  }
+}
+
+pub proof fn copy_of_copy(
+  outer: [u8],
+  to: Int,
+  inner: [u8],
+  inner_size: Int,
+  at: Int,
+  original: [u8],
+  size: Int,
+) {
+  require is_copy(outer, to, inner, 0, inner_size), is_copy(inner, at, original, 0, size)
+  require 0 <= at, at + size <= inner_size
+  claim is_copy(outer, to + at, original, 0, size)
 }
 
 pub proof fn copy_has_number(

@@ -49,16 +49,21 @@ pub spec fn is_written(bytes: [u8], at: Int, block: Block, plan: Plan) -> Bool {
   }
 }
 
-// Whether the block at bit `at` has a value for each run that it marks.
-pub spec fn is_sound(bytes: [u8], at: Int, shape: Shape) -> Bool {
-  shape.layout() is not :bitmap or bitmap_at(bytes, at).count_ones() == shape.runs - 1
+// Whether a block, of the series that starts at bit `at`, has a value for each run that it marks.
+pub spec fn is_sound(bytes: [u8], at: Int, shape: Shape, block: Int) -> Bool {
+  opaque
+  shape.layout() is not :bitmap
+    or bitmap_at(bytes, at + block * shape.bits()).count_ones() == shape.runs - 1
 }
 
-pub proof fn written_is_sound(bytes: [u8], at: Int, block: Block, plan: Plan) {
-  require is_written(bytes, at, block, plan)
-  claim is_sound(bytes, at, plan.shape())
+pub proof fn written_is_sound(bytes: [u8], at: Int, count: Int, block: Block, plan: Plan) {
+  spec start = at + count * plan.shape().bits()
 
-  prove run_at(bytes, at, plan.shape(), 63) == plan.starts.count_ones() - 1
+  require is_written(bytes, start, block, plan)
+
+  claim is_sound(bytes, at, plan.shape(), count)
+
+  prove run_at(bytes, start, plan.shape(), 63) == plan.starts.count_ones() - 1
 }
 
 // ## Copying a block

@@ -10,15 +10,16 @@
 //
 // Varints are LEB128. The index's numbers are just wide enough for the last stored block. The index
 // and each group are written lowest bit first, and padded to a whole byte.
-part packed_proof
+part writer, packed_proof
 
 import crc
 import cursor
 import cursor/low_bits { number_at }
 
-import ./block { Block, block_size }
+import ./block { block_size }
+import ./fields { written }
 import ./header { Header, magic }
-import ./shape { Plan, Shape, Width }
+import ./shape { Shape, Width }
 import ./stored { Stored }
 
 const checksum_size = 4
@@ -70,51 +71,6 @@ pub fn Table.get(self, entry: Int) -> u32? {
 
 inline fn Table.stored_number(self, block: Size) -> Int {
   shape.read_number(@bytes, @index_at + block * @index_width, @index_width)
-}
-
-// Collects stored blocks, which are numbered from 0 in the order that they're added.
-pub type Writer { groups: Map<Shape, GroupWriter> = Map(), places: List<Place> = [] }
-
-type GroupWriter { id: u16, count: StoredCount = 0, bits: low_bits.Writer }
-type Place { group_id: u16, in_group: u32 }
-
-pub fn Writer.new() -> Writer { Writer {} }
-
-pub fn Writer.add(edit self, block: Block, plan: Plan) {
-  proved require plan.fits(block)
-
-  next_id = u16(@groups.size)
-  edit group = @groups.get_or_insert_by(plan.shape(), () => {
-    GroupWriter { id: next_id, bits: low_bits.Writer.new() }
-  })
-
-  @places.push(Place { group_id: group.id, in_group: u32(group.count) })
-  group.count += 1
-  shape.write(block, plan, edit group.bits)
-}
-
-// Returns the table's bytes. `index` has a stored block's number for each 64 entries.
-pub fn Writer.finish(take self, size: Size, index: [u32]) -> List<u8> {
-  require index.size == size.ceil_div(block_size)
-
-  var head = Header.new(size)
-  for group_shape, group in @groups { head.add(group_shape, group.count) }
-
-  width = head.index_width()
-  var out = low_bits.Writer.append_to(head.bytes())
-  for number in index {
-    place = @places[number]
-    out.put(head.groups[place.group_id].first + place.in_group, width)
-  }
-
-  var bytes = out.finish()
-  for _, edit group in @groups {
-    group.bits.align()
-    bytes.extend(group.bits.bytes())
-  }
-
-  bytes.put_le32(crc.crc32(0, bytes))
-  bytes
 }
 
 pub type LoadError = not_a_table | bad_checksum | malformed

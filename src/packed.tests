@@ -1,8 +1,9 @@
+import ./block { Block }
 import ./plain { Sample, block_of, is_acceptable, parse_block }
 
 fn write_table(blocks: [Block], size: Size, index: [u32]) -> List<u8> {
   var writer = Writer.new()
-  for block in blocks { writer.add(block, shape.best_plan(block)) }
+  for block in blocks { writer.add(Stored.new(block)) }
   writer.finish(size, index)
 }
 

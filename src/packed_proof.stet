@@ -41,9 +41,7 @@ spec fn index_is_sound(bytes: [u8], head: Header) -> Bool {
 
 spec fn blocks_are_sound(bytes: [u8], head: Header) -> Bool {
   every i, group in head.groups {
-    every block in 0..group.count {
-      shape.is_sound(bytes, 8 * head.start(i) + block * group.shape.bits(), group.shape)
-    }
+    every block in 0..group.count { shape.is_sound(bytes, 8 * head.start(i), group.shape, block) }
   }
 }
 
@@ -78,4 +76,251 @@ pub spec fn leads_to(loaded: Table, block: Int, stored: Stored) -> Bool {
       and group.shape == stored.plan.shape()
       and shape.is_written(loaded.bytes, at, stored.block, stored.plan)
   }
+}
+
+// Whether a table has `size` entries, and leads each of its blocks to the one of `stored` that
+// `index` gives.
+pub spec fn has_blocks(loaded: Table, size: Int, index: [u32], stored: [Stored]) -> Bool {
+  loaded.size == size and every block, number in index {
+    number < stored.size and leads_to(loaded, block, stored[number])
+  }
+}
+
+// ## Writing
+
+// Whether these blocks, which have one shape, come one after another from bit `at` on.
+spec fn are_written(bytes: [u8], at: Int, group_shape: Shape, members: [Stored]) -> Bool {
+  every i, stored in members {
+    stored.plan.shape() == group_shape
+      and shape.is_written(bytes, at + i * group_shape.bits(), stored.block, stored.plan)
+  }
+}
+
+proof fn copies_are_written(
+  duplicate: [u8],
+  to: Int,
+  original: [u8],
+  group_shape: Shape,
+  members: [Stored],
+) {
+  spec size = members.size * group_shape.bits()
+
+  require fields.is_copy(duplicate, to, original, 0, size),
+    are_written(original, 0, group_shape, members)
+
+  claim are_written(duplicate, to, group_shape, members)
+
+  prove every i, stored in members {
+    shape.is_written(duplicate, to + i * group_shape.bits(), stored.block, stored.plan)
+  } by {
+    prove 0 <= i * group_shape.bits() and (i + 1) * group_shape.bits() <= size
+    shape.copy_is_written(
+      duplicate,
+      to,
+      original,
+      0,
+      size,
+      i * group_shape.bits(),
+      stored.block,
+      stored.plan,
+    )
+  }
+}
+
+spec fn describes(head: Header, groups: [GroupWriter]) -> Bool {
+  head.groups.size == groups.size and every i, group in groups {
+    head.groups[i].shape == group.shape and head.groups[i].count == group.count
+  }
+}
+
+// The saved index numbers the blocks by group, and not in the order that they were added.
+spec fn renumbered(head: Header, places: [Place], index: [u32]) -> [u32] {
+  index.map(number => saved_number_of(head, places, number))
+}
+
+spec fn saved_number_of(head: Header, places: [Place], number: u32) -> u32 {
+  place = places.get(number) else return 0
+  group = head.groups.get(place.group_id) else return 0
+  u32.wrap(group.first + place.in_group)
+}
+
+proof fn fits_index(head: Header, number: Int) {
+  require 0 <= number < head.stored_blocks
+  claim number < pow2(head.index_width())
+
+  fields.fits_width(u32(head.stored_blocks - 1), head.index_width())
+}
+
+// Whether the bytes have the bits of these groups, each where the header puts it.
+spec fn has_groups(bytes: [u8], head: Header, groups: [GroupWriter]) -> Bool {
+  opaque
+  groups.size <= head.groups.size and every i, group in groups {
+    8 * head.start(i) + group.bits.position() <= 8 * bytes.size
+      and fields.is_copy(bytes, 8 * head.start(i), written(group.bits), 0, group.bits.position())
+  }
+}
+
+proof fn groups_stay(longer: [u8], bytes: [u8], head: Header, groups: [GroupWriter]) {
+  require bytes.is_prefix_of(longer), has_groups(bytes, head, groups)
+  claim has_groups(longer, head, groups)
+
+  fields.has_part(longer, 0, bytes)
+  prove every i, group in groups {
+    fields.is_copy(longer, 8 * head.start(i), written(group.bits), 0, group.bits.position())
+  } by {
+    fields.copy_of_copy(
+      longer,
+      0,
+      bytes,
+      8 * bytes.size,
+      8 * head.start(i),
+      written(group.bits),
+      group.bits.position(),
+    )
+  }
+}
+
+proof fn one_more_group(bytes: [u8], blocks: [u8], head: Header, groups: [GroupWriter], done: Int) {
+  require 0 <= done < groups.size, describes(head, groups)
+  require has_groups(bytes, head, groups[..done]), bytes.size == head.start(done)
+
+  spec bits = groups[done].bits
+
+  require blocks.size == bits.position().ceil_div(8),
+    fields.is_copy(blocks, 0, written(bits), 0, bits.position())
+
+  claim has_groups(bytes + blocks, head, groups[..done + 1])
+  claim bytes.size + blocks.size == head.start(done + 1)
+
+  groups_stay(bytes + blocks, bytes, head, groups[..done])
+  fields.has_part(bytes + blocks, bytes.size, blocks)
+  fields.copy_of_copy(
+    bytes + blocks,
+    8 * bytes.size,
+    blocks,
+    8 * blocks.size,
+    0,
+    written(bits),
+    bits.position(),
+  )
+}
+
+// The bytes are made in three stages: `start` has the header and the index, `body` has the groups
+// too, and then the checksum is added.
+proof fn is_saved(
+  bytes: [u8],
+  body: [u8],
+  start: [u8],
+  head: Header,
+  writer: Writer,
+  index: [u32],
+) {
+  spec numbers = renumbered(head, writer.places, index)
+
+  require describes(head, writer.groups), index.size == head.size.ceil_div(block_size)
+  require every number in index { number < writer.added.size }
+  require start.starts_with(head.encoding()), start.size == head.start(0)
+  require fields.are_at(start, 8 * head.encoding().size, head.index_width(), numbers)
+  require start.is_prefix_of(body),
+    body.size == head.start(head.groups.size),
+    has_groups(body, head, writer.groups)
+  require bytes.size == body.size + checksum_size, body.is_prefix_of(bytes), is_sealed(bytes)
+
+  claim is_table(bytes, head)
+  claim every loaded: Table {
+    if loaded.bytes == bytes and loaded.is_laid_out(head) {
+      has_blocks(loaded, head.size, index, writer.added)
+    }
+  } by {
+    prove every block, number in index { leads_to(loaded, block, writer.added[number]) } by {
+      place = writer.places[number]
+      prove is_at(writer.groups, place, writer.added[number])
+      leads_to_member(
+        loaded,
+        head,
+        block,
+        place.group_id,
+        writer.groups[place.group_id].members,
+        place.in_group,
+      )
+    }
+  }
+
+  fields.has_part(bytes, 0, start)
+  fields.copy_has_numbers(
+    bytes,
+    0,
+    start,
+    0,
+    8 * start.size,
+    8 * head.encoding().size,
+    head.index_width(),
+    numbers,
+  )
+  prove every block, number in index {
+    place = writer.places[number]
+    is_at(writer.groups, place, writer.added[number])
+      and number_for(bytes, head, block) == head.groups[place.group_id].first + place.in_group
+  } by {
+    prove number_for(bytes, head, block) == numbers[block]
+  }
+
+  prove index_is_sound(bytes, head) by {
+    prove every block in 0..index.size { number_for(bytes, head, block) < head.stored_blocks } by {
+      prove index[block] < writer.added.size
+    }
+  }
+
+  prove head.size == 0 or index[0] < writer.added.size
+  prove has_parts(bytes[..bytes.size - checksum_size], head)
+  groups_stay(bytes, body, head, writer.groups)
+  prove every i, group in writer.groups {
+    are_written(bytes, 8 * head.start(i), group.shape, group.members)
+  } by {
+    copies_are_written(bytes, 8 * head.start(i), written(group.bits), group.shape, group.members)
+  }
+
+  prove every i, group in head.groups {
+    every block in 0..group.count { shape.is_sound(bytes, 8 * head.start(i), group.shape, block) }
+  } by {
+    members_are_sound(bytes, 8 * head.start(i), group.shape, writer.groups[i].members)
+  }
+}
+
+proof fn members_are_sound(bytes: [u8], at: Int, group_shape: Shape, members: [Stored]) {
+  require are_written(bytes, at, group_shape, members)
+  claim every i in 0..members.size { shape.is_sound(bytes, at, group_shape, i) } by {
+    shape.written_is_sound(bytes, at, i, members[i].block, members[i].plan)
+  }
+}
+
+proof fn leads_to_member(
+  loaded: Table,
+  head: Header,
+  block: Int,
+  group_id: Int,
+  members: [Stored],
+  in_group: Int,
+) {
+  require loaded.is_laid_out(head), 0 <= group_id < head.groups.size
+
+  spec group = head.groups[group_id]
+
+  require 0 <= in_group < members.size, members.size == group.count
+  require are_written(loaded.bytes, 8 * head.start(group_id), group.shape, members)
+  require number_for(loaded.bytes, head, block) == group.first + in_group
+
+  claim leads_to(loaded, block, members[in_group])
+
+  found = loaded.groups[group_id]
+  number = number_at(loaded.bytes, loaded.index_at + block * loaded.index_width, loaded.index_width)
+  stored = members[in_group]
+  prove number - found.first == in_group and found.block_bits == group.shape.bits()
+  prove found.has(number) and found.shape == stored.plan.shape()
+  prove shape.is_written(
+    loaded.bytes,
+    found.at + (number - found.first) * found.block_bits,
+    stored.block,
+    stored.plan,
+  )
 }

@@ -135,5 +135,5 @@ fn Shelf.narrow(edit self, slot: Slot, take narrowed: Stored) {
 }
 
 pub fn Shelf.write(self, edit writer: packed.Writer) {
-  for each in @blocks { writer.add(each.block, each.plan) }
+  for each in @blocks { writer.add(each) }
 }

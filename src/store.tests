@@ -1,5 +1,5 @@
 import ./plain { Entry, SparseSample, block_of }
-import ./shape
+import ./stored { Stored }
 
 type Few = Int where 1 <= it <= 5
 type Patience = Int where 0 <= it <= 20
@@ -19,9 +19,7 @@ test "the pipeline gives the plain version's table, whatever its batches" (
   entries = sample.entries(20 * 64)
   expected = plain.share(entries, shelf_capacity, patience)
   var writer = packed.Writer.new()
-  for block in expected.stored.map(host => block_of(host.users)) {
-    writer.add(block, shape.best_plan(block))
-  }
+  for block in expected.stored.map(host => block_of(host.users)) { writer.add(Stored.new(block)) }
 
   expect pack(entries, none, patience, Tuning { batch_size, shelf_capacity })
     == writer.finish(entries.size, expected.index.map(number => u32(number)))

@@ -1,0 +1,143 @@
+// Writes a table, in the format that's described in packed.stet.
+part of packed
+
+// Collects stored blocks, which are numbered from 0 in the order that they're added.
+pub type Writer {
+  groups: List<GroupWriter> = [],
+  group_ids: Map<Shape, u16> = Map(),
+  places: List<Place> = [],
+  pub readonly added: ProofOnly<List<Stored>> = proof_only([]),
+}
+  claim every group_shape, id in @group_ids {
+    id < @groups.size and @groups[id].shape == group_shape
+  }
+  claim @places.size == @added.size
+    and every number, place in @places { is_at(@groups, place, @added[number]) }
+
+type Place { group_id: u16, in_group: u32 }
+
+spec fn is_at(groups: [GroupWriter], place: Place, stored: Stored) -> Bool {
+  place.group_id < groups.size
+    and place.in_group < groups[place.group_id].members.size
+    and groups[place.group_id].members[place.in_group] == stored
+}
+
+type GroupWriter {
+  shape: Shape,
+  count: StoredCount = 0,
+  bits: low_bits.Writer,
+  members: ProofOnly<List<Stored>> = proof_only([]),
+}
+  claim @count == @members.size and @bits.position() == @count * @shape.bits()
+  claim are_written(written(@bits), 0, @shape, @members)
+
+pub fn Writer.new() -> Writer {
+  claim result.added == []
+
+  Writer {}
+}
+
+pub fn Writer.add(edit self, stored: Stored) {
+  claim @added == old @added + [stored]
+
+  group_shape = stored.plan.shape()
+  group_id = @group_ids.get_or_insert(group_shape, u16(@groups.size))
+  if group_id == @groups.size { @groups.push(GroupWriter.new(group_shape)) }
+  @places.push(Place { group_id, in_group: u32(@groups[group_id].count) })
+  @groups[group_id].add(stored)
+  @added = proof_only(@added + [stored])
+}
+
+fn GroupWriter.new(group_shape: Shape) -> GroupWriter {
+  claim result.shape == group_shape and result.members == []
+
+  GroupWriter { shape: group_shape, bits: low_bits.Writer.new() }
+}
+
+fn GroupWriter.add(edit self, stored: Stored) {
+  proved require stored.plan.shape() == @shape
+  claim @shape == old @shape and @members == old @members + [stored]
+
+  shape.write(stored.block, stored.plan, edit @bits)
+  proof copies_are_written(written(@bits), 0, written(old @bits), @shape, @members)
+  @count += 1
+  @members = proof_only(@members + [stored])
+}
+
+// Returns the table's bytes. `index` has a stored block's number for each 64 entries.
+pub fn Writer.finish(take self, size: Size, index: [u32]) -> List<u8> {
+  require index.size == size.ceil_div(block_size)
+
+  // The bytes load, and the table leads each of its blocks to the stored one that `index` gave it.
+  claim has_blocks(Table.from_bytes(result), size, index, old @added)
+
+  spec writer = self
+  head = @header(size)
+  var bytes = @header_and_index(head, index)
+  spec start = bytes
+  append_groups(edit bytes, take @groups, proof_only(head))
+  spec body = bytes
+  bytes.put_le32(crc.crc32(0, bytes))
+  proof is_saved(bytes, body, start, head, writer, index)
+  bytes
+}
+
+fn Writer.header(self, size: Size) -> Header {
+  claim result.size == size and describes(result, @groups)
+
+  var head = Header.new(size)
+  for i, group in @groups {
+    invariant head.size == size and describes(head, @groups[..i])
+
+    head.add(group.shape, group.count)
+  }
+
+  head
+}
+
+fn Writer.header_and_index(self, head: Header, index: [u32]) -> List<u8> {
+  proved require describes(head, @groups) and index.size == head.size.ceil_div(block_size)
+
+  spec at = 8 * head.encoding().size
+  spec numbers = renumbered(head, @places, index)
+  claim result.starts_with(head.encoding()) and result.size == head.start(0)
+  claim every number in index { number < @added.size }
+  claim fields.are_at(result, at, head.index_width(), numbers)
+
+  width = head.index_width()
+  var out = low_bits.Writer.append_to(head.bytes())
+  for done, number in index {
+    invariant out.out.starts_with(head.encoding()) and out.position() == at + done * width
+    invariant every earlier in index[..done] { earlier < @added.size }
+    invariant fields.are_at(written(out), at, width, numbers[..done])
+
+    place = @places[number]
+    saved_number = head.groups[place.group_id].first + place.in_group
+    prove saved_number < head.stored_blocks and numbers[done] == saved_number
+    proof fits_index(head, saved_number)
+    spec before = out
+    fields.put(edit out, saved_number, width)
+    proof fields.one_more(out, before, at, width, numbers, done)
+  }
+
+  spec whole = out
+  bytes = fields.finish(out)
+  proof fields.copy_has_numbers(bytes, 0, written(whole), 0, whole.position(), at, width, numbers)
+  bytes
+}
+
+fn append_groups(edit bytes: List<u8>, take groups: List<GroupWriter>, head: ProofOnly<Header>) {
+  proved require describes(head, groups) and bytes.size == head.start(0)
+  claim bytes.starts_with(old bytes) and bytes.size == head.start(head.groups.size)
+  claim has_groups(bytes, head, old groups)
+
+  for i, group in take groups {
+    invariant bytes.starts_with(old bytes) and bytes.size == head.start(i)
+    invariant has_groups(bytes, head, (old groups)[..i])
+
+    spec before = bytes
+    blocks = fields.finish(group.bits)
+    bytes.extend(blocks)
+    proof one_more_group(before, blocks, head, old groups, i)
+  }
+}
