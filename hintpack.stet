@@ -28,6 +28,7 @@ pub type Packer {
   draft: Draft,
   store: Store,
 }
+  claim @store.is_valid()
 
 // By default each block is compared with every stored one, so if few can be shared, the time grows
 // with the square of the table's size. With a `window`, only about that many of the newest stored

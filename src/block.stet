@@ -38,6 +38,7 @@ pub spec fn is_listed(columns: [Column], position: Int, value: u32) -> Bool {
 
 // Whether every answer that this block allows is one that the other allows too.
 pub spec fn Block.is_within(self, other: Block) -> Bool {
+  opaque
   every position in 0..block_size {
     every value: u32 {
       if @accepts(position, value) { other.accepts(position, value) }

@@ -12,9 +12,11 @@ import ./stored { Stored }
 //
 // In a sparse table, most blocks can be compatible and yet too costly to share, which only planning
 // each pair would show. So `patience` is how many more of those it will try.
-pub type Newcomer { alone: Stored, query: Query, patience: Size }
+pub type Newcomer { pub readonly alone: Stored, query: Query, patience: Size }
 
 pub fn Newcomer.new(take block: Block, patience: Size) -> Newcomer {
+  claim result.alone.block == old block
+
   Newcomer { query: Query.new(block), alone: Stored.new(block), patience }
 }
 
@@ -28,14 +30,17 @@ pub type Capacity = Int where 1 <= it <= sieve.capacity
 
 // A block's filling is the values that it would be written with now.
 pub type Shelf {
-  capacity: Capacity,
-  blocks: List<Stored> = [],
+  pub readonly capacity: Capacity,
+  pub readonly blocks: List<Stored> = [],
   block_sieve: Sieve,
   fillings: List<Block> = [],
   filling_sieve: Sieve,
 }
+  claim @blocks.size <= @capacity
 
 pub fn Shelf.new(capacity: Capacity) -> Shelf {
+  claim result.capacity == capacity and result.blocks == []
+
   Shelf { capacity, block_sieve: Sieve.new(), filling_sieve: Sieve.new() }
 }
 
@@ -63,6 +68,7 @@ pub fn Shelf.place(edit self, edit newcomer: Newcomer) -> Slot? {
   }
 
   claim newcomer.alone.block == old newcomer.alone.block
+  claim @capacity == old @capacity and (result is not none or @blocks.size == @capacity)
 
   if @find_host(edit newcomer) is some((slot, narrowed)) {
     @narrow(slot, narrowed)
@@ -135,5 +141,11 @@ fn Shelf.narrow(edit self, slot: Slot, take narrowed: Stored) {
 }
 
 pub fn Shelf.write(self, edit writer: packed.Writer) {
-  for each in @blocks { writer.add(each) }
+  claim writer.added == old writer.added + @blocks
+
+  for slot, each in @blocks {
+    invariant writer.added == old writer.added + @blocks[..slot]
+
+    writer.add(each)
+  }
 }

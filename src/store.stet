@@ -5,12 +5,15 @@
 // and passes the rest to the next. So the shelves work on separate cores, and each sieve stays in
 // the cache for a whole batch. No block overtakes another, so the table is the same as if they'd
 // been placed one at a time.
+part store_proof
+
 import parallel
 
 import ./block { Block, all_entries }
-import ./packed
+import ./packed { Table }
 import ./shelf { Newcomer, Shelf }
 import ./sieve
+import ./stored { Stored }
 
 const prefetch_distance = 4
 
@@ -38,62 +41,165 @@ pub type Store {
   next_first: Size = 0,
   // The shelves that have been closed.
   writer: packed.Writer,
+  // The table's blocks, as they were added.
+  pub readonly given: ProofOnly<List<Block>> = proof_only([]),
 }
 
 pub fn Store.new(window: Size?, patience: Size, tuning: Tuning = Tuning {}) -> Store {
+  claim result.is_valid() and result.given == []
+
   Store { window, patience, tuning, writer: packed.Writer.new() }
 }
 
 // Adds the table's next block.
 pub fn Store.add(edit self, take block: Block) {
+  proved require @is_valid()
+  claim @is_valid() and @given == old @given + [old block]
+
   at = @index.size
   @index.push(0)
+  @given = proof_only(@given + [block])
 
   // Any stored block suits one that's all irrelevant, and the first block is always stored as 0.
   if at > 0 and block.irrelevant == all_entries { return }
   @arrivals.push(Arrival { at, block })
-  while @arrivals.size >= @tuning.batch_size { @run_round() }
+  prove @is_valid()
+  while @arrivals.size >= @tuning.batch_size {
+    invariant @is_valid() and @given == old @given + [old block]
+
+    @run_round()
+  }
 }
 
 fn Store.run_round(edit self) {
+  proved require @is_valid()
+  claim @is_valid() and @given == old @given
+
   // A round does just one of these, or two batches would merge and load the cores unevenly.
-  var passed_on = if @is_past_window() { @close_oldest_shelf() } else { @admit_arrivals() }
-  for edit stage in @stages { swap(edit stage.waiting, edit passed_on) }
-  if not passed_on.is_empty() {
+  @pass_on(if @is_past_window() { @close_oldest_shelf() } else { @admit_arrivals() })
+  @place_waiting()
+  @record_placed()
+}
+
+// Gives a batch to the first shelf, and what each shelf couldn't place to the next.
+fn Store.pass_on(edit self, take batch: List<Waiting>) {
+  proved require @is_consistent(batch) and @is_at_rest()
+  claim @is_consistent([]) and @given == old @given
+
+  for i, edit stage in @stages {
+    invariant @stages.size == old @stages.size and batch == passed_to(old @stages, old batch, i)
+    invariant every j, each in @stages {
+      each.has_shelf_of((old @stages)[j])
+        and each.waiting
+          == if j < i { passed_to(old @stages, old batch, j) } else { (old @stages)[j].waiting }
+    }
+
+    swap(edit stage.waiting, edit batch)
+  }
+
+  if not batch.is_empty() {
     capacity = @tuning.shelf_capacity
-    @stages.push(Stage { shelf: Shelf.new(capacity), first: @next_first, waiting: passed_on })
+    @stages.push(Stage { shelf: Shelf.new(capacity), first: @next_first, waiting: batch })
     @next_first += capacity
   }
 
-  @stages.parallel_each((_, edit stage) => stage.place_waiting())
-  for edit stage in @stages {
-    for placed in stage.placed { @index[placed.at] = placed.number }
-    stage.placed.clear()
+  proof nothing_is_dropped(self, old self, old batch)
+}
+
+fn Store.place_waiting(edit self) {
+  proved require @is_consistent([])
+  claim @is_consistent([]) and @given == old @given
+  claim every stage in @stages { stage.is_settled() }
+
+  given = @given
+  @stages.parallel_each((_, edit stage) => stage.place_waiting(given))
+  proof placing_keeps_track(self, old self)
+}
+
+fn Store.record_placed(edit self) {
+  proved require @is_consistent([]) and every stage in @stages { stage.is_settled() }
+  claim @is_valid() and @given == old @given
+
+  for i, stage in @stages {
+    invariant @index.size == old @index.size
+    invariant every at in 0..@index.size {
+      @is_served(at)
+        or not (old self).is_served(at)
+          and every done in @stages[..i] { not is_placed(done.placed, at) }
+    }
+
+    for j, placed in stage.placed {
+      invariant @index.size == old @index.size
+      invariant every at in 0..@index.size {
+        @is_served(at)
+          or not (old self).is_served(at)
+            and not is_placed(stage.placed[..j], at)
+            and every done in @stages[..i] { not is_placed(done.placed, at) }
+      }
+
+      @index[placed.at] = placed.number
+    }
   }
+
+  spec recorded = self
+  for edit stage in @stages { stage.placed.clear() }
+  proof recording_keeps_track(self, recorded, old self)
 }
 
 // Whether the window would be full without the oldest shelf. The newest may be nearly empty, so it
 // isn't counted either.
 fn Store.is_past_window(self) -> Bool {
+  claim if result { @stages.size >= 2 }
+
   @window is some(window) and (@stages.size - 2) * @tuning.shelf_capacity >= window
 }
 
 // Chooses the values of the oldest shelf's blocks, and returns the blocks that it couldn't place.
 fn Store.close_oldest_shelf(edit self) -> List<Waiting> {
+  proved require @is_valid() and @stages.size >= 2
+  claim @is_consistent(result) and @is_at_rest() and @given == old @given
+
   oldest = @stages.remove(0)
   oldest.shelf.write(edit @writer)
+  proof closing_keeps_track(self, old self)
   oldest.waiting
 }
 
 fn Store.admit_arrivals(edit self) -> List<Waiting> {
-  parallel.map(replace(edit @arrivals, []), arrival => {
+  proved require @is_valid()
+  claim @is_consistent(result) and @is_at_rest() and @given == old @given
+
+  batch = parallel.map(replace(edit @arrivals, []), arrival => {
     Waiting { at: arrival.at, newcomer: Newcomer.new(arrival.block, @patience) }
   })
+
+  prove every i, arrival in old @arrivals {
+    batch[i].at == arrival.at and batch[i].newcomer.alone.block == arrival.block
+  }
+
+  prove every at in 0..@index.size {
+    if (old self).has_arrived(at) { is_waiting(batch, at) }
+  }
+
+  batch
 }
 
-fn Stage.place_waiting(edit self) {
+fn Stage.place_waiting(edit self, given: ProofOnly<List<Block>>) {
+  claim if (old self).is_right(given) { @is_right(given) }
+  claim @follows(old self) and @is_settled()
+
   var unplaced = 0
   for i in 0..@waiting.size {
+    invariant 0 <= unplaced <= i and @waiting.size == old @waiting.size
+    invariant if (old self).is_right(given) { @is_right(given) }
+    invariant @has_narrowed(old self) and (unplaced == 0 or @is_full())
+    invariant every at: Size {
+      if (old self).has(at) {
+        is_placed(@placed, at)
+          or any j, each in @waiting { each.at == at and (j < unplaced or j >= i) }
+      }
+    }
+
     // The batch was last on another core, so each search would start with a cache miss.
     if @waiting.get(i + prefetch_distance) is some(later) { later.newcomer.prefetch() }
     if @shelf.place(edit @waiting[i].newcomer) is some(slot) {
@@ -109,10 +215,24 @@ fn Stage.place_waiting(edit self) {
 
 // Returns the bytes of a table of `size` entries.
 pub fn Store.finish(take self, size: Size) -> List<u8> {
+  proved require @is_valid()
+  claim answers(Table.from_bytes(result), size, old @given)
+
   while not (@arrivals.is_empty() and @stages.all(stage => stage.waiting.is_empty())) {
+    invariant @is_valid() and @given == old @given
+
     @run_round()
   }
 
-  for stage in @stages { stage.shelf.write(edit @writer) }
+  spec placed = self
+  for i, stage in @stages {
+    invariant placed.writer.added.is_prefix_of(@writer.added)
+    invariant i == @stages.size or @writer.added.size == @stages[i].first
+    invariant every done in @stages[..i] { done.is_in(@writer.added) }
+
+    stage.shelf.write(edit @writer)
+  }
+
+  proof all_are_served(placed, @writer.added)
   @writer.finish(size, @index)
 }

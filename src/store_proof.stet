@@ -1,0 +1,276 @@
+// The proof that the pipeline loses no block, and gives each the number of a stored block that
+// suits it. Nothing here is compiled.
+part of store
+
+// Whether a table has `size` entries, and leads each of these blocks to a stored one that gives
+// only answers that it accepts.
+pub spec fn answers(loaded: Table, size: Int, given: [Block]) -> Bool {
+  loaded.size == size and every at, block in given {
+    any stored: Stored {
+      packed.leads_to(loaded, at, stored) and stored.block.is_within(block)
+    }
+  }
+}
+
+// ## A stage
+
+spec fn is_waiting(waiting: [Waiting], at: Int) -> Bool {
+  any each in waiting { each.at == at }
+}
+
+spec fn is_placed(placed: [Placed], at: Int) -> Bool {
+  any each in placed { each.at == at }
+}
+
+spec fn Stage.has(self, at: Int) -> Bool { is_waiting(@waiting, at) or is_placed(@placed, at) }
+spec fn Stage.is_full(self) -> Bool { @shelf.blocks.size == @shelf.capacity }
+
+// Only a full shelf turns a block away.
+spec fn Stage.is_settled(self) -> Bool { @waiting.size == 0 or @is_full() }
+
+// Whether the stored block with this number is here, and gives only answers that a block accepts.
+spec fn Stage.serves(self, number: Int, block: Block) -> Bool {
+  @first <= number < @first + @shelf.blocks.size
+    and @shelf.blocks[number - @first].block.is_within(block)
+}
+
+spec fn are_given(waiting: [Waiting], given: [Block]) -> Bool {
+  every each in waiting {
+    each.at < given.size and each.newcomer.alone.block == given[each.at]
+  }
+}
+
+spec fn Stage.is_right(self, given: [Block]) -> Bool {
+  are_given(@waiting, given) and every each in @placed {
+    each.at < given.size and @serves(each.number, given[each.at])
+  }
+}
+
+spec fn Stage.has_narrowed(self, before: Stage) -> Bool {
+  @first == before.first
+    and @shelf.capacity == before.shelf.capacity
+    and @shelf.blocks.size >= before.shelf.blocks.size
+    and every slot, stored in before.shelf.blocks {
+      @shelf.blocks[slot].block.is_within(stored.block)
+    }
+}
+
+// Whether a stage has all the blocks that it had before, and has spoiled no answer.
+spec fn Stage.follows(self, before: Stage) -> Bool {
+  @has_narrowed(before) and every at: Size {
+    if before.has(at) { @has(at) }
+  }
+}
+
+spec fn Stage.has_shelf_of(self, other: Stage) -> Bool {
+  @first == other.first and @shelf == other.shelf and @placed == other.placed
+}
+
+spec fn Stage.is_in(self, added: [Stored]) -> Bool {
+  @first + @shelf.blocks.size <= added.size
+    and every slot, stored in @shelf.blocks { added[@first + slot] == stored }
+}
+
+// ## The store
+
+// What holds between rounds.
+pub spec fn Store.is_valid(self) -> Bool { @is_consistent([]) and @is_at_rest() }
+
+spec fn Store.is_at_rest(self) -> Bool {
+  every stage in @stages { stage.is_settled() and stage.placed.size == 0 }
+}
+
+// What holds throughout, where `batch` is on its way to the first shelf.
+spec fn Store.is_consistent(self, batch: [Waiting]) -> Bool {
+  @index.size == @given.size
+    and @is_numbered()
+    and are_given(batch, @given)
+    and (every each in @arrivals { each.at < @given.size and each.block == @given[each.at] })
+    and (every stage in @stages { stage.is_right(@given) })
+    and every at in 0..@index.size {
+      @is_served(at)
+        or @has_arrived(at)
+        or is_waiting(batch, at)
+        or any stage in @stages { stage.has(at) }
+    }
+}
+
+// Whether the shelves' numbers carry on from the closed ones', with no gaps.
+spec fn Store.is_numbered(self) -> Bool {
+  @next_first == @first_of(@stages.size) and every i, stage in @stages {
+    stage.first == @first_of(i) and (i == @stages.size - 1 or stage.is_full())
+  }
+}
+
+spec fn Store.first_of(self, i: Int) -> Int {
+  if 0 < i <= @stages.size {
+    @stages[i - 1].first + @stages[i - 1].shelf.capacity
+  } else {
+    @writer.added.size
+  }
+}
+
+spec fn Store.has_arrived(self, at: Int) -> Bool {
+  any each in @arrivals { each.at == at }
+}
+
+// Whether the index has a number that suits this block.
+spec fn Store.is_served(self, at: Int) -> Bool {
+  0 <= at < min(@index.size, @given.size)
+    and is_served_by(@writer.added, @stages, @index[at], @given[at])
+}
+
+spec fn is_served_by(closed: [Stored], stages: [Stage], number: u32, block: Block) -> Bool {
+  block.irrelevant == all_entries
+    or number < closed.size and closed[number].block.is_within(block)
+    or any stage in stages { stage.serves(number, block) }
+}
+
+// ## The steps of a round
+
+proof fn closing_keeps_track(after: Store, before: Store) {
+  require before.is_valid(), before.stages.size >= 2, after.stages == before.stages[1..]
+  require after.writer.added == before.writer.added + before.stages[0].shelf.blocks
+  require after.index == before.index,
+    after.given == before.given,
+    after.arrivals == before.arrivals,
+    after.next_first == before.next_first
+  claim after.is_consistent(before.stages[0].waiting) and after.is_at_rest()
+
+  prove after.is_numbered()
+  prove every at in 0..before.index.size {
+    if before.is_served(at) { after.is_served(at) }
+  }
+}
+
+// The batch that stage `i` gets next.
+spec fn passed_to(stages: [Stage], batch: [Waiting], i: Int) -> [Waiting] {
+  if 0 < i <= stages.size { stages[i - 1].waiting } else { batch }
+}
+
+proof fn nothing_is_dropped(after: Store, before: Store, batch: [Waiting]) {
+  spec count = before.stages.size
+
+  require before.is_consistent(batch),
+    before.is_at_rest(),
+    after.has_lists_of(before),
+    after.index == before.index
+  require after.stages.size
+    == count + if passed_to(before.stages, batch, count).size > 0 { 1 } else { 0 }
+  require every i, stage in after.stages { stage.waiting == passed_to(before.stages, batch, i) }
+  require every i, stage in before.stages { after.stages[i].has_shelf_of(stage) }
+  require after.stages.size == count
+    or after.stages[count].first == before.next_first and after.stages[count].placed == []
+  require after.next_first == after.first_of(after.stages.size)
+
+  claim after.is_consistent([])
+
+  prove after.is_numbered()
+  prove every at in 0..before.index.size {
+    if before.is_served(at) { after.is_served(at) }
+  } by {
+    prove every i, stage in before.stages {
+      after.stages[i].serves(before.index[at], before.given[at])
+        == stage.serves(before.index[at], before.given[at])
+    }
+  }
+
+  prove every at in 0..before.index.size {
+    if is_waiting(batch, at) or any stage in before.stages { stage.has(at) } {
+      any stage in after.stages { stage.has(at) }
+    }
+  } by {
+    prove if is_waiting(batch, at) { after.stages[0].has(at) }
+    prove every i, stage in before.stages {
+      if stage.has(at) { i + 1 < after.stages.size and after.stages[i + 1].has(at) }
+    }
+  }
+}
+
+spec fn Store.has_lists_of(self, other: Store) -> Bool {
+  @given == other.given and @arrivals == other.arrivals and @writer.added == other.writer.added
+}
+
+proof fn placing_keeps_track(after: Store, before: Store) {
+  require before.is_consistent([]), after.has_lists_of(before), after.index == before.index
+  require after.next_first == before.next_first, after.stages.size == before.stages.size
+  require every i, stage in after.stages {
+    stage.follows(before.stages[i]) and stage.is_right(after.given)
+  }
+
+  claim after.is_consistent([])
+
+  prove after.is_numbered()
+  prove every at in 0..before.index.size {
+    if before.is_served(at) { after.is_served(at) }
+  } by {
+    prove every i, stage in before.stages {
+      if stage.serves(before.index[at], before.given[at]) {
+        after.stages[i].serves(before.index[at], before.given[at])
+      }
+    }
+  }
+
+  prove every at in 0..before.index.size {
+    if any stage in before.stages { stage.has(at) } {
+      any stage in after.stages { stage.has(at) }
+    }
+  } by {
+    prove every i, stage in before.stages {
+      if stage.has(at) { after.stages[i].has(at) }
+    }
+  }
+}
+
+proof fn recording_keeps_track(after: Store, recorded: Store, before: Store) {
+  require before.is_consistent([]), every stage in before.stages { stage.is_settled() }
+  require after.has_lists_of(before),
+    recorded.has_lists_of(before),
+    recorded.stages == before.stages
+  require after.index == recorded.index, after.index.size == before.index.size
+  require after.next_first == before.next_first, after.stages.size == before.stages.size
+  require every i, stage in before.stages { after.stages[i] == Stage { ..stage, placed: [] } }
+  require every at in 0..before.index.size {
+    recorded.is_served(at)
+      or not before.is_served(at)
+        and every stage in before.stages { not is_placed(stage.placed, at) }
+  }
+
+  claim after.is_valid()
+
+  prove after.is_numbered()
+  prove every at in 0..before.index.size {
+    if recorded.is_served(at) { after.is_served(at) }
+  } by {
+    prove every i, stage in before.stages {
+      after.stages[i].serves(after.index[at], before.given[at])
+        == stage.serves(after.index[at], before.given[at])
+    }
+  }
+
+  prove every at in 0..before.index.size {
+    if any stage in before.stages { is_waiting(stage.waiting, at) } {
+      any stage in after.stages { stage.has(at) }
+    }
+  } by {
+    prove every i, stage in before.stages {
+      if is_waiting(stage.waiting, at) { after.stages[i].has(at) }
+    }
+  }
+}
+
+// Once nothing is waiting and every shelf has been written, the index suits every block.
+proof fn all_are_served(store: Store, added: [Stored]) {
+  require store.is_valid(), store.arrivals.size == 0, store.writer.added.is_prefix_of(added)
+  require every stage in store.stages { stage.waiting.size == 0 and stage.is_in(added) }
+  claim every at, number in store.index {
+    if number < added.size { added[number].block.is_within(store.given[at]) }
+  } by {
+    prove store.is_served(at)
+    prove every stage in store.stages {
+      if stage.serves(number, store.given[at]) {
+        added[number] == stage.shelf.blocks[number - stage.first]
+      }
+    }
+  }
+}
