@@ -28,7 +28,30 @@ pub type Packer {
   draft: Draft,
   store: Store,
 }
-  claim @store.is_valid()
+  claim @store.is_valid() and @store.given.size == @size / block_size
+  claim every position in @size % block_size..block_size { @draft.is_blank(position) }
+
+// Whether an entry that has been added may be answered with a value. The claims of the methods
+// that add entries say which values those are.
+pub spec fn Packer.accepts(self, entry: Int, value: u32) -> Bool {
+  accepts(@draft, @store, entry, value)
+}
+
+spec fn accepts(draft: Draft, store: Store, entry: Int, value: u32) -> Bool {
+  position = entry % block_size
+  if 0 <= entry and entry / block_size < store.given.size {
+    store.given[entry / block_size].accepts(position, value)
+  } else {
+    draft.is_blank(position) or draft.lists(position, value)
+  }
+}
+
+// Whether the entries of an earlier state accept just what they did.
+pub spec fn Packer.keeps(self, before: Packer) -> Bool {
+  every entry in 0..before.size {
+    every value: u32 { @accepts(entry, value) == before.accepts(entry, value) }
+  }
+}
 
 // By default each block is compared with every stored one, so if few can be shared, the time grows
 // with the square of the table's size. With a `window`, only about that many of the newest stored
@@ -48,35 +71,96 @@ pub fn Packer.add_one_of(edit self, values: [u32]) fails NoAcceptableValue {
   claim fails == values.is_empty()
   claim if fails { identical(self, old self) } else { @size == old @size + 1 }
 
+  claim @keeps(old self)
+  claim if succeeds {
+    every value: u32 { @accepts(old @size, value) == values.has(value) }
+  }
+
   if values.is_empty() { fail NoAcceptableValue { entry: @size } }
-  for value in values { @draft.allow(@size % block_size, value) }
-  @advance(1)
+  position = @size % block_size
+  for i, value in values {
+    invariant every at in 0..block_size {
+      @draft.is_blank(at) == ((old @draft).is_blank(at) and (at != position or i == 0))
+    }
+
+    invariant every at in 0..block_size {
+      every other: u32 {
+        @draft.lists(at, other)
+          == ((old @draft).lists(at, other) or at == position and values[..i].has(other))
+      }
+    }
+
+    @draft.allow(position, value)
+  }
+
+  @size += 1
+  hand_on_if_full(edit @draft, edit @store, @size)
 }
 
 // Adds an entry that has only one right answer.
 pub fn Packer.add_exact(edit self, value: u32) {
-  claim @size == old @size + 1
+  claim @size == old @size + 1 and @keeps(old self)
+  claim every other: u32 { @accepts(old @size, other) == (other == value) }
 
   @draft.allow(@size % block_size, value)
-  @advance(1)
+  @size += 1
+  hand_on_if_full(edit @draft, edit @store, @size)
 }
 
 // Adds entries that nobody will ask for. Looking one up gives an arbitrary value.
 pub fn Packer.add_irrelevant(edit self, count: Size = 1) {
-  claim @size == old @size + count
+  claim @size == old @size + count and @keeps(old self)
+  claim every entry in old @size..@size {
+    every value: u32 { @accepts(entry, value) }
+  }
 
   end = @size + count
-  while @size < end { @advance(min(end - @size, block_size - @size % block_size)) }
+  while @size < end {
+    invariant old @size <= @size <= end
+      and @store.is_valid()
+      and @store.given.size == @size / block_size
+    invariant every position in @size % block_size..block_size { @draft.is_blank(position) }
+    invariant every entry in 0..@size {
+      every value: u32 {
+        accepts(@draft, @store, entry, value)
+          == (entry >= old @size or (old self).accepts(entry, value))
+      }
+    }
+
+    @size += min(end - @size, block_size - @size % block_size)
+    hand_on_if_full(edit @draft, edit @store, @size)
+  }
 }
 
-// Moves past some entries of the current block, and hands it on if that completes it.
-inline fn Packer.advance(edit self, count: Size) {
-  @size += count
-  if @size % block_size == 0 { @store.add(@draft.take_block()) }
+// Hands the current block on, if the table's first `size` entries complete it.
+inline fn hand_on_if_full(edit draft: Draft, edit store: Store, size: Size) {
+  proved require store.is_valid() and size > 0 and store.given.size == (size - 1) / block_size
+  proved require size % block_size == 0
+    or every position in size % block_size..block_size { draft.is_blank(position) }
+  claim store.is_valid() and store.given.size == size / block_size
+  claim every position in size % block_size..block_size { draft.is_blank(position) }
+  claim every entry in 0..size {
+    every value: u32 {
+      accepts(draft, store, entry, value) == accepts(old draft, old store, entry, value)
+    }
+  }
+
+  if size % block_size == 0 { store.add(draft.take_block()) }
 }
 
 pub fn Packer.finish(take self) -> Table {
+  claim result.size == old @size
+  claim every entry in 0..result.size {
+    result.get(entry) is some(value) and (old self).accepts(entry, value)
+  }
+
+  // The table is just what loading its bytes gives.
+  claim Table.from_bytes(result.bytes) == result
+
   // The entries that a last, short block lacks are irrelevant.
   if @size % block_size != 0 { @store.add(@draft.take_block()) }
-  Table.from_bytes(@store.finish(@size)) catch e { panic("a new table didn't load: {e}") }
+  spec given = @store.given
+  hints = Table.from_bytes(@store.finish(@size)) catch e { panic("a new table didn't load: {e}") }
+  proof store.lookups_are_accepted(hints, given)
+  hints
 }

@@ -9,8 +9,9 @@ part store_proof
 
 import parallel
 
-import ./block { Block, all_entries }
+import ./block { Block, all_entries, block_size }
 import ./packed { Table }
+import ./shape
 import ./shelf { Newcomer, Shelf }
 import ./sieve
 import ./stored { Stored }

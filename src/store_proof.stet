@@ -274,3 +274,30 @@ proof fn all_are_served(store: Store, added: [Stored]) {
     }
   }
 }
+
+pub proof fn lookups_are_accepted(loaded: Table, given: [Block]) {
+  require answers(loaded, loaded.size, given), given.size == loaded.size.ceil_div(block_size)
+  claim every entry in 0..loaded.size {
+    loaded.get(entry) is some(value)
+      and given[entry / block_size].accepts(entry % block_size, value)
+  } by {
+    lookup_is_accepted(loaded, given[entry / block_size], entry)
+  }
+}
+
+proof fn lookup_is_accepted(loaded: Table, block: Block, entry: Int) {
+  require 0 <= entry < loaded.size
+  require any stored: Stored {
+    packed.leads_to(loaded, entry / block_size, stored) and stored.block.is_within(block)
+  }
+
+  claim loaded.get(entry) is some(value) and block.accepts(entry % block_size, value)
+
+  prove every stored: Stored {
+    if stored.block.is_within(block) {
+      block.accepts(entry % block_size, stored.plan.value(stored.block, entry % block_size))
+    }
+  } by {
+    shape.values_fit(stored.block, stored.plan)
+  }
+}
