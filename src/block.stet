@@ -55,6 +55,13 @@ pub spec fn Block.keeps_common(self, a: Block, b: Block) -> Bool {
   }
 }
 
+// Whether each entry has an answer that both blocks accept.
+pub spec fn Block.is_compatible(self, other: Block) -> Bool {
+  every position in 0..block_size {
+    any value: u32 { @accepts(position, value) and other.accepts(position, value) }
+  }
+}
+
 // Whether every entry has an answer.
 pub spec fn is_fillable(irrelevant: Entries, columns: [Column]) -> Bool {
   every position in 0..block_size {
