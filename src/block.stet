@@ -157,16 +157,36 @@ inline fn Block.read_entries(self, edit at: Size, value: u32) -> Entries {
 // Whether each entry accepts every value that the other block lists for it. It stops at the first
 // that isn't accepted, so it's quick however many values this block has.
 pub fn Block.allows(self, other: Block) -> Bool {
-  other.columns.all(column => {
-    at = @columns.partition_point(mine => mine.value < column.value)
-    listed = if @columns.get(at) is some(mine) and mine.value == column.value {
-      mine.entries
-    } else {
-      0
-    }
+  claim result == every column in other.columns { @accepts_column(column) }
 
-    column.entries & ~(@irrelevant | listed) == 0
-  })
+  for done, column in other.columns {
+    invariant every each in other.columns[..done] { @accepts_column(each) }
+
+    if column.entries & ~@entries_accepting(column.value) != 0 {
+      spec refused = (column.entries & ~@entries_accepting(column.value)).trailing_zeros()
+      prove has_bit(column.entries, refused) and not @accepts(refused, column.value)
+      return false
+    }
+  }
+
+  true
+}
+
+pub spec fn Block.accepts_column(self, column: Column) -> Bool {
+  every position in 0..block_size {
+    if has_bit(column.entries, position) { @accepts(position, column.value) }
+  }
+}
+
+inline fn Block.entries_accepting(self, value: u32) -> Entries {
+  claim every position in 0..block_size { has_bit(result, position) == @accepts(position, value) }
+
+  at = @columns.partition_point(column => column.value < value)
+  if @columns.get(at) is some(column) and column.value == value {
+    @irrelevant | column.entries
+  } else {
+    @irrelevant
+  }
 }
 
 // Values below this are collected in a table, and the others by sorting.

@@ -156,7 +156,7 @@ proof fn stays_ahead(
   }
 }
 
-proof fn counts_starts(starts: Entries, last: Position) {
+pub proof fn counts_starts(starts: Entries, last: Position) {
   claim runs_through(starts, last)
     == (if last > 0 { runs_through(starts, last - 1) } else { 0 })
       + if has_bit(starts, last) { 1 } else { 0 }

@@ -110,3 +110,26 @@ pub proof fn values_make_its_runs(block: Block, plan: Plan) {
   values_fit(block, plan)
   runs.picked_values_keep_runs(block.irrelevant, block.columns, plan.starts, plan.values(block), 63)
 }
+
+// If a block is narrowed and still accepts its plan's values, its new plan is no larger.
+pub proof fn kept_values_cost_no_more(block: Block, plan: Plan, narrowed: Block, new_plan: Plan) {
+  require plan.fits(block), plan.starts == all_entries or has_fewest_runs(block, plan)
+  require narrowed.is_within(block), is_smallest(narrowed, new_plan)
+  require every position in 0..block_size {
+    narrowed.accepts(position, plan.value(block, position))
+  }
+
+  claim new_plan.shape().bits() <= plan.shape().bits()
+
+  kept = plan.values(block)
+  values_fit(block, plan)
+  values_make_its_runs(block, plan)
+  prove is_filling(narrowed, kept) and are_within(kept, plan.shape().width)
+  if plan.starts != all_entries {
+    prove every values: [u32; block_size] {
+      if is_filling(narrowed, values) { is_filling(block, values) }
+    }
+
+    prove needs_runs(narrowed, plan.shape().runs) and runs.count_runs(kept) == plan.shape().runs
+  }
+}

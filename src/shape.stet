@@ -202,13 +202,34 @@ fn width_of(columns: [Column]) -> Width {
   if columns.last() is some(largest) { largest.value.bit_width() } else { 0 }
 }
 
+// Whether each entry of a block accepts one of these values, in order, and no other.
+pub spec fn is_only(block: Block, values: [u32; block_size]) -> Bool {
+  opaque
+  every position in 0..block_size {
+    every value: u32 {
+      block.accepts(position, value) == (value == values[position])
+    }
+  }
+}
+
 // Returns the values that a plan gives, as a block in which each entry accepts only its own.
 pub fn filling(block: Block, plan: Plan) -> Block {
   proved require plan.fits(block)
+  claim is_only(result, plan.values(block))
 
   values = runs.run_values(block.irrelevant, block.columns, plan.starts)
   var draft = Draft.new(), run = -1
   for position in 0..block_size {
+    invariant run
+      == if position == 0 { -1 } else { runs.runs_through(plan.starts, position - 1) - 1 }
+    invariant every at in 0..block_size { draft.is_blank(at) == (at >= position) }
+    invariant every at in 0..block_size {
+      every value: u32 {
+        draft.lists(at, value) == (at < position and value == plan.value(block, at))
+      }
+    }
+
+    proof runs.counts_starts(plan.starts, position)
     run += Int((plan.starts >> position) & 1)
     draft.allow(position, values[run])
   }

@@ -2,7 +2,9 @@
 //
 // A newcomer looks first for a block whose present values suit it, which costs nothing to share,
 // and then for one that can be narrowed to suit it.
-import ./block { Block }
+part shelf_proof
+
+import ./block { Block, block_size }
 import ./packed
 import ./shape
 import ./sieve { Query, Sieve, Slot }
@@ -13,6 +15,7 @@ import ./stored { Stored }
 // In a sparse table, most blocks can be compatible and yet too costly to share, which only planning
 // each pair would show. So `patience` is how many more of those it will try.
 pub type Newcomer { pub readonly alone: Stored, query: Query, patience: Size }
+  claim @query.is_for(@alone.block)
 
 pub fn Newcomer.new(take block: Block, patience: Size) -> Newcomer {
   claim result.alone.block == old block
@@ -36,7 +39,12 @@ pub type Shelf {
   fillings: List<Block> = [],
   filling_sieve: Sieve,
 }
-  claim @blocks.size <= @capacity
+  claim @blocks.size <= @capacity and @fillings.size == @blocks.size <= sieve.capacity
+  claim every slot, stored in @blocks {
+    is_fill_for(@fillings[slot], stored)
+      and @block_sieve.covers(slot, stored.block)
+      and @filling_sieve.covers(slot, @fillings[slot])
+  }
 
 pub fn Shelf.new(capacity: Capacity) -> Shelf {
   claim result.capacity == capacity and result.blocks == []
@@ -70,6 +78,13 @@ pub fn Shelf.place(edit self, edit newcomer: Newcomer) -> Slot? {
   claim newcomer.alone.block == old newcomer.alone.block
   claim @capacity == old @capacity and (result is not none or @blocks.size == @capacity)
 
+  // If any block's values already suit the newcomer, it shares such a block, whatever its patience.
+  claim if any stored in old @blocks { stored.suits(old newcomer.alone.block) } {
+    result is some(slot)
+      and slot < old @blocks.size
+      and (old @blocks)[slot].suits(old newcomer.alone.block)
+  }
+
   if @find_host(edit newcomer) is some((slot, narrowed)) {
     @narrow(slot, narrowed)
     return slot
@@ -82,6 +97,7 @@ pub fn Shelf.place(edit self, edit newcomer: Newcomer) -> Slot? {
   @filling_sieve.add(slot, filling)
   @blocks.push(newcomer.alone)
   @fillings.push(filling)
+  proof other_slots_stay_covered(@block_sieve, @filling_sieve, old self, slot)
   slot
 }
 
@@ -94,6 +110,12 @@ fn Shelf.find_host(self, edit newcomer: Newcomer) -> (Slot, Stored)? {
       and narrowed.block.is_within(newcomer.alone.block)
       and narrowed.block.keeps_common(@blocks[slot].block, newcomer.alone.block)
   }
+
+  claim if any stored in @blocks { stored.suits(old newcomer.alone.block) } {
+    result is some((slot, _)) and @blocks[slot].suits(old newcomer.alone.block)
+  }
+
+  proof suitable_blocks_pass(self, newcomer)
 
   // If nothing is compatible then no filling is either, so most shelves take just this one search.
   compatible = if newcomer.patience > 0 {
@@ -124,7 +146,24 @@ fn Shelf.find_host(self, edit newcomer: Newcomer) -> (Slot, Stored)? {
 }
 
 fn Shelf.find_filling(self, newcomer: Newcomer) -> Slot? {
+  claim if result is some(slot) {
+    slot < @blocks.size and @blocks[slot].suits(newcomer.alone.block)
+  }
+
+  claim if result is none {
+    every stored in @blocks { not stored.suits(newcomer.alone.block) }
+  }
+
+  proof suitable_blocks_pass(self, newcomer)
   for slot in sieve.slots(try @filling_sieve.candidates(newcomer.query)) {
+    invariant every other, stored in @blocks {
+      if stored.suits(newcomer.alone.block) { _rest.has(other) }
+    }
+
+    proof if slot < @blocks.size {
+      allowed_filling_suits(newcomer.alone.block, @fillings[slot], @blocks[slot])
+    }
+
     if newcomer.alone.block.allows(@fillings[slot]) { return slot }
   }
 
@@ -138,6 +177,7 @@ fn Shelf.narrow(edit self, slot: Slot, take narrowed: Stored) {
   @filling_sieve.change(slot, @fillings[slot], filling)
   @blocks[slot] = narrowed
   @fillings[slot] = filling
+  proof other_slots_stay_covered(@block_sieve, @filling_sieve, old self, slot)
 }
 
 pub fn Shelf.write(self, edit writer: packed.Writer) {

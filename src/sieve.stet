@@ -285,13 +285,28 @@ pub simd fn Sieve.candidates(self, query: Query) -> Row? {
 // A row's slots, in rising order.
 pub type Slots { row: Row, word: Size }
 
-pub fn slots(row: Row) -> Slots { Slots { row, word: 0 } }
+pub fn slots(row: Row) -> Slots {
+  claim every slot: Slot { result.has(slot) == has_slot(row, slot) }
+
+  Slots { row, word: 0 }
+}
+
+// Whether a slot is still to come.
+pub spec fn Slots.has(self, slot: Slot) -> Bool { slot / 64 >= @word and has_slot(@row, slot) }
 
 pub Slots is Iterator {
   fn next(edit self) -> Slot? {
+    claim every slot: Slot { (old self).has(slot) == (@has(slot) or result == slot) }
+    claim if result is none {
+      every slot: Slot { not @has(slot) }
+    }
+
     while @word < row_words {
+      invariant every slot: Slot { @has(slot) == (old self).has(slot) }
+
       left = @row[@word]
       if left != 0 {
+        proof drops_lowest_bit(left)
         @row[@word] = left & (left - 1)
         return 64 * @word + left.trailing_zeros()
       }

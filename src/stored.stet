@@ -2,7 +2,7 @@
 //
 // Its values aren't chosen until it's written. Till then it keeps the values that all of its users
 // accept, so a newcomer can use whatever freedom they've left, and can never overrule them.
-import ./block { Block, all_entries }
+import ./block { Block, all_entries, block_size }
 import ./shape { Plan }
 
 pub type Stored { pub readonly block: Block, pub readonly plan: Plan }
@@ -18,6 +18,11 @@ pub fn Stored.new(take block: Block) -> Stored {
 
 fn Stored.bits(self) -> Int { @plan.shape().bits() }
 
+// Whether the values that this block would be written with now are acceptable to another.
+pub spec fn Stored.suits(self, other: Block) -> Bool {
+  every position in 0..block_size { other.accepts(position, @plan.value(@block, position)) }
+}
+
 pub type Refusal = conflict | too_costly
 
 // Returns this block, narrowed so that it serves the newcomer too. It fails if the two conflict, or
@@ -30,8 +35,16 @@ pub fn Stored.shared_with(self, newcomer: Stored) -> Stored fails Refusal {
   claim if succeeds { result.block.keeps_common(@block, newcomer.block) }
   claim if succeeds { result.bits() <= @bits() + newcomer.bits() }
 
+  // Values that already suit the newcomer are never refused.
+  claim if @suits(newcomer.block) { succeeds }
+
+  proof shape.values_fit(@block, @plan)
   both = @block.intersection(newcomer.block) else fail :conflict
   together = if both == @block { Stored { block: both, plan: @plan } } else { Stored.new(both) }
+  proof if @suits(newcomer.block) {
+    shape.kept_values_cost_no_more(@block, @plan, together.block, together.plan)
+  }
+
   if together.bits() > @bits() + newcomer.bits() { fail :too_costly }
   together
 }
