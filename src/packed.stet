@@ -90,6 +90,7 @@ LoadError is Shown {
 pub fn Table.from_bytes(take bytes: List<u8>) -> Table fails LoadError {
   claim never panics
   claim if succeeds { result.bytes == old bytes and is_sealed(old bytes) }
+  claim if succeeds { result.index_is_sound() and result.blocks_are_sound() }
   claim every head: Header {
     if is_table(old bytes, head) { succeeds and result.is_laid_out(head) }
   }
@@ -99,6 +100,14 @@ pub fn Table.from_bytes(take bytes: List<u8>) -> Table fails LoadError {
   if end < magic.size or bytes.le32(end) != crc.crc32(0, bytes[..end]) { fail :bad_checksum }
 
   loaded = lay_out(bytes, end) catch _ { fail :malformed }
+  prove every head: Header {
+    if is_table(old bytes, head) { loaded.index_is_sound() and loaded.blocks_are_sound() }
+  } by {
+    prove every block in 0..loaded.size.ceil_div(block_size) {
+      loaded.number_for(block) == number_for(loaded.bytes, head, block)
+    }
+  }
+
   if not (loaded.has_sound_index() and loaded.has_sound_blocks()) { fail :malformed }
   loaded
 }
@@ -151,36 +160,28 @@ fn lay_out(take bytes: List<u8>, end: Size) -> Table {
 }
 
 fn Table.has_sound_index(self) -> Bool {
-  claim every head: Header {
-    if @is_laid_out(head) and index_is_sound(@bytes, head) { result }
-  }
+  claim result == @index_is_sound()
 
   // An index of no width takes no bytes however long it is, so it mustn't be read through.
-  prove every head: Header {
-    if @is_laid_out(head) and index_is_sound(@bytes, head) and @size > 0 {
-      number_for(@bytes, head, 0) < @stored_blocks
-    }
+  if @index_width == 0 {
+    prove every block in 0..@size.ceil_div(block_size) { @number_for(block) == 0 }
+    prove @number_for(0) == 0
+    return @size == 0 or @stored_blocks > 0
   }
 
-  if @index_width == 0 { return @size == 0 or @stored_blocks == 1 }
   for block in 0..@size.ceil_div(block_size) {
-    prove every head: Header {
-      if @is_laid_out(head) {
-        number_for(@bytes, head, block)
-          == number_at(@bytes, @index_at + block * @index_width, @index_width)
-      }
-    }
+    invariant every done in 0..block { @number_for(done) < @stored_blocks }
 
-    if @stored_number(block) >= @stored_blocks { return false }
+    number = @stored_number(block)
+    prove number == @number_for(block)
+    if number >= @stored_blocks { return false }
   }
 
   true
 }
 
 fn Table.has_sound_blocks(self) -> Bool {
-  claim every head: Header {
-    if @is_laid_out(head) and blocks_are_sound(@bytes, head) { result }
-  }
+  claim result == @blocks_are_sound()
 
   @groups.all(group => shape.are_sound(@bytes, group.at, group.shape, group.count))
 }

@@ -63,13 +63,30 @@ spec fn Table.is_laid_out(self, head: Header) -> Bool {
     }
 }
 
+spec fn Table.number_for(self, block: Int) -> Int {
+  opaque
+  number_at(@bytes, @index_at + block * @index_width, @index_width)
+}
+
+// Whether each number in the index is that of a stored block.
+spec fn Table.index_is_sound(self) -> Bool {
+  every block in 0..@size.ceil_div(block_size) { @number_for(block) < @stored_blocks }
+}
+
+// Whether each stored block has a value for each of its runs.
+spec fn Table.blocks_are_sound(self) -> Bool {
+  every group in @groups {
+    every block in 0..group.count { shape.is_sound(@bytes, group.at, group.shape, block) }
+  }
+}
+
 spec fn Group.has(self, number: Int) -> Bool { @first <= number < @first + @count }
 
 // Whether the index leads one of the table's blocks to bits that have a stored block's shape, runs
 // and values.
 pub spec fn leads_to(loaded: Table, block: Int, stored: Stored) -> Bool {
   opaque
-  number = number_at(loaded.bytes, loaded.index_at + block * loaded.index_width, loaded.index_width)
+  number = loaded.number_for(block)
   any group in loaded.groups {
     at = group.at + (number - group.first) * group.block_bits
     group.has(number)
@@ -313,7 +330,7 @@ proof fn leads_to_member(
   claim leads_to(loaded, block, members[in_group])
 
   found = loaded.groups[group_id]
-  number = number_at(loaded.bytes, loaded.index_at + block * loaded.index_width, loaded.index_width)
+  number = loaded.number_for(block)
   stored = members[in_group]
   prove number - found.first == in_group and found.block_bits == group.shape.bits()
   prove found.has(number) and found.shape == stored.plan.shape()

@@ -304,10 +304,12 @@ pub inline fn read(bytes: [u8], at: Size, shape: Shape, position: Position) -> u
 // Whether `read` would stay inside each of a series of blocks. Only a bitmap could take it outside,
 // by marking more runs than the block has values for.
 pub fn are_sound(bytes: [u8], at: Size, shape: Shape, count: Size) -> Bool {
-  claim if every block in 0..count { is_sound(bytes, at, shape, block) } { result }
+  claim result == every block in 0..count { is_sound(bytes, at, shape, block) }
 
   if shape.layout() is not :bitmap { return true }
   for block in 0..count {
+    invariant every done in 0..block { is_sound(bytes, at, shape, done) }
+
     marked = read_starts(bytes, at + block * shape.bits(), shape).count_ones()
     prove is_sound(bytes, at, shape, block) == (marked == shape.runs - 1)
     if marked != shape.runs - 1 { return false }
