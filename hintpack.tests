@@ -1,3 +1,5 @@
+import codec
+
 import ./src/plain { Entry, Sample, is_acceptable }
 
 fn pack(entries: [Entry], patience: Size = default_patience) -> Table {
@@ -130,4 +132,47 @@ test "a block with hundreds of values spends its patience on conflicts" {
   expect pack(entries, patience: 2).stored_blocks == 2
   expect pack(entries, patience: 1).stored_blocks == 3
   expect is_faithful(pack(entries, patience: each(1, 2)), entries)
+}
+
+// The proofs would still hold if the writer and the reader changed together, but tables that have
+// been shipped would be misread. This one has blocks of 1, 2, 11, 12 and 64 runs, and one is
+// shared.
+const first_release_table = [
+  "48504b319003050220010b04020c0401400301010001c82814a8ffffffffffffff3f",
+  "0623611ea9c2368f89898989890623611ea9c2369f98989898981042082184104200",
+  "4c4c4c4c4c4c0819840c420621839041c8206410320819840c42062183905ac9e725",
+]
+
+fn first_release_value(entry: Int) -> u32 {
+  position = entry % 64
+  u32(match entry / 64 {
+    0 | 5 => 0xffff_fffe + position / 40
+    1 => 8 + position / 6 % 2
+    2 => 8 + min(position / 5, 11) % 2
+    3 => position * position % 5
+    4 => 8 + (1 + position / 6) % 2
+    else => 0
+  })
+}
+
+test "a table that the first release saved is still read, and written, the same way" {
+  saved = codec.from_hex(first_release_table.join("")) else panic("it's hex")
+  values = List.filled_by(400, first_release_value)
+  expect answers(Table.from_bytes(saved)) == values
+  expect pack(values.map(value => some([value]))).bytes == saved
+}
+
+test "a table may be empty, or have nothing that matters" {
+  var packer = Packer.new()
+  size = each(0, 1, 64, 1000)
+  packer.add_irrelevant(size)
+  hints = packer.finish()
+  expect answers(hints).size == size and hints.stored_blocks == min(size, 1)
+}
+
+test "a refusal says what's wrong" {
+  expect "{NoAcceptableValue { entry: 7 }}" == "entry 7 has no acceptable value"
+  expect "{LoadError.not_a_table}".contains("isn't a packed table")
+  expect "{LoadError.bad_checksum}".contains("damaged or cut short")
+  expect "{LoadError.malformed}".contains("don't fit together")
 }

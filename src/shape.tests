@@ -15,13 +15,23 @@ fn round_trip(entries: [Entry], at: Size) -> List<u32> {
   List.filled_by(64, position => read(bytes, at, plan.shape(), position))
 }
 
-test "a listed block, worked by hand" {
-  block = block_of(parse_block("1 1 . 2 3"))
+fn bytes_of(text: Str) -> List<u8> {
+  block = block_of(parse_block(text))
   var out = low_bits.Writer.new()
   write(block, best_plan(block), edit out)
+  out.finish()
+}
 
+test "a listed block, worked by hand" {
   // Runs start at 3 and 4, and the values are 1, 2 and 3.
-  expect out.finish() == [0b00_000011, 0b10_01_0001, 0b11]
+  expect bytes_of("1 1 . 2 3") == [0b00_000011, 0b10_01_0001, 0b11]
+}
+
+test "a bitmap block and a plain one, worked by hand" {
+  // Runs start at 1 to 11. The 4-bit values 8 and 9 follow from bit 63, so each byte is 0x98 / 2.
+  bitmap: List<u8> = [0xff, 0b111, 0, 0, 0, 0, 0, 0, 0x4c, 0x4c, 0x4c, 0x4c, 0x4c, 0x4c]
+  expect bytes_of("8 9 ".repeat(6)) == bitmap
+  expect bytes_of("0 1 2 3 ".repeat(16)) == List.filled(16, 0b11_10_01_00)
 }
 
 test shape_of {
