@@ -71,3 +71,33 @@ test "a block in the window is found, and one far outside it isn't" {
     expect stored_after_repeat(distinct, 0, 6, tuning) == distinct + 1
   }
 }
+
+type Window = Int where 1 <= it <= 12
+type Distinct = Int where 12 <= it <= 60
+
+test "the oldest block in any window is found" (
+  window: Window,
+  distinct: Distinct,
+  batch_size: Few,
+  shelf_capacity: Few,
+) {
+  tuning = Tuning { batch_size, shelf_capacity }
+  expect stored_after_repeat(distinct, distinct - window, window, tuning) == distinct
+}
+
+fn stored_blocks(entries: [Entry], patience: Size, tuning: Tuning) -> Int {
+  packed.Table.from_bytes(pack(entries, none, patience, tuning)).stored_blocks
+}
+
+// This doesn't rely on the plain version's idea of sharing.
+test "entries that are given a second time store nothing more" (
+  sample: plain.Sample,
+  patience: Patience,
+  batch_size: Few,
+  shelf_capacity: Few,
+) {
+  tuning = Tuning { batch_size, shelf_capacity }
+  entries = sample.entries(12 * 64)
+  expect stored_blocks(entries + entries, patience, tuning)
+    == stored_blocks(entries, patience, tuning)
+}
