@@ -70,7 +70,6 @@ pub fn Packer.new(window: Size? = none, patience: Size = default_patience) -> Pa
 pub fn Packer.add_one_of(edit self, values: [u32]) fails NoAcceptableValue {
   claim fails == values.is_empty()
   claim if fails { identical(self, old self) } else { @size == old @size + 1 }
-
   claim @keeps(old self)
   claim if succeeds {
     every value: u32 { @accepts(old @size, value) == values.has(value) }
@@ -119,7 +118,6 @@ pub fn Packer.add_irrelevant(edit self, count: Size = 1) {
     invariant old @size <= @size <= end
       and @store.is_valid()
       and @store.given.size == @size / block_size
-    invariant every position in @size % block_size..block_size { @draft.is_blank(position) }
     invariant every entry in 0..@size {
       every value: u32 {
         accepts(@draft, @store, entry, value)

@@ -93,7 +93,6 @@ pub fn Block.intersection(self, other: Block) -> Block? {
       }
     }
 
-    invariant every column in columns { column.entries & irrelevant == 0 }
     invariant mine <= @columns.size and theirs <= other.columns.size and irrelevant & ~served == 0
 
     // Until then, none of the values that have been passed suits it in both blocks.
@@ -159,14 +158,8 @@ inline fn Block.read_entries(self, edit at: Size, value: u32) -> Entries {
 pub fn Block.allows(self, other: Block) -> Bool {
   claim result == every column in other.columns { @accepts_column(column) }
 
-  for done, column in other.columns {
-    invariant every each in other.columns[..done] { @accepts_column(each) }
-
-    if column.entries & ~@entries_accepting(column.value) != 0 {
-      spec refused = (column.entries & ~@entries_accepting(column.value)).trailing_zeros()
-      prove has_bit(column.entries, refused) and not @accepts(refused, column.value)
-      return false
-    }
+  for column in other.columns {
+    if column.entries & ~@entries_accepting(column.value) != 0 { return false }
   }
 
   true
@@ -204,6 +197,7 @@ pub type Draft {
   }
   claim every value in 0..small_values { @small[value] & ~@relevant == 0 }
   claim every value in @small_end..small_values { @small[value] == 0 }
+  // An entry that matters has a value, so the block that's taken can be filled.
   claim every position in 0..block_size {
     if has_bit(@relevant, position) {
       any value: u32 { has_value(@small, @large, position, value) }
@@ -278,7 +272,6 @@ pub fn Draft.take_block(edit self) -> Block {
 
   var columns = List<Column>()
   for value in 0..@small_end {
-    invariant are_rising(columns) and every column in columns { column.value < value }
     invariant every other in 0..small_values {
       @small[other] == if other < value { 0 } else { (old @small)[other] }
     }

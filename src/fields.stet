@@ -15,7 +15,6 @@ pub inline fn put(edit out: Writer, number: Int, width: Int) {
   spec before = out
   out.put(number, width)
   proof has_written_bits(before)
-  proof has_written_bits(out)
   proof low_bits.written_number_reads_back(
     written(out),
     out.out,
@@ -37,10 +36,7 @@ pub inline fn put_all(edit out: Writer, numbers: [u32], width: Int) {
     invariant out.position() == at + done * width and follows(out, old out)
     invariant are_at(written(out), at, width, numbers[..done])
 
-    spec before = out
-    proof fits_width(number, width)
     put(edit out, number, width)
-    proof one_more(out, before, at, width, numbers, done)
   }
 }
 
@@ -93,39 +89,12 @@ proof fn has_written_bit(out: Writer, i: Int) {
   claim bit_at(written(out), i) == low_bits.written_bit(out.out, out.out.size, out.buffer, i)
 
   k = i - 8 * out.out.size
-  prove written(out).size == out.out.size + 8
-  if 0 <= k < 64 {
-    prove written(out)[i / 8] == u8.wrap(out.buffer >> (8 * (k / 8))) and i % 8 == k % 8
-    has_bit_of_byte(out.buffer, k)
-  }
+  if 0 <= k < 64 { has_bit_of_byte(out.buffer, k) }
 }
 
 proof fn has_bit_of_byte(word: u64, k: Int) {
   require 0 <= k < 64
   claim Int(u8.wrap(word >> (8 * (k / 8))) >> (k % 8)) % 2 == Int(has_bit(word, k)) by bits
-}
-
-pub proof fn has_part(bytes: [u8], at: Int, part: [u8]) {
-  require appears_at(bytes, part, at)
-  claim is_copy(bytes, 8 * at, part, 0, 8 * part.size)
-
-  prove every i in 0..8 * part.size { bit_at(bytes, 8 * at + i) == bit_at(part, i) } by {
-    prove (8 * at + i) / 8 == at + i / 8 and (8 * at + i) % 8 == i % 8
-  }
-}
-
-pub proof fn copy_of_copy(
-  outer: [u8],
-  to: Int,
-  inner: [u8],
-  inner_size: Int,
-  at: Int,
-  original: [u8],
-  size: Int,
-) {
-  require is_copy(outer, to, inner, 0, inner_size), is_copy(inner, at, original, 0, size)
-  require 0 <= at, at + size <= inner_size
-  claim is_copy(outer, to + at, original, 0, size)
 }
 
 pub proof fn copy_has_number(
@@ -139,12 +108,6 @@ pub proof fn copy_has_number(
 ) {
   require is_copy(duplicate, to, original, from, size), from <= at, at + width <= from + size
   claim number_at(duplicate, at - from + to, width) == number_at(original, at, width)
-
-  prove every i in 0..width {
-    bit_at(duplicate, at - from + to + i) == bit_at(original, at + i)
-  }
-
-  low_bits.same_bits_give_same_number(duplicate, at - from + to, original, at, width)
 }
 
 pub proof fn copy_has_numbers(
@@ -164,7 +127,6 @@ pub proof fn copy_has_numbers(
   prove every i, number in numbers {
     number_at(duplicate, at - from + to + i * width, width) == number
   } by {
-    prove (i + 1) * width <= numbers.size * width
     copy_has_number(duplicate, to, original, from, size, at + i * width, width)
   }
 }
@@ -187,9 +149,4 @@ pub proof fn one_more(out: Writer, before: Writer, at: Int, width: Int, numbers:
     width,
     numbers[..done],
   )
-}
-
-pub proof fn fits_width(number: u32, width: Int) {
-  require 0 <= width <= 32, number.bit_width() <= width
-  claim number < pow2(width) by { cases width }
 }

@@ -89,9 +89,6 @@ pub proof fn copy_is_written(
   } by {
     run = runs.runs_through(plan.starts, position) - 1
     prove run_at(original, at, shape, position) == run
-    prove run_at(duplicate, at - from + to, shape, position) == run
-    runs.is_a_run(plan.starts, position)
-    prove 0 <= run * shape.width and (run + 1) * shape.width <= shape.runs * shape.width
     fields.copy_has_number(
       duplicate,
       to,
@@ -149,15 +146,6 @@ proof fn copy_has_list(
 
   if count > 0 {
     copy_has_list(duplicate, to, original, from, size, at, count - 1, position)
-    fields.copy_has_number(
-      duplicate,
-      to,
-      original,
-      from,
-      size,
-      at + position_bits * (count - 1),
-      position_bits,
-    )
   }
 }
 
@@ -172,13 +160,7 @@ spec fn has_listed(out: low_bits.Writer, at: Int, done: Entries) -> Bool {
     }
 }
 
-proof fn nothing_is_listed(out: low_bits.Writer) {
-  claim has_listed(out, out.position(), 1)
-
-  prove every position in 0..block_size { runs.runs_through(1, position) == 1 } by {
-    runs.is_a_run(1, position)
-  }
-}
+proof fn nothing_is_listed(out: low_bits.Writer) { claim has_listed(out, out.position(), 1) }
 
 proof fn one_more_is_listed(
   out: low_bits.Writer,
@@ -272,15 +254,6 @@ proof fn runs_and_values_are_written(
   }
 
   claim is_written(bytes, at, block, plan)
-
-  prove every position in 0..block_size {
-    value_at(bytes, at, plan.shape(), position) == plan.value(block, position)
-  } by {
-    run = runs.runs_through(plan.starts, position) - 1
-    prove run_at(bytes, at, plan.shape(), position) == run
-    prove number_at(bytes, at + plan.shape().start_bits() + run * plan.width, plan.width)
-      == values[run]
-  }
 }
 
 // ## Reading

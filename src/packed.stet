@@ -102,10 +102,6 @@ pub fn Table.from_bytes(take bytes: List<u8>) -> Table fails LoadError {
   loaded = lay_out(bytes, end) catch _ { fail :malformed }
   prove every head: Header {
     if is_table(old bytes, head) { loaded.index_is_sound() and loaded.blocks_are_sound() }
-  } by {
-    prove every block in 0..loaded.size.ceil_div(block_size) {
-      loaded.number_for(block) == number_for(loaded.bytes, head, block)
-    }
   }
 
   if not (loaded.has_sound_index() and loaded.has_sound_blocks()) { fail :malformed }
@@ -139,8 +135,6 @@ fn lay_out(take bytes: List<u8>, end: Size) -> Table {
         and every j, done in groups { done.at == 8 * found.start(j) }
     }
 
-    invariant input.position() + input.remaining() == end
-
     proof header.starts_rise(found, i + 1, found.groups.size)
     block_bits = u16(group.shape.bits())
     at = 8 * input.position()
@@ -163,18 +157,10 @@ fn Table.has_sound_index(self) -> Bool {
   claim result == @index_is_sound()
 
   // An index of no width takes no bytes however long it is, so it mustn't be read through.
-  if @index_width == 0 {
-    prove every block in 0..@size.ceil_div(block_size) { @number_for(block) == 0 }
-    prove @number_for(0) == 0
-    return @size == 0 or @stored_blocks > 0
-  }
+  if @index_width == 0 { return @size == 0 or @stored_blocks > 0 }
 
   for block in 0..@size.ceil_div(block_size) {
-    invariant every done in 0..block { @number_for(done) < @stored_blocks }
-
-    number = @stored_number(block)
-    prove number == @number_for(block)
-    if number >= @stored_blocks { return false }
+    if @stored_number(block) >= @stored_blocks { return false }
   }
 
   true

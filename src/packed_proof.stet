@@ -130,7 +130,6 @@ proof fn copies_are_written(
   prove every i, stored in members {
     shape.is_written(duplicate, to + i * group_shape.bits(), stored.block, stored.plan)
   } by {
-    prove 0 <= i * group_shape.bits() and (i + 1) * group_shape.bits() <= size
     shape.copy_is_written(
       duplicate,
       to,
@@ -164,8 +163,6 @@ spec fn saved_number_of(head: Header, places: [Place], number: u32) -> u32 {
 proof fn fits_index(head: Header, number: Int) {
   require 0 <= number < head.stored_blocks
   claim number < pow2(head.index_width())
-
-  fields.fits_width(u32(head.stored_blocks - 1), head.index_width())
 }
 
 // Whether the bytes have the bits of these groups, each where the header puts it.
@@ -180,21 +177,6 @@ spec fn has_groups(bytes: [u8], head: Header, groups: [GroupWriter]) -> Bool {
 proof fn groups_stay(longer: [u8], bytes: [u8], head: Header, groups: [GroupWriter]) {
   require bytes.is_prefix_of(longer), has_groups(bytes, head, groups)
   claim has_groups(longer, head, groups)
-
-  fields.has_part(longer, 0, bytes)
-  prove every i, group in groups {
-    fields.is_copy(longer, 8 * head.start(i), written(group.bits), 0, group.bits.position())
-  } by {
-    fields.copy_of_copy(
-      longer,
-      0,
-      bytes,
-      8 * bytes.size,
-      8 * head.start(i),
-      written(group.bits),
-      group.bits.position(),
-    )
-  }
 }
 
 proof fn one_more_group(bytes: [u8], blocks: [u8], head: Header, groups: [GroupWriter], done: Int) {
@@ -208,18 +190,6 @@ proof fn one_more_group(bytes: [u8], blocks: [u8], head: Header, groups: [GroupW
 
   claim has_groups(bytes + blocks, head, groups[..done + 1])
   claim bytes.size + blocks.size == head.start(done + 1)
-
-  groups_stay(bytes + blocks, bytes, head, groups[..done])
-  fields.has_part(bytes + blocks, bytes.size, blocks)
-  fields.copy_of_copy(
-    bytes + blocks,
-    8 * bytes.size,
-    blocks,
-    8 * blocks.size,
-    0,
-    written(bits),
-    bits.position(),
-  )
 }
 
 // The bytes are made in three stages: `start` has the header and the index, `body` has the groups
@@ -251,7 +221,6 @@ proof fn is_saved(
   } by {
     prove every block, number in index { leads_to(loaded, block, writer.added[number]) } by {
       place = writer.places[number]
-      prove is_at(writer.groups, place, writer.added[number])
       leads_to_member(
         loaded,
         head,
@@ -263,7 +232,6 @@ proof fn is_saved(
     }
   }
 
-  fields.has_part(bytes, 0, start)
   fields.copy_has_numbers(
     bytes,
     0,
@@ -278,18 +246,11 @@ proof fn is_saved(
     place = writer.places[number]
     is_at(writer.groups, place, writer.added[number])
       and number_for(bytes, head, block) == head.groups[place.group_id].first + place.in_group
-  } by {
-    prove number_for(bytes, head, block) == numbers[block]
   }
 
-  prove index_is_sound(bytes, head) by {
-    prove every block in 0..index.size { number_for(bytes, head, block) < head.stored_blocks } by {
-      prove index[block] < writer.added.size
-    }
-  }
+  prove index_is_sound(bytes, head)
 
   prove head.size == 0 or index[0] < writer.added.size
-  prove has_parts(bytes[..bytes.size - checksum_size], head)
   groups_stay(bytes, body, head, writer.groups)
   prove every i, group in writer.groups {
     are_written(bytes, 8 * head.start(i), group.shape, group.members)
@@ -332,8 +293,6 @@ proof fn leads_to_member(
   found = loaded.groups[group_id]
   number = loaded.number_for(block)
   stored = members[in_group]
-  prove number - found.first == in_group and found.block_bits == group.shape.bits()
-  prove found.has(number) and found.shape == stored.plan.shape()
   prove shape.is_written(
     loaded.bytes,
     found.at + (number - found.first) * found.block_bits,

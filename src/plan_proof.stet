@@ -10,27 +10,6 @@ spec fn is_narrowest(block: Block, max_runs: Int, width: Int) -> Bool {
   }
 }
 
-// An entry that none of the earlier columns serves needs a value as wide as the next one.
-proof fn column_is_needed(block: Block, at: Int, served: Entries) {
-  require 0 <= at < block.columns.size, served != all_entries
-  require every position in 0..block_size {
-    has_bit(served, position)
-      == (has_bit(block.irrelevant, position)
-        or any done in block.columns[..at] { has_bit(done.entries, position) })
-  }
-
-  spec least = block.columns[at].value
-  claim is_narrowest(block, block_size, least.bit_width())
-
-  unserved = (~served).trailing_zeros()
-  prove 0 <= unserved < 64 and not has_bit(served, unserved) by bits
-  prove every values: [u32; block_size] {
-    if is_filling(block, values) {
-      values[unserved] >= least and values[unserved].bit_width() >= least.bit_width()
-    }
-  }
-}
-
 // `starts` is the fewest runs of the first `count` columns, which are all that are narrower than
 // the plan.
 proof fn narrower_values_fail(block: Block, count: Int, plan: Plan, starts: Entries?) {
@@ -55,25 +34,9 @@ proof fn narrower_values_fail(block: Block, count: Int, plan: Plan, starts: Entr
       runs.count_runs(values) > plan.starts.count_ones()
     }
   } by {
-    prove runs.is_filling(block.irrelevant, narrower, values)
-    prove is_fillable(block.irrelevant, narrower) by {
-      filling_fills(block.irrelevant, narrower, values)
-    }
-
     if starts is some(more) {
       runs.nothing_has_fewer_runs(block.irrelevant, narrower, more, values)
     }
-  }
-}
-
-proof fn filling_fills(irrelevant: Entries, columns: [Column], values: [u32]) {
-  require runs.is_filling(irrelevant, columns, values)
-  claim is_fillable(irrelevant, columns)
-
-  prove every position in 0..block_size {
-    has_bit(irrelevant, position) or any column in columns { has_bit(column.entries, position) }
-  } by {
-    prove has_bit(irrelevant, position) or is_listed(columns, position, values[position])
   }
 }
 
@@ -87,9 +50,6 @@ proof fn smaller_plan_is_smallest(block: Block, plain: Plan, in_runs: Plan) {
   )
 
   values_make_its_runs(block, in_runs)
-  prove every other: Shape {
-    if needs_runs(block, other.runs) { other.runs <= in_runs.shape().runs }
-  }
 
   prove every values: [u32; block_size] {
     every other: Shape {

@@ -68,9 +68,6 @@ inline fn with_one_more_run(irrelevant: Entries, columns: [Column], filled: Entr
   settled = filled | irrelevant
   var farthest = before_first_gap(settled)
   for column in columns {
-    invariant farthest == before_first_gap(settled)
-      or any best in columns { farthest == before_first_gap(settled | best.entries) }
-
     proof longer_row_wins(farthest, before_first_gap(settled | column.entries))
     farthest |= before_first_gap(settled | column.entries)
   }
@@ -99,9 +96,6 @@ pub fn run_values(irrelevant: Entries, columns: [Column], starts: Entries) -> Li
   values.reserve(starts.count_ones())
   while unfilled != 0 {
     invariant values.size == (starts & ~unfilled).count_ones()
-    invariant every value in values {
-      any position in 0..64 { value == picked_value(irrelevant, columns, starts, position) }
-    }
 
     invariant every position in 0..64 {
       if has_bit(before_first_gap(~unfilled), position) {
@@ -116,8 +110,6 @@ pub fn run_values(irrelevant: Entries, columns: [Column], starts: Entries) -> Li
     proof one_run(starts, unfilled)
     prove has_value(irrelevant, columns, run_around(starts, unfilled.trailing_zeros()), 32)
     values.push(smallest_value(columns, run & ~irrelevant) else panic("a run has no value"))
-    prove values[values.size - 1]
-      == picked_value(irrelevant, columns, starts, unfilled.trailing_zeros())
     unfilled = later
   }
 

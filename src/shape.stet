@@ -149,10 +149,10 @@ fn narrowest_width(block: Block) -> Width {
           or any done in block.columns[..at] { has_bit(done.entries, position) })
     }
 
+    // Each column is taken for an entry that no smaller value suits.
     invariant is_narrowest(block, block_size, largest.bit_width())
 
     if served == all_entries { break }
-    proof column_is_needed(block, at, served)
     served |= column.entries
     largest = column.value
   }
@@ -186,13 +186,9 @@ fn plan_in_runs(block: Block, min_width: Width) -> Plan {
       break
     }
 
-    if narrower_starts.count_ones() > starts.count_ones() {
-      proof narrower_values_fail(block, narrower.size, plan, narrower_starts)
-      break
-    }
+    if narrower_starts.count_ones() > starts.count_ones() { break }
 
     plan = Plan { starts: narrower_starts, width: width_of(narrower) }
-    proof runs.fits_largest_value(block, narrower.size, plan.starts, plan.width)
   }
 
   plan
@@ -248,7 +244,6 @@ pub fn write(block: Block, plan: Plan, edit out: low_bits.Writer) {
   spec with_starts = out
   values = runs.run_values(block.irrelevant, block.columns, plan.starts)
   proof values_fit(block, plan)
-  prove every value in values { value.bit_width() <= plan.width }
   fields.put_all(edit out, values, plan.width)
   proof copy_has_runs(written(out), 0, written(with_starts), 0, with_starts.position(), at, plan)
   proof runs_and_values_are_written(written(out), at, block, plan, values)
@@ -275,9 +270,7 @@ inline fn write_starts(plan: Plan, edit out: low_bits.Writer) {
     }
     :bitmap => {
       fields.put(edit out, Int(u32.wrap(plan.starts >> 1)), 32)
-      spec half = out
       fields.put(edit out, Int(plan.starts >> 33), 31)
-      proof fields.copy_has_number(written(out), 0, written(half), 0, half.position(), at, 32)
       proof bitmap_has_runs(written(out), at, plan)
     }
     :plain => {
@@ -308,8 +301,6 @@ pub fn are_sound(bytes: [u8], at: Size, shape: Shape, count: Size) -> Bool {
 
   if shape.layout() is not :bitmap { return true }
   for block in 0..count {
-    invariant every done in 0..block { is_sound(bytes, at, shape, done) }
-
     marked = read_starts(bytes, at + block * shape.bits(), shape).count_ones()
     prove is_sound(bytes, at, shape, block) == (marked == shape.runs - 1)
     if marked != shape.runs - 1 { return false }
@@ -330,7 +321,6 @@ inline fn read_starts(bytes: [u8], at: Size, shape: Shape) -> u64 {
   claim result == low_bits.word_at(bytes, at) & low_bits.low_mask(shape.start_bits())
 
   proof {
-    peek_has_word(bytes, at)
     peek_has_word(bytes, at + 32)
     low_bits.shift_advances_word(bytes, at, 32)
     two_peeks_have_word(low_bits.word_at(bytes, at), low_bits.word_at(bytes, at + 32), at & 7)

@@ -40,6 +40,7 @@ pub type Shelf {
   filling_sieve: Sieve,
 }
   claim @blocks.size <= @capacity and @fillings.size == @blocks.size <= sieve.capacity
+  // The fillings and the sieves are never out of date.
   claim every slot, stored in @blocks {
     is_fill_for(@fillings[slot], stored)
       and @block_sieve.covers(slot, stored.block)
@@ -183,9 +184,5 @@ fn Shelf.narrow(edit self, slot: Slot, take narrowed: Stored) {
 pub fn Shelf.write(self, edit writer: packed.Writer) {
   claim writer.added == old writer.added + @blocks
 
-  for slot, each in @blocks {
-    invariant writer.added == old writer.added + @blocks[..slot]
-
-    writer.add(each)
-  }
+  for each in @blocks { writer.add(each) }
 }

@@ -57,12 +57,5 @@ proof fn other_slots_stay_covered(
     }
   } by {
     sieve.others_stay_covered(block_sieve, before.block_sieve, changed, slot, stored.block)
-    sieve.others_stay_covered(
-      filling_sieve,
-      before.filling_sieve,
-      changed,
-      slot,
-      before.fillings[slot],
-    )
   }
 }

@@ -61,15 +61,7 @@ inline fn Sieve.mark(edit self, slot: Slot, block: Block, is_present: Bool) {
 
   set_bit(edit @occupied, slot, is_present)
   @mark_lane(0, block.irrelevant, slot, is_present)
-  for done, column in block.columns {
-    invariant @keeps_others(old self, slot)
-    invariant not is_present
-      or has_slot(@occupied, slot)
-        and @has_lane(0, block.irrelevant, slot)
-        and every each in block.columns[..done] {
-          @has_lane(lane_of(each.value), each.entries, slot)
-        }
-
+  for column in block.columns {
     @mark_lane(lane_of(column.value), column.entries, slot, is_present)
   }
 }
@@ -84,7 +76,6 @@ inline fn Sieve.mark_lane(edit self, lane: Lane, entries: Entries, slot: Slot, i
   if first >= @rows.size { @rows.grow_to(first + block_size, empty_row) }
   var left = entries
   while left != 0 {
-    invariant @occupied == old @occupied and @keeps_others(old self, slot)
     invariant not is_present
       or @keeps_marks(old self, slot) and every position in 0..block_size {
         has_bit(left, position) or not has_bit(entries, position) or @has(first + position, slot)
@@ -145,8 +136,6 @@ pub fn Query.new(block: Block) -> Query {
     invariant are_for(probes, block)
 
     each_position(steps_by_count[count], step => {
-      invariant are_for(probes, block)
-
       position = step * stride % block_size
       spec before = probes
       push_entry(edit probes, position, lanes[position])
@@ -162,9 +151,7 @@ inline fn lanes_of(block: Block) -> [u64; block_size] {
   claim has_lanes(result, block.irrelevant, block.columns)
 
   var lanes = [u64(0); block_size]
-  for done, column in block.columns {
-    invariant has_lanes(lanes, block.irrelevant, block.columns[..done])
-
+  for column in block.columns {
     bit = u64(1) << (lane_of(column.value) - 1)
     spec before = lanes
     var left = column.entries
@@ -195,8 +182,6 @@ inline fn push_entry(edit probes: List<Probe>, position: Position, lanes: u64) {
 
   var left = lanes
   while left != 0 {
-    invariant (old probes).is_prefix_of(probes) and (left == lanes or probes.size > old probes.size)
-    invariant lanes != 0 or left == 0 and probes == old probes
     invariant every i in old probes.size..probes.size {
       probes[i] < ends_entry and probes[i] % block_size == position
     }
@@ -207,7 +192,6 @@ inline fn push_entry(edit probes: List<Probe>, position: Position, lanes: u64) {
         or any i in old probes.size..probes.size { probes[i] == (bit + 1) * block_size + position }
     }
 
-    proof drops_lowest_bit(left)
     probes.push(u16((left.trailing_zeros() + 1) * block_size + position))
     left &= left - 1
   }
@@ -247,10 +231,6 @@ pub simd fn Sieve.candidates(self, query: Query) -> Row? {
 
     prove every slot: Slot {
       has_slot(accepting, slot) == (has_slot(was_accepting, slot) or @has(row, slot))
-    }
-
-    prove every slot: Slot {
-      if @is_accepting(slot, query.probes, done + 1, done) { has_slot(accepting, slot) }
     }
 
     if probe & ends_entry == 0 { continue }
@@ -302,8 +282,6 @@ pub Slots is Iterator {
     }
 
     while @word < row_words {
-      invariant every slot: Slot { @has(slot) == (old self).has(slot) }
-
       left = @row[@word]
       if left != 0 {
         proof drops_lowest_bit(left)

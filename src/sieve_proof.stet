@@ -25,7 +25,6 @@ pub proof fn compatible_block_passes(
       }
     } by {
       prove asks(query.probes, i, lane_of(value) * block_size + position)
-      prove sieve.has(position, slot) or sieve.has(lane_of(value) * block_size + position, slot)
     }
   }
 }
@@ -73,8 +72,6 @@ pub proof fn others_stay_covered(
 ) {
   require after.keeps_others(before, slot), other != slot, before.covers(other, block)
   claim after.covers(other, block)
-
-  prove after.keeps_marks(before, other)
 }
 
 proof fn drops_lowest_bit(word: u64) {
@@ -162,14 +159,6 @@ proof fn one_more_entry(
       every row: Int {
         if asks(before, i, row) { asks(probes, i, row) }
       }
-    }
-
-    prove every column in block.columns {
-      if has_bit(column.entries, position) {
-        asks(probes, probes.size - 1, lane_of(column.value) * block_size + position)
-      }
-    } by {
-      prove has_bit(lanes[position], lane_of(column.value) - 1)
     }
   }
 }

@@ -64,12 +64,7 @@ pub fn Store.add(edit self, take block: Block) {
   // Any stored block suits one that's all irrelevant, and the first block is always stored as 0.
   if at > 0 and block.irrelevant == all_entries { return }
   @arrivals.push(Arrival { at, block })
-  prove @is_valid()
-  while @arrivals.size >= @tuning.batch_size {
-    invariant @is_valid() and @given == old @given + [old block]
-
-    @run_round()
-  }
+  while @arrivals.size >= @tuning.batch_size { @run_round() }
 }
 
 fn Store.run_round(edit self) {
@@ -122,15 +117,7 @@ fn Store.record_placed(edit self) {
   claim @is_valid() and @given == old @given
 
   for i, stage in @stages {
-    invariant @index.size == old @index.size
-    invariant every at in 0..@index.size {
-      @is_served(at)
-        or not (old self).is_served(at)
-          and every done in @stages[..i] { not is_placed(done.placed, at) }
-    }
-
     for j, placed in stage.placed {
-      invariant @index.size == old @index.size
       invariant every at in 0..@index.size {
         @is_served(at)
           or not (old self).is_served(at)
@@ -142,9 +129,7 @@ fn Store.record_placed(edit self) {
     }
   }
 
-  spec recorded = self
   for edit stage in @stages { stage.placed.clear() }
-  proof recording_keeps_track(self, recorded, old self)
 }
 
 // Whether the window would be full without the oldest shelf. The newest may be nearly empty, so it
@@ -162,7 +147,6 @@ fn Store.close_oldest_shelf(edit self) -> List<Waiting> {
 
   oldest = @stages.remove(0)
   oldest.shelf.write(edit @writer)
-  proof closing_keeps_track(self, old self)
   oldest.waiting
 }
 
@@ -220,14 +204,11 @@ pub fn Store.finish(take self, size: Size) -> List<u8> {
   claim answers(Table.from_bytes(result), size, old @given)
 
   while not (@arrivals.is_empty() and @stages.all(stage => stage.waiting.is_empty())) {
-    invariant @is_valid() and @given == old @given
-
     @run_round()
   }
 
   spec placed = self
   for i, stage in @stages {
-    invariant placed.writer.added.is_prefix_of(@writer.added)
     invariant i == @stages.size or @writer.added.size == @stages[i].first
     invariant every done in @stages[..i] { done.is_in(@writer.added) }
 

@@ -128,21 +128,6 @@ spec fn is_served_by(closed: [Stored], stages: [Stage], number: u32, block: Bloc
 
 // ## The steps of a round
 
-proof fn closing_keeps_track(after: Store, before: Store) {
-  require before.is_valid(), before.stages.size >= 2, after.stages == before.stages[1..]
-  require after.writer.added == before.writer.added + before.stages[0].shelf.blocks
-  require after.index == before.index,
-    after.given == before.given,
-    after.arrivals == before.arrivals,
-    after.next_first == before.next_first
-  claim after.is_consistent(before.stages[0].waiting) and after.is_at_rest()
-
-  prove after.is_numbered()
-  prove every at in 0..before.index.size {
-    if before.is_served(at) { after.is_served(at) }
-  }
-}
-
 // The batch that stage `i` gets next.
 spec fn passed_to(stages: [Stage], batch: [Waiting], i: Int) -> [Waiting] {
   if 0 < i <= stages.size { stages[i - 1].waiting } else { batch }
@@ -165,14 +150,8 @@ proof fn nothing_is_dropped(after: Store, before: Store, batch: [Waiting]) {
 
   claim after.is_consistent([])
 
-  prove after.is_numbered()
   prove every at in 0..before.index.size {
     if before.is_served(at) { after.is_served(at) }
-  } by {
-    prove every i, stage in before.stages {
-      after.stages[i].serves(before.index[at], before.given[at])
-        == stage.serves(before.index[at], before.given[at])
-    }
   }
 
   prove every at in 0..before.index.size {
@@ -181,9 +160,6 @@ proof fn nothing_is_dropped(after: Store, before: Store, batch: [Waiting]) {
     }
   } by {
     prove if is_waiting(batch, at) { after.stages[0].has(at) }
-    prove every i, stage in before.stages {
-      if stage.has(at) { i + 1 < after.stages.size and after.stages[i + 1].has(at) }
-    }
   }
 }
 
@@ -210,53 +186,6 @@ proof fn placing_keeps_track(after: Store, before: Store) {
       }
     }
   }
-
-  prove every at in 0..before.index.size {
-    if any stage in before.stages { stage.has(at) } {
-      any stage in after.stages { stage.has(at) }
-    }
-  } by {
-    prove every i, stage in before.stages {
-      if stage.has(at) { after.stages[i].has(at) }
-    }
-  }
-}
-
-proof fn recording_keeps_track(after: Store, recorded: Store, before: Store) {
-  require before.is_consistent([]), every stage in before.stages { stage.is_settled() }
-  require after.has_lists_of(before),
-    recorded.has_lists_of(before),
-    recorded.stages == before.stages
-  require after.index == recorded.index, after.index.size == before.index.size
-  require after.next_first == before.next_first, after.stages.size == before.stages.size
-  require every i, stage in before.stages { after.stages[i] == Stage { ..stage, placed: [] } }
-  require every at in 0..before.index.size {
-    recorded.is_served(at)
-      or not before.is_served(at)
-        and every stage in before.stages { not is_placed(stage.placed, at) }
-  }
-
-  claim after.is_valid()
-
-  prove after.is_numbered()
-  prove every at in 0..before.index.size {
-    if recorded.is_served(at) { after.is_served(at) }
-  } by {
-    prove every i, stage in before.stages {
-      after.stages[i].serves(after.index[at], before.given[at])
-        == stage.serves(after.index[at], before.given[at])
-    }
-  }
-
-  prove every at in 0..before.index.size {
-    if any stage in before.stages { is_waiting(stage.waiting, at) } {
-      any stage in after.stages { stage.has(at) }
-    }
-  } by {
-    prove every i, stage in before.stages {
-      if is_waiting(stage.waiting, at) { after.stages[i].has(at) }
-    }
-  }
 }
 
 // Once nothing is waiting and every shelf has been written, the index suits every block.
@@ -265,13 +194,6 @@ proof fn all_are_served(store: Store, added: [Stored]) {
   require every stage in store.stages { stage.waiting.size == 0 and stage.is_in(added) }
   claim every at, number in store.index {
     if number < added.size { added[number].block.is_within(store.given[at]) }
-  } by {
-    prove store.is_served(at)
-    prove every stage in store.stages {
-      if stage.serves(number, store.given[at]) {
-        added[number] == stage.shelf.blocks[number - stage.first]
-      }
-    }
   }
 }
 

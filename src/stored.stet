@@ -8,6 +8,7 @@ import ./shape { Plan }
 pub type Stored { pub readonly block: Block, pub readonly plan: Plan }
   // However it has been narrowed, a block is plain or has the fewest runs that it can.
   claim @plan.starts == all_entries or shape.has_fewest_runs(@block, @plan)
+  // Its plan can be carried out, and is plain only if that's smaller.
   claim @plan.fits(@block) and shape.is_smallest(@block, @plan)
 
 pub fn Stored.new(take block: Block) -> Stored {

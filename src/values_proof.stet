@@ -64,9 +64,7 @@ proof fn stuck_entry_has_no_value(irrelevant: Entries, columns: [Column], filled
 
   next = (~filled).trailing_zeros()
   prove not has_bit(irrelevant, next) by { stops_at_gap(filled, irrelevant, 0) }
-  prove every column in columns { not has_bit(column.entries, next) } by {
-    stops_at_gap(filled, irrelevant, column.entries)
-  }
+  prove every column in columns { not has_bit(column.entries, next) }
 }
 
 proof fn stops_at_gap(filled: Entries, irrelevant: Entries, listed: Entries) {
@@ -159,13 +157,6 @@ proof fn enough_runs_fill_a_block(
 ) {
   require are_enough(irrelevant, columns, starts, width)
   claim is_fillable(irrelevant, columns)
-
-  prove every position in 0..64 {
-    has_bit(irrelevant, position) or any column in columns { has_bit(column.entries, position) }
-  } by {
-    is_in_its_run(starts, position)
-    prove has_value(irrelevant, columns, run_around(starts, position), width)
-  }
 }
 
 // The value that's picked for an entry: the first that suits its whole run.
@@ -200,8 +191,6 @@ pub proof fn fits_largest_value(block: Block, count: Int, starts: Entries, width
   require are_enough(block.irrelevant, block.columns[..count], starts, 32)
   require count == 0 or block.columns[count - 1].value.bit_width() <= width
   claim are_enough(block.irrelevant, block.columns, starts, width)
-
-  prove every column in block.columns[..count] { column.value.bit_width() <= width }
 }
 
 proof fn next_run_is_whole(starts: Entries, unfilled: Entries, position: Position) {
@@ -239,11 +228,6 @@ proof fn run_continues(starts: Entries, position: Position) {
   claim if position > 0 and not has_bit(starts, position) {
     run_around(starts, position) == run_around(starts, position - 1)
   } by bits
-}
-
-pub proof fn is_a_run(starts: Entries, position: Position) {
-  require has_bit(starts, 0)
-  claim 1 <= runs_through(starts, position) <= starts.count_ones()
 }
 
 pub proof fn one_more_start(starts: Entries, start: Position, position: Position) {

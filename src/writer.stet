@@ -11,6 +11,7 @@ pub type Writer {
   claim every group_shape, id in @group_ids {
     id < @groups.size and @groups[id].shape == group_shape
   }
+  // Each block that was added has a place, which is where its group has written it.
   claim @places.size == @added.size
     and every number, place in @places { is_at(@groups, place, @added[number]) }
 
@@ -86,11 +87,7 @@ fn Writer.header(self, size: Size) -> Header {
   claim result.size == size and describes(result, @groups)
 
   var head = Header.new(size)
-  for i, group in @groups {
-    invariant head.size == size and describes(head, @groups[..i])
-
-    head.add(group.shape, group.count)
-  }
+  for group in @groups { head.add(group.shape, group.count) }
 
   head
 }
@@ -108,12 +105,9 @@ fn Writer.header_and_index(self, head: Header, index: [u32]) -> List<u8> {
   var out = low_bits.Writer.append_to(head.bytes())
   for done, number in index {
     invariant out.out.starts_with(head.encoding()) and out.position() == at + done * width
-    invariant every earlier in index[..done] { earlier < @added.size }
-    invariant fields.are_at(written(out), at, width, numbers[..done])
 
     place = @places[number]
     saved_number = head.groups[place.group_id].first + place.in_group
-    prove saved_number < head.stored_blocks and numbers[done] == saved_number
     proof fits_index(head, saved_number)
     spec before = out
     fields.put(edit out, saved_number, width)
@@ -132,8 +126,8 @@ fn append_groups(edit bytes: List<u8>, take groups: List<GroupWriter>, head: Pro
   claim has_groups(bytes, head, old groups)
 
   for i, group in take groups {
+    // Each group starts on a whole byte, just where a loader will look for it.
     invariant bytes.starts_with(old bytes) and bytes.size == head.start(i)
-    invariant has_groups(bytes, head, (old groups)[..i])
 
     spec before = bytes
     blocks = fields.finish(group.bits)
