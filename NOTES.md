@@ -18,6 +18,7 @@
 5. A block isn't stored again if the values of an earlier one already suit it, however far back
    that is, unless I've asked for a window.
 6. A saved table gives the same answers when it's loaded, and a damaged one is refused.
+7. No bytes can make loading panic, or a lookup in a table that has loaded.
 
 ## Other rules
 - An entry with no acceptable values is refused, and isn't taken to be irrelevant.
@@ -26,4 +27,5 @@
 - A block with over 256 different values also spends patience on conflicts that the search couldn't
   rule out cheaply.
 - A window is the least that's searched, and some older blocks may be found too.
+- A table that an earlier release saved is still read the same way.
 - A table can store 2^32 different blocks. That's far beyond memory, and one more is a panic.

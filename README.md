@@ -68,16 +68,34 @@ As the last row shows, a table with no pattern can grow a little, because of its
 of the made-up tables took under 700 MB of memory.
 
 ## What's proved, and what's tested
-These are proved, for every input:
-- When a block is shared, it's left with exactly the answers that the newcomer and all of its
-  earlier users accept, and no other stored block changes.
-- The value that's picked for a run is acceptable to every entry in it, so an entry with one value
-  gets that value. That each run has such a value is checked on every call.
-- Unless a stored block is plain, no values that suit all of its users would make fewer runs.
-- No bytes can make loading a table panic.
+These are proved, for every input and with any options:
+- **Every lookup gives one of the values that you added for that entry,** so an entry with one value
+  gets that value. That covers the whole way from the `add_` calls, through sharing and the saved
+  bytes, to `get` on a table that's loaded again. proved.stet states it. A table that `finish`
+  returns always loads, and only an entry with no values is refused.
+- **A stored block is plain or has the fewest runs** of any values that it still accepts. It's plain
+  only if that takes less room than those runs, or they number 64, and no acceptable values would be
+  narrower. The saved block has just those runs and values.
+- **Sharing spoils no answer.** A block that's shared is left with exactly the answers that the
+  newcomer and all of its earlier users accept, and no other stored block changes.
+- **A search of a shelf finds values that already suit.** A shelf is up to 1,024 stored blocks. If
+  the values of any of them suit a newcomer, it shares such a block and isn't stored again.
+- **No bytes can make loading panic, or a lookup in a table that has loaded.** A table loads only if
+  its checksum is right, its index names only blocks that are stored, and each of those has a value
+  for each of its runs.
 
-Those proofs are about blocks in memory. The rest of the way from `add_one_of` to `get` is only
-tested: collecting entries into blocks, recording which stored block each uses, and writing and
-reading the bits. So are finding the blocks to share, refusing a damaged table, and that a lookup in
-a forged one doesn't panic. The tests compare whole tables with a slow, plain packer's
-(src/plain.tests), and check every hint of a real puzzle with 3.6 million boards.
+Apart from the last, the proofs are about calls that return. They rely on the claims of Stet's own
+libraries, and on parallel loops giving a plain loop's result.
+
+These are only tested:
+- That packing finishes, and doesn't panic. Its remaining overflow and index checks are made at run
+  time, as is the limit of 2^32 stored blocks.
+- That each block is offered once to each open shelf, oldest first. Finding a match however far back
+  rests on that, and so does a stored block having no users but those in the index.
+- What `window` and `patience` do, and which block is narrowed when no values suit already.
+- That the bytes are the same on any number of cores, and follow the format of the first release.
+- That damage changes the checksum. The tests flip each bit of a table, and cut it at each byte. A
+  checksum doesn't stop a forgery: a forged table may load, and give wrong answers.
+
+The tests compare whole tables with a slow, plain packer's (src/plain.tests), and check every hint
+of a real puzzle with 3.6 million boards.
