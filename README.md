@@ -71,11 +71,11 @@ of the made-up tables took under 700 MB of memory.
 These are proved, for every input and with any options:
 - **Every lookup gives one of the values that you added for that entry,** so an entry with one value
   gets that value. That covers the whole way from the `add_` calls, through sharing and the saved
-  bytes, to `get` on a table that's loaded again. proved.stet states it. A table that `finish`
-  returns always loads, and only an entry with no values is refused.
+  bytes, to `get` on a table that's loaded again. proved.stet states it. The bytes that are written
+  always load, and only an entry with no values is refused.
 - **A stored block is plain or has the fewest runs** of any values that it still accepts. It's plain
-  only if that takes less room than those runs, or they number 64, and no acceptable values would be
-  narrower. The saved block has just those runs and values.
+  only if that takes less room than those runs, or they number 64. Its values are as narrow as that
+  many runs allow. The saved block has just those runs and values.
 - **Sharing spoils no answer.** A block that's shared is left with exactly the answers that the
   newcomer and all of its earlier users accept, and no other stored block changes.
 - **A search of a shelf finds values that already suit.** A shelf is up to 1,024 stored blocks. If
