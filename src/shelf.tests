@@ -1,0 +1,52 @@
+import random
+
+import ./plain { Entry, Percent, block_of }
+
+// A recipe for blocks whose values are anywhere in a u32. A sieve can't tell many of those apart.
+data Crowd {
+  seed: u32,
+  different_values: Int where 2 <= it <= 400,
+  values_each: Int where 1 <= it <= 24,
+  irrelevant: Percent,
+}
+
+fn Crowd.blocks(self, count: Size) -> List<Block> {
+  var rng = random.new(@seed)
+  values = List.filled_by(@different_values, _ => u32(rng.below(1 << 32)))
+  List.filled_by(count, _ => {
+    entries: List<Entry> = List.filled_by(64, _ => {
+      if rng.below(100) < @irrelevant { return none }
+      some(List.filled_by(@values_each, _ => values[rng.below(values.size)]))
+    })
+
+    block_of(entries)
+  })
+}
+
+// Counts the blocks that a shelf's search offers a newcomer, though they conflict with it.
+fn false_leads(shelf: Shelf, newcomer: Newcomer) -> Int {
+  wanted = newcomer.alone.block
+  if newcomer.patience == 0 {
+    row = shelf.filling_sieve.candidates(newcomer.query) else return 0
+    sieve.slots(row).filter(slot => shelf.fillings[slot].intersection(wanted) is none).size
+  } else {
+    row = shelf.block_sieve.candidates(newcomer.query) else return 0
+    sieve.slots(row).filter(slot => shelf.blocks[slot].block.intersection(wanted) is none).size
+  }
+}
+
+// Comparing two blocks can cost more than searching a thousand, so it mustn't be done pair by pair.
+test "whatever the values, a shelf compares few blocks that turn out to conflict" (crowd: Crowd) {
+  count = 120
+  patience = each(0, count)
+  var shelf = Shelf.new(count), compared = 0
+  for block in crowd.blocks(count) {
+    var newcomer = Newcomer.new(block, patience)
+    (leads, stored) = (false_leads(shelf, newcomer), shelf.blocks.size)
+
+    // A block that's stored by itself has followed every lead.
+    if shelf.place(edit newcomer) == stored { compared += leads }
+  }
+
+  expect compared <= 8 * count
+}
