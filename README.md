@@ -45,6 +45,8 @@ demo/main.stet packs every best move of the 8-puzzle, and solves the hardest boa
 - The search covers every stored block, on all cores. If few can be shared, its time grows with the
   square of the table's size. `window: 65_536` searches only about that many of the newest, which
   takes linear time.
+- Where a quick search can't tell values of 64 and up apart, packing changes to an exact one. If
+  each entry accepts dozens of values out of millions, that takes about five times the memory.
 - After 16 compatible blocks have turned out too costly, a block only looks for values that already
   suit it. `patience` changes that number.
 

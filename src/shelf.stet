@@ -1,10 +1,12 @@
-// As many stored blocks as one sieve can search.
+// As many stored blocks as one sieve or catalog can search.
 //
 // A newcomer looks first for a block whose present values suit it, which costs nothing to share,
 // and then for one that can be narrowed to suit it.
 part shelf_proof
 
 import ./block { Block, block_size }
+import ./catalog { Catalog }
+import ./finder { Finder }
 import ./packed
 import ./shape
 import ./sieve { Query, Sieve, Slot }
@@ -29,28 +31,36 @@ fn Newcomer.is_varied(self) -> Bool { @alone.block.columns.size > 256 }
 
 pub fn Newcomer.prefetch(self) { @query.prefetch() }
 
+// A sieve is quicker than a catalog so long as a search has no more than about this many false
+// leads, which are blocks that it leaves though they conflict.
+const tolerated_leads = 4
+
+// How far a shelf's false leads may run over that, before it gives up its sieves.
+const max_excess_leads = 256
+
 pub type Capacity = Int where 1 <= it <= sieve.capacity
 
 // A block's filling is the values that it would be written with now.
 pub type Shelf {
   pub readonly capacity: Capacity,
   pub readonly blocks: List<Stored> = [],
-  block_sieve: Sieve,
+  block_finder: Finder,
   fillings: List<Block> = [],
-  filling_sieve: Sieve,
+  filling_finder: Finder,
+  excess_leads: Size = 0,
 }
   claim @blocks.size <= @capacity and @fillings.size == @blocks.size <= sieve.capacity
-  // The fillings and the sieves are never out of date.
+  // The fillings and the finders are never out of date.
   claim every slot, stored in @blocks {
     is_fill_for(@fillings[slot], stored)
-      and @block_sieve.covers(slot, stored.block)
-      and @filling_sieve.covers(slot, @fillings[slot])
+      and @block_finder.covers(slot, stored.block)
+      and @filling_finder.covers(slot, @fillings[slot])
   }
 
 pub fn Shelf.new(capacity: Capacity) -> Shelf {
   claim result.capacity == capacity and result.blocks == []
 
-  Shelf { capacity, block_sieve: Sieve.new(), filling_sieve: Sieve.new() }
+  Shelf { capacity, block_finder: :rough(Sieve.new()), filling_finder: :rough(Sieve.new()) }
 }
 
 // Returns the slot that now serves the newcomer, which is a shared one or else a new one. Returns
@@ -86,7 +96,10 @@ pub fn Shelf.place(edit self, edit newcomer: Newcomer) -> Slot? {
       and (old @blocks)[slot].suits(old newcomer.alone.block)
   }
 
-  if @find_host(edit newcomer) is some((slot, narrowed)) {
+  var false_leads: Size = 0
+  host = @find_host(edit newcomer, edit false_leads)
+  @count_false_leads(false_leads)
+  if host is some((slot, narrowed)) {
     @narrow(slot, narrowed)
     return slot
   }
@@ -94,16 +107,15 @@ pub fn Shelf.place(edit self, edit newcomer: Newcomer) -> Slot? {
   slot = @blocks.size
   if slot == @capacity { return none }
   filling = shape.filling(newcomer.alone.block, newcomer.alone.plan)
-  @block_sieve.add(slot, newcomer.alone.block)
-  @filling_sieve.add(slot, filling)
+  @block_finder.add(slot, newcomer.alone.block)
+  @filling_finder.add(slot, filling)
   @blocks.push(newcomer.alone)
   @fillings.push(filling)
-  proof other_slots_stay_covered(@block_sieve, @filling_sieve, old self, slot)
   slot
 }
 
 // Returns a slot that the newcomer can share, and what its block would become.
-fn Shelf.find_host(self, edit newcomer: Newcomer) -> (Slot, Stored)? {
+fn Shelf.find_host(self, edit newcomer: Newcomer, edit false_leads: Size) -> (Slot, Stored)? {
   claim newcomer.alone.block == old newcomer.alone.block
   claim if result is some((slot, narrowed)) {
     slot < @blocks.size
@@ -120,12 +132,12 @@ fn Shelf.find_host(self, edit newcomer: Newcomer) -> (Slot, Stored)? {
 
   // If nothing is compatible then no filling is either, so most shelves take just this one search.
   compatible = if newcomer.patience > 0 {
-    try @block_sieve.candidates(newcomer.query)
+    try @block_finder.candidates(newcomer.alone.block, newcomer.query)
   } else {
     sieve.empty_row
   }
 
-  if @find_filling(newcomer) is some(slot) {
+  if @find_filling(newcomer, edit false_leads) is some(slot) {
     narrowed = @blocks[slot].shared_with(newcomer.alone) catch _ {
       panic("a filling that suits is free")
     }
@@ -135,6 +147,7 @@ fn Shelf.find_host(self, edit newcomer: Newcomer) -> (Slot, Stored)? {
 
   for slot in sieve.slots(compatible) {
     narrowed = @blocks[slot].shared_with(newcomer.alone) catch refusal {
+      if refusal is :conflict { false_leads += 1 }
       if refusal is :too_costly or newcomer.is_varied() { newcomer.patience -= 1 }
       if newcomer.patience == 0 { break }
       continue
@@ -146,7 +159,7 @@ fn Shelf.find_host(self, edit newcomer: Newcomer) -> (Slot, Stored)? {
   none
 }
 
-fn Shelf.find_filling(self, newcomer: Newcomer) -> Slot? {
+fn Shelf.find_filling(self, newcomer: Newcomer, edit false_leads: Size) -> Slot? {
   claim if result is some(slot) {
     slot < @blocks.size and @blocks[slot].suits(newcomer.alone.block)
   }
@@ -156,7 +169,7 @@ fn Shelf.find_filling(self, newcomer: Newcomer) -> Slot? {
   }
 
   proof suitable_blocks_pass(self, newcomer)
-  for slot in sieve.slots(try @filling_sieve.candidates(newcomer.query)) {
+  for slot in sieve.slots(try @filling_finder.candidates(newcomer.alone.block, newcomer.query)) {
     invariant every other, stored in @blocks {
       if stored.suits(newcomer.alone.block) { _rest.has(other) }
     }
@@ -166,19 +179,31 @@ fn Shelf.find_filling(self, newcomer: Newcomer) -> Slot? {
     }
 
     if newcomer.alone.block.allows(@fillings[slot]) { return slot }
+    false_leads += 1
   }
 
   none
 }
 
+// Counts one search's false leads. Changing to catalogs saves time, and changes no block's place.
+inline fn Shelf.count_false_leads(edit self, false_leads: Size) {
+  @excess_leads = max(@excess_leads + false_leads - tolerated_leads, 0)
+  if @excess_leads > max_excess_leads { @use_catalogs() }
+}
+
+fn Shelf.use_catalogs(edit self) {
+  @block_finder = :exact(Catalog.of(@blocks.map(stored => stored.block)))
+  @filling_finder = :exact(Catalog.of(@fillings))
+  @excess_leads = 0
+}
+
 fn Shelf.narrow(edit self, slot: Slot, take narrowed: Stored) {
   if narrowed.block == @blocks[slot].block { return }
   filling = shape.filling(narrowed.block, narrowed.plan)
-  @block_sieve.change(slot, @blocks[slot].block, narrowed.block)
-  @filling_sieve.change(slot, @fillings[slot], filling)
+  @block_finder.change(slot, @blocks[slot].block, narrowed.block)
+  @filling_finder.change(slot, @fillings[slot], filling)
   @blocks[slot] = narrowed
   @fillings[slot] = filling
-  proof other_slots_stay_covered(@block_sieve, @filling_sieve, old self, slot)
 }
 
 pub fn Shelf.write(self, edit writer: packed.Writer) {

@@ -27,10 +27,10 @@ fn Crowd.blocks(self, count: Size) -> List<Block> {
 fn false_leads(shelf: Shelf, newcomer: Newcomer) -> Int {
   wanted = newcomer.alone.block
   if newcomer.patience == 0 {
-    row = shelf.filling_sieve.candidates(newcomer.query) else return 0
+    row = shelf.filling_finder.candidates(wanted, newcomer.query) else return 0
     sieve.slots(row).filter(slot => shelf.fillings[slot].intersection(wanted) is none).size
   } else {
-    row = shelf.block_sieve.candidates(newcomer.query) else return 0
+    row = shelf.block_finder.candidates(wanted, newcomer.query) else return 0
     sieve.slots(row).filter(slot => shelf.blocks[slot].block.intersection(wanted) is none).size
   }
 }
@@ -49,4 +49,20 @@ test "whatever the values, a shelf compares few blocks that turn out to conflict
   }
 
   expect compared <= 8 * count
+}
+
+test "blocks are placed as the plain version places them, whenever catalogs take over" (
+  sample: plain.SparseSample,
+  patience: u8,
+  change_at: u8,
+) {
+  count = 12
+  entries = sample.entries(count * 64)
+  expected = plain.share(entries, count, patience % 4)
+  var shelf = Shelf.new(count)
+  for i, chunk in entries.chunks(64).list() {
+    if i == change_at % 12 { shelf.use_catalogs() }
+    var newcomer = Newcomer.new(block_of(chunk), patience % 4)
+    expect shelf.place(edit newcomer) == expected.index[i]
+  }
 }

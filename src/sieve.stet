@@ -10,7 +10,7 @@ part sieve_proof
 
 import ./block { Block, Column, Entries, Position, block_size }
 
-const row_words = 16
+pub const row_words = 16
 pub const capacity = 64 * row_words
 
 // Which of the sieve's blocks is meant.
@@ -87,7 +87,7 @@ inline fn Sieve.mark_lane(edit self, lane: Lane, entries: Entries, slot: Slot, i
   }
 }
 
-inline fn set_bit(edit row: Row, slot: Slot, is_set: Bool) {
+pub inline fn set_bit(edit row: Row, slot: Slot, is_set: Bool) {
   claim every other: Slot {
     has_slot(row, other) == if other == slot { is_set } else { has_slot(old row, other) }
   }
@@ -114,7 +114,7 @@ const ends_entry: u16 = 0x8000
 
 // Neighbors tend to agree, so going through the entries in strides strikes blocks out sooner. The
 // stride is odd, so that it reaches every position.
-const stride = 39
+pub const stride = 39
 
 pub fn Query.new(block: Block) -> Query {
   claim result.is_for(block)
