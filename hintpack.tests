@@ -134,6 +134,15 @@ test "a block with hundreds of values spends its patience on conflicts" {
   expect is_faithful(pack(entries, patience: each(1, 2)), entries)
 }
 
+test "a compatible block is shared, however many conflicting ones come before it" {
+  var entries = List<Entry>()
+  count = each(1..25)
+  for n in 1..=count { entries.extend(varied_block(1000 * u32(n))) }
+  entries.extend(varied_block(1000 * u32(count) + 100))
+  hints = pack(entries)
+  expect hints.stored_blocks == count and is_faithful(hints, entries)
+}
+
 // The proofs would still hold if the writer and the reader changed together, but tables that have
 // been shipped would be misread. This one has blocks of 1, 2, 11, 12 and 64 runs, and one is
 // shared.
