@@ -66,3 +66,22 @@ test "blocks are placed as the plain version places them, whenever catalogs take
     expect shelf.place(edit newcomer) == expected.index[i]
   }
 }
+
+fn refusal(host: Stored, newcomer: Stored) -> stored.Refusal? {
+  _ = host.shared_with(newcomer) catch e { return e }
+  none
+}
+
+test "only blocks that are too costly to share can use up a newcomer's patience" (crowd: Crowd) {
+  count = 16
+  patience = each(1, 3)
+  var shelf = Shelf.new(count)
+  for block in crowd.blocks(count) {
+    var newcomer = Newcomer.new(block, patience)
+    refusals = shelf.blocks.map(host => refusal(host, newcomer.alone))
+    costly = refusals.count(each => each == :too_costly)
+    is_shared = shelf.place(edit newcomer) != refusals.size
+    expect patience - newcomer.patience <= costly
+    if costly < patience { expect is_shared == refusals.has(none) }
+  }
+}
