@@ -24,8 +24,6 @@
 - An entry with no acceptable values is refused, and isn't taken to be irrelevant.
 - Refusing an entry changes nothing, so the next one that's added takes its number.
 - The same entries and options always give the same bytes, on any number of cores.
-- A block with over 256 different values also spends patience on conflicts that the search couldn't
-  rule out cheaply.
 - A window is the least that's searched, and some older blocks may be found too.
 - A table that an earlier release saved is still read the same way.
 - A table can store 2^32 different blocks. That's far beyond memory, and one more is a panic.

@@ -58,8 +58,7 @@ pub spec fn Packer.keeps(self, before: Packer) -> Bool {
 // blocks are kept open for sharing. That takes linear time and less memory, and packs less tightly.
 //
 // `patience` is how many compatible blocks may turn out too costly to share, before a block settles
-// for one whose values already suit it, or is stored by itself. A block with over 256 different
-// values counts some of the blocks that conflict with it too.
+// for one whose values already suit it, or is stored by itself.
 pub fn Packer.new(window: Size? = none, patience: Size = default_patience) -> Packer {
   claim result.size == 0
 

@@ -127,10 +127,10 @@ fn varied_block(first: u32) -> List<Entry> {
   entries
 }
 
-test "a block with hundreds of values spends its patience on conflicts" {
+test "a block with hundreds of values spends no patience on conflicts" {
   entries = varied_block(1000) + varied_block(2000) + varied_block(2100)
   expect pack(entries, patience: 2).stored_blocks == 2
-  expect pack(entries, patience: 1).stored_blocks == 3
+  expect pack(entries, patience: 1).stored_blocks == 2
   expect is_faithful(pack(entries, patience: each(1, 2)), entries)
 }
 

@@ -25,10 +25,6 @@ pub fn Newcomer.new(take block: Block, patience: Size) -> Newcomer {
   Newcomer { query: Query.new(block), alone: Stored.new(block), patience }
 }
 
-// A block with more different values than a byte has can swamp the sieve, and is slow to compare.
-// So its patience is spent on conflicts too.
-fn Newcomer.is_varied(self) -> Bool { @alone.block.columns.size > 256 }
-
 pub fn Newcomer.prefetch(self) { @query.prefetch() }
 
 // A sieve is quicker than a catalog so long as a search has no more than about this many false
@@ -147,8 +143,11 @@ fn Shelf.find_host(self, edit newcomer: Newcomer, edit false_leads: Size) -> (Sl
 
   for slot in sieve.slots(compatible) {
     narrowed = @blocks[slot].shared_with(newcomer.alone) catch refusal {
-      if refusal is :conflict { false_leads += 1 }
-      if refusal is :too_costly or newcomer.is_varied() { newcomer.patience -= 1 }
+      match refusal {
+        :conflict => false_leads += 1
+        :too_costly => newcomer.patience -= 1
+      }
+
       if newcomer.patience == 0 { break }
       continue
     }
