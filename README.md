@@ -66,8 +66,9 @@ These are from bench/main.stet on four cores, which also checks every entry. A r
 | Random, and half irrelevant | 100 million | 2 | 1.92 | 38 s |
 | The same kind, with a window of 16,384 | 1 billion | 2 | 2.08 | 70 s |
 
-As the last row shows, a table with no pattern can grow a little, because of its index. Packing each
-of the made-up tables took under 700 MB of memory.
+As the last row shows, a table with no pattern can grow, because of its index. That's by about 30%
+for 32 million random bits. Values are stored as they're given, so small numbers pack smaller.
+Packing each of the made-up tables took under 700 MB of memory.
 
 ## What's proved, and what's tested
 These are proved, for every input and with any options:
@@ -94,7 +95,10 @@ These are only tested:
   time, as is the limit of 2^32 stored blocks.
 - That each block is offered once to each open shelf, oldest first. Finding a match however far back
   rests on that, and so does a stored block having no users but those in the index.
-- What `window` and `patience` do, and which block is narrowed when no values suit already.
+- What `window` and `patience` do, and that a compatible block is narrowed and shared when no values
+  suit already.
+- That a search compares few blocks that turn out to conflict, whatever the values. Packing's speed
+  rests on that.
 - That the bytes are the same on any number of cores, and follow the format of the first release.
 - That damage changes the checksum. The tests flip each bit of a table, and cut it at each byte. A
   checksum doesn't stop a forgery: a forged table may load, and give wrong answers.
