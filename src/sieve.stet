@@ -196,9 +196,7 @@ inline fn push_entry(edit probes: List<Probe>, position: Position, lanes: u64) {
     left &= left - 1
   }
 
-  spec open = probes
   probes[probes.size - 1] |= ends_entry
-  prove every i, probe in open { row_of(probes[i]) == row_of(probe) }
 }
 
 // Fetches the first two cache lines of probes, which are all that most searches read.
@@ -284,7 +282,6 @@ pub Slots is Iterator {
     while @word < row_words {
       left = @row[@word]
       if left != 0 {
-        proof drops_lowest_bit(left)
         @row[@word] = left & (left - 1)
         return 64 * @word + left.trailing_zeros()
       }

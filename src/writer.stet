@@ -104,6 +104,7 @@ fn Writer.header_and_index(self, head: Header, index: [u32]) -> List<u8> {
   width = head.index_width()
   var out = low_bits.Writer.append_to(head.bytes())
   for done, number in index {
+    // The numbers follow the header, with no gaps between them.
     invariant out.out.starts_with(head.encoding()) and out.position() == at + done * width
 
     place = @places[number]
