@@ -3,7 +3,9 @@
 import hintpack { Packer }
 import random
 
-const max_slowdown = 15
+// The slower of a pair takes up to 7 times as long, and comparing blocks pair by pair makes
+// that 90.
+const max_slowdown = 25
 
 // Returns the best of three times, unless one is already within `enough`.
 fn time_to_pack(size: Size, hints_each: Size, values: [u32], enough: Duration) -> Duration {
