@@ -1,4 +1,5 @@
 import codec
+import random
 
 import ./src/plain { Entry, Sample, is_acceptable }
 
@@ -141,6 +142,33 @@ test "a compatible block is shared, however many conflicting ones come before it
   entries.extend(varied_block(1000 * u32(count) + 100))
   hints = pack(entries)
   expect hints.stored_blocks == count and is_faithful(hints, entries)
+}
+
+// A recipe for a sparse table whose hints each fit in a byte.
+data Scatter {
+  seed: u32,
+  max_gap: Int where 10 <= it <= 400,
+  largest_value: u8,
+  max_values_each: Int where 1 <= it <= 3,
+}
+
+fn Scatter.pack(self, take packer: Packer) -> Table {
+  var rng = random.new(@seed)
+  for _ in 0..1000 {
+    packer.add_irrelevant(rng.below(@max_gap + 1))
+    count = 1 + rng.below(@max_values_each)
+    packer.add_one_of(List.filled_by(count, _ => u32(rng.below(Int(@largest_value) + 1))))
+  }
+
+  packer.finish()
+}
+
+test "with no options, a sparse table is about as small as with endless patience" (
+  scatter: Scatter,
+) {
+  usual = scatter.pack(Packer.new()).bytes.size
+  endless = scatter.pack(Packer.new(patience: 1_000_000)).bytes.size
+  expect usual <= endless * 103 / 100
 }
 
 // The proofs would still hold if the writer and the reader changed together, but tables that have
