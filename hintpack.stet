@@ -19,7 +19,10 @@ NoAcceptableValue is Shown {
   fn text(self) -> Text { "entry {@entry} has no acceptable value" }
 }
 
-pub const default_patience = 16
+// A sparse table soon stores a block of one run for each value. Those are compatible with nearly
+// any newcomer, but too costly to share, so it takes a little more patience than there are values
+// to get past them. This is enough for 256. More would slow the tables that have little to share.
+pub const default_patience = 320
 
 // Takes a table's entries in order, starting with entry 0.
 pub type Packer {

@@ -98,6 +98,22 @@ test "a block that has run out of patience shares only the values that are there
   expect pack(ready, patience: 0).stored_blocks == 2
 }
 
+// Whether a block shares one that it has to narrow, when this many costly ones come before that.
+fn shares_behind(costly: Size, patience: Size) -> Bool {
+  entries: List<Entry> = List.filled_by(64 * costly, entry => {
+    if entry % 2 == 0 { some([u32(10 + entry / 64)]) } else { none }
+  })
+
+  pack(entries + blocks(["79 ".repeat(64), ". 9 ".repeat(32)]), patience).stored_blocks
+    == costly + 1
+}
+
+test "a block gives up after just as many costly blocks as its patience" {
+  patience = each(1, 16, default_patience, 1100)
+  expect shares_behind(patience - 1, patience)
+  expect not shares_behind(patience, patience)
+}
+
 test "values that already suit are preferred to narrowing an earlier block" {
   expect answers(pack(blocks(["12 1", "2 3", "2"])))[128..130] == [2, 3]
 }
