@@ -47,24 +47,41 @@ demo/main.stet packs every best move of the 8-puzzle, and solves the hardest boa
   takes linear time.
 - Where a quick search can't tell values of 64 and up apart, packing changes to an exact one. If
   each entry accepts dozens of values out of millions, that takes about five times the memory.
-- After 16 compatible blocks have turned out too costly, a block only looks for values that already
-  suit it. `patience` changes that number.
+- A block tries the oldest compatible blocks first. After 320 of them have turned out too costly, it
+  only looks for values that already suit it. `patience` changes that number.
 
 The saved format is described at the top of src/packed.stet and src/shape.stet.
 
+## When to change `patience`
+A sparse table needs a little more patience than it has different values, so the default usually
+packs about as small as no limit would. A sparse table can still lose by it if it has about 250
+values or more, or if it's so large and varied that it stores tens of thousands of blocks.
+
+For such a table, pack it again with `patience: 1_000_000`, and keep the smaller one, since more
+patience now and then gives a slightly larger table. At worst, that compares every pair of blocks.
+If it's too slow, try a quarter more than your number of values.
+
+| Table | Default | `patience: 1250` | `patience: 1_000_000` |
+|-|-:|-:|-:|
+| 20 million entries, 1 in 100 matters, 1,000 values | 723 KB, 1.5 s | 592 KB, 2 s | 592 KB, 2 s |
+| The sparse one in the list below | 3.81 MB, 4 s | 3.82 MB, 9 s | 3.61 MB, 20 s |
+
+If a sparse table's values hardly ever repeat, patience gains next to nothing. `patience: 16` packed
+such tables 3 to 12 times as fast as the default, and under 1% larger.
+
 ## Size and speed
 These are from bench/main.stet on four cores, which also checks every entry. A random lookup took
-40 to 170 ns.
+25 to 200 ns.
 
 | Table | Entries | Plain bits each | Packed bits each | Time to pack |
 |-|-:|-:|-:|-:|
-| Lights Out | 34 million | 5 | 0.11 | 2 s |
-| The 3 by 4 sliding puzzle | 479 million | 2 | 0.71 | 109 s |
-| The same, with a window of 65,536 | 479 million | 2 | 0.73 | 27 s |
-| Made-up regions, mostly impossible | 1 billion | 3 | 0.29 | 24 s |
-| Made-up and sparse, with 256 values | 100 million | 8 | 0.32 | 5 s |
-| Random, and half irrelevant | 100 million | 2 | 1.92 | 38 s |
-| The same kind, with a window of 16,384 | 1 billion | 2 | 2.08 | 70 s |
+| Lights Out | 34 million | 5 | 0.11 | 1 s |
+| The 3 by 4 sliding puzzle | 479 million | 2 | 0.71 | 65 s |
+| The same, with a window of 65,536 | 479 million | 2 | 0.73 | 17 s |
+| Made-up regions, mostly impossible | 1 billion | 3 | 0.29 | 12 s |
+| Made-up and sparse, with 256 values | 100 million | 8 | 0.30 | 4 s |
+| Random, and half irrelevant | 100 million | 2 | 1.92 | 19 s |
+| The same kind, with a window of 16,384 | 1 billion | 2 | 2.08 | 36 s |
 
 As the last row shows, a table with no pattern can grow, because of its index. That's by about 30%
 for 32 million random bits. Values are stored as they're given, so small numbers pack smaller.
@@ -97,6 +114,8 @@ These are only tested:
   rests on that, and so does a stored block having no users but those in the index.
 - What `window` and `patience` do, and that a compatible block is narrowed and shared when no values
   suit already.
+- That the default patience packs sparse tables about as small as no limit does. That's tried on peg
+  solitaire, on large drawn tables with up to 200 values, and on small ones with up to 256.
 - That a search compares few blocks that turn out to conflict, whatever the values. Packing's speed
   rests on that.
 - That the bytes are the same on any number of cores, and follow the format of the first release.
