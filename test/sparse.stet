@@ -58,6 +58,7 @@ fn all_jumps() -> List<Jump> {
 }
 
 // Records the winning jumps of this board, and of every board that it leads to.
+// allow(may-not-terminate): each jump takes a peg off the board.
 fn can_win(board: Int, jumps: [Jump], edit winning: Map<Int, List<u32>>) -> Bool {
   if board.count_ones() == 1 { return true }
   if not winning.has(board) {
