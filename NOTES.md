@@ -5,7 +5,7 @@ None.
 
 ## Rules that must always hold
 1. A lookup gives me one of the values that I said were acceptable for that entry, however many
-   blocks share one.
+   blocks share one, and however far into the table it is.
 2. If I gave an entry just one value, I get exactly that value back.
 3. A block that's stored as runs has the fewest runs that its entries allow. A shared one has the
    fewest that suit all of its users together, though one of them alone might manage with fewer.
@@ -13,8 +13,13 @@ None.
 5. A block isn't stored again if the values of an earlier one already suit it, however far back
    that is and whatever the patience, unless I've asked for a window.
 6. A saved table gives the same answers when it's loaded, and a damaged one is refused.
-7. No bytes can make loading panic, or a lookup in a table that has loaded.
-8. The same entries and options give the same bytes, on any number of cores.
+7. No bytes can make loading, or a lookup in a table that has loaded, panic or hang, or take time or
+   memory out of proportion to their length.
+8. The same entries and options give the same bytes, on any number of cores, and whether I add them
+   one at a time or as stretches.
+9. A table that an earlier release saved still loads, and gives the same answers. An earlier release
+   refuses a table that it can't read, and never misreads it.
+10. Adding more than 2^56 entries may stop the program, but never gives a wrong table.
 
 ## Other rules
 - A value is any 32-bit unsigned number.
@@ -26,7 +31,13 @@ None.
 - A table may come out larger than a plain array.
 - An entry with no acceptable values is refused, and isn't taken to be irrelevant.
 - Refusing an entry changes nothing, so the next one that's added takes its number.
-- Irrelevant entries aren't free to add. Packing takes 4 bytes of memory for each 64 of them.
+- A stretch with no values is refused even if its count is 0, and the refusal names the entry at
+  which it would have begun. Any other stretch of 0 adds nothing.
+- A stretch, irrelevant or with values, costs next to nothing however long it is: in bytes, and in
+  the time and memory to pack and to load. That holds with any window or patience.
+- Where most blocks hold nothing that matters, the table doesn't pay for each of them.
+- Blocks are shared across a stretch as they'd be between neighbors.
+- The window, the patience and the count of stored blocks are only about blocks of my values.
+- A table with nothing to gain from stretches is at most 16 bytes larger than it used to be.
 - A window is the least that's searched, and some older blocks may be found too.
-- A table that an earlier release saved is still read the same way.
 - A table can store 2^32 different blocks. That's far beyond memory, and one more is a panic.
