@@ -1,12 +1,10 @@
-// The start of a saved table, which says how large each of its parts is. The format is described in
+// The start of a saved layer, which says how large each of its parts is. The format is described in
 // packed.stet.
 import cursor
 import leb128
 
 import ./block { block_size }
 import ./shape { RunCount, Shape, Width }
-
-pub const magic = "HPK1"
 
 // A stored block's number has to fit in the index's widest field.
 pub const max_stored = 1 << 32
@@ -47,7 +45,7 @@ pub fn Header.add(edit self, shape: Shape, count: StoredCount) {
 
 pub fn Header.index_width(self) -> Width { u32(max(@stored_blocks - 1, 0)).bit_width() }
 
-// The byte at which a group's blocks start. After the last group, that's where the checksum is.
+// The byte at which a group's blocks start. After the last group, that's where the layer ends.
 pub spec fn Header.start(self, group: Int) -> Int {
   require 0 <= group <= @groups.size
   decreases group
@@ -73,24 +71,18 @@ spec fn group_bytes(group: Group) -> List<u8> {
 spec fn Header.bytes_before(self, count: Int) -> List<u8> {
   require 0 <= count <= @groups.size
 
-  magic.bytes
-    + leb128.encoding(@size)
-    + leb128.encoding(@groups.size)
-    + @groups[..count].flat_map(group_bytes)
+  leb128.encoding(@size) + leb128.encoding(@groups.size) + @groups[..count].flat_map(group_bytes)
 }
 
 pub spec fn Header.encoding(self) -> List<u8> {
   opaque
-
-  claim result.starts_with(magic)
-
   @bytes_before(@groups.size)
 }
 
 pub fn Header.bytes(self) -> List<u8> {
   claim result == @encoding()
 
-  var out = copy magic.bytes
+  var out = List<u8>()
   leb128.put(edit out, u64(@size))
   leb128.put(edit out, u64(@groups.size))
   for i, group in @groups {
@@ -105,7 +97,7 @@ pub fn Header.bytes(self) -> List<u8> {
 
 pub data Malformed {}
 
-// Reads what `bytes` wrote. The caller has to have checked the magic.
+// Reads what `bytes` wrote.
 pub fn read(edit input: cursor.Cursor) -> Header fails cursor.Error | Malformed {
   claim every header: Header {
     if (old input.rest).starts_with(header.encoding()) {
@@ -113,7 +105,6 @@ pub fn read(edit input: cursor.Cursor) -> Header fails cursor.Error | Malformed 
     }
   }
 
-  _ = input.bytes(magic.size)
   var found = Header.new(input.varint_size())
   count = input.varint_size()
   for i in 0..count {

@@ -3,12 +3,9 @@ part of packed
 
 // ## What the format asks of a table's bytes
 
-// Whether the bytes are a whole table that has this header.
-spec fn is_table(bytes: [u8], head: Header) -> Bool {
-  is_sealed(bytes)
-    and has_parts(bytes[..bytes.size - checksum_size], head)
-    and index_is_sound(bytes, head)
-    and blocks_are_sound(bytes, head)
+// Whether the bytes are a whole table that has this layer.
+spec fn is_table(bytes: [u8], saved: SavedLayer) -> Bool {
+  is_sealed(bytes) and bytes[magic.size..bytes.size - checksum_size] == saved.bytes
 }
 
 // Whether the bytes start with the magic, and end with their checksum.
@@ -20,11 +17,10 @@ spec fn is_sealed(bytes: [u8]) -> Bool {
     and bytes.le32(end) == crc.crc32_of(0, bytes[..end])
 }
 
-// Whether the bytes before the checksum start with this header, and have just the room that it
-// says.
-spec fn has_parts(body: [u8], head: Header) -> Bool {
-  body.starts_with(head.encoding())
-    and body.size == head.start(head.groups.size)
+// Whether the bytes start with this header, and have the room that it says.
+spec fn has_parts(bytes: [u8], head: Header) -> Bool {
+  bytes.starts_with(head.encoding())
+    and bytes.size >= head.start(head.groups.size)
     and (head.size == 0 or head.groups.size > 0)
 }
 
@@ -51,9 +47,10 @@ spec fn Group.is_for(self, group: header.Group) -> Bool {
   @shape == group.shape and @first == group.first and @count == group.count
 }
 
-// Whether the table's parts are where a header puts them.
-spec fn Table.is_laid_out(self, head: Header) -> Bool {
+// Whether the layer's parts are where a header puts them.
+spec fn Layer.is_laid_out(self, head: Header) -> Bool {
   @size == head.size
+    and @to == @from + head.start(head.groups.size)
     and @stored_blocks == head.stored_blocks
     and @index_at == 8 * head.encoding().size
     and @index_width == head.index_width()
@@ -63,43 +60,60 @@ spec fn Table.is_laid_out(self, head: Header) -> Bool {
     }
 }
 
-spec fn Table.number_for(self, block: Int) -> Int {
-  opaque
-  number_at(@bytes, @index_at + block * @index_width, @index_width)
+// Whether this layer of a table's bytes is one that was saved.
+spec fn Layer.is_for(self, bytes: [u8], saved: SavedLayer) -> Bool {
+  @is_laid_out(saved.head) and @to <= bytes.size and bytes[@from..@to] == saved.bytes
+}
+
+pub spec fn has_layer(loaded: Table, saved: SavedLayer) -> Bool {
+  loaded.layer.is_for(loaded.bytes, saved)
 }
 
 // Whether each number in the index is that of a stored block.
-spec fn Table.index_is_sound(self) -> Bool {
-  every block in 0..@size.ceil_div(block_size) { @number_for(block) < @stored_blocks }
+spec fn Layer.index_is_sound(self, bytes: [u8]) -> Bool {
+  @to <= bytes.size and every block in 0..@size.ceil_div(block_size) {
+    number_at(bytes[@from..@to], @index_at + block * @index_width, @index_width) < @stored_blocks
+  }
 }
 
 // Whether each stored block has a value for each of its runs.
-spec fn Table.blocks_are_sound(self) -> Bool {
-  every group in @groups {
-    every block in 0..group.count { shape.is_sound(@bytes, group.at, group.shape, block) }
+spec fn Layer.blocks_are_sound(self, bytes: [u8]) -> Bool {
+  @to <= bytes.size and every group in @groups {
+    every block in 0..group.count {
+      shape.is_sound(bytes[@from..@to], group.at, group.shape, block)
+    }
   }
+}
+
+spec fn Table.is_sound(self) -> Bool {
+  @layer.index_is_sound(@bytes) and @layer.blocks_are_sound(@bytes)
 }
 
 spec fn Group.has(self, number: Int) -> Bool { @first <= number < @first + @count }
 
-// Whether the index leads one of the table's blocks to bits that have a stored block's shape, runs
-// and values.
-pub spec fn leads_to(loaded: Table, block: Int, stored: Stored) -> Bool {
+// ## What a saved layer holds
+
+// Whether the bits that have this number have a stored block's shape, runs and values.
+pub spec fn SavedLayer.holds(self, number: Int, stored: Stored) -> Bool {
   opaque
-  number = loaded.number_for(block)
-  any group in loaded.groups {
-    at = group.at + (number - group.first) * group.block_bits
-    group.has(number)
+  any i, group in @head.groups {
+    at = 8 * @head.start(i) + (number - group.first) * group.shape.bits()
+    group.first <= number < group.first + group.count
       and group.shape == stored.plan.shape()
-      and shape.is_written(loaded.bytes, at, stored.block, stored.plan)
+      and shape.is_written(@bytes, at, stored.block, stored.plan)
   }
 }
 
-// Whether a table has `size` entries, and leads each of its blocks to the one of `stored` that
+// Whether the index leads one of the table's blocks to a stored block.
+pub spec fn leads_to(saved: SavedLayer, block: Int, stored: Stored) -> Bool {
+  saved.holds(number_for(saved.bytes, saved.head, block), stored)
+}
+
+// Whether a layer has `size` entries, and leads each of its blocks to the one of `stored` that
 // `index` gives.
-pub spec fn has_blocks(loaded: Table, size: Int, index: [u32], stored: [Stored]) -> Bool {
-  loaded.size == size and every block, number in index {
-    number < stored.size and leads_to(loaded, block, stored[number])
+pub spec fn has_blocks(saved: SavedLayer, size: Int, index: [u32], stored: [Stored]) -> Bool {
+  saved.head.size == size and every block, number in index {
+    number < stored.size and leads_to(saved, block, stored[number])
   }
 }
 
@@ -174,11 +188,6 @@ spec fn has_groups(bytes: [u8], head: Header, groups: [GroupWriter]) -> Bool {
   }
 }
 
-proof fn groups_stay(longer: [u8], bytes: [u8], head: Header, groups: [GroupWriter]) {
-  require bytes.is_prefix_of(longer), has_groups(bytes, head, groups)
-  claim has_groups(longer, head, groups)
-}
-
 proof fn one_more_group(bytes: [u8], blocks: [u8], head: Header, groups: [GroupWriter], done: Int) {
   require 0 <= done < groups.size, describes(head, groups)
   require has_groups(bytes, head, groups[..done]), bytes.size == head.start(done)
@@ -192,43 +201,23 @@ proof fn one_more_group(bytes: [u8], blocks: [u8], head: Header, groups: [GroupW
   claim bytes.size + blocks.size == head.start(done + 1)
 }
 
-// The bytes are made in three stages: `start` has the header and the index, `body` has the groups
-// too, and then the checksum is added.
-proof fn is_saved(
-  bytes: [u8],
-  body: [u8],
-  start: [u8],
-  head: Header,
-  writer: Writer,
-  index: [u32],
-) {
+// The bytes are made in two stages: `start` has the header and the index, and then the groups are
+// added.
+proof fn is_saved(bytes: [u8], start: [u8], head: Header, writer: Writer, index: [u32]) {
   spec numbers = renumbered(head, writer.places, index)
 
   require describes(head, writer.groups), index.size == head.size.ceil_div(block_size)
   require every number in index { number < writer.added.size }
   require start.starts_with(head.encoding()), start.size == head.start(0)
   require fields.are_at(start, 8 * head.encoding().size, head.index_width(), numbers)
-  require start.is_prefix_of(body),
-    body.size == head.start(head.groups.size),
-    has_groups(body, head, writer.groups)
-  require bytes.size == body.size + checksum_size, body.is_prefix_of(bytes), is_sealed(bytes)
+  require start.is_prefix_of(bytes),
+    bytes.size == head.start(head.groups.size),
+    has_groups(bytes, head, writer.groups)
 
-  claim is_table(bytes, head)
-  claim every loaded: Table {
-    if loaded.bytes == bytes and loaded.is_laid_out(head) {
-      has_blocks(loaded, head.size, index, writer.added)
-    }
-  } by {
-    prove every block, number in index { leads_to(loaded, block, writer.added[number]) } by {
-      place = writer.places[number]
-      leads_to_member(
-        loaded,
-        head,
-        block,
-        place.group_id,
-        writer.groups[place.group_id].members,
-        place.in_group,
-      )
+  claim has_parts(bytes, head) and index_is_sound(bytes, head) and blocks_are_sound(bytes, head)
+  claim every saved: SavedLayer {
+    if saved.bytes == bytes and saved.head == head {
+      has_blocks(saved, head.size, index, writer.added)
     }
   }
 
@@ -251,7 +240,6 @@ proof fn is_saved(
   prove index_is_sound(bytes, head)
 
   prove head.size == 0 or index[0] < writer.added.size
-  groups_stay(bytes, body, head, writer.groups)
   prove every i, group in writer.groups {
     are_written(bytes, 8 * head.start(i), group.shape, group.members)
   } by {
@@ -270,33 +258,4 @@ proof fn members_are_sound(bytes: [u8], at: Int, group_shape: Shape, members: [S
   claim every i in 0..members.size { shape.is_sound(bytes, at, group_shape, i) } by {
     shape.written_is_sound(bytes, at, i, members[i].block, members[i].plan)
   }
-}
-
-proof fn leads_to_member(
-  loaded: Table,
-  head: Header,
-  block: Int,
-  group_id: Int,
-  members: [Stored],
-  in_group: Int,
-) {
-  require loaded.is_laid_out(head), 0 <= group_id < head.groups.size
-
-  spec group = head.groups[group_id]
-
-  require 0 <= in_group < members.size, members.size == group.count
-  require are_written(loaded.bytes, 8 * head.start(group_id), group.shape, members)
-  require number_for(loaded.bytes, head, block) == group.first + in_group
-
-  claim leads_to(loaded, block, members[in_group])
-
-  found = loaded.groups[group_id]
-  number = loaded.number_for(block)
-  stored = members[in_group]
-  prove shape.is_written(
-    loaded.bytes,
-    found.at + (number - found.first) * found.block_bits,
-    stored.block,
-    stored.plan,
-  )
 }

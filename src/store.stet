@@ -10,7 +10,7 @@ part store_proof
 import parallel
 
 import ./block { Block, all_entries, block_size }
-import ./packed { Table }
+import ./packed { SavedLayer }
 import ./shape
 import ./shelf { Newcomer, Shelf }
 import ./sieve
@@ -198,10 +198,10 @@ fn Stage.place_waiting(edit self, given: ProofOnly<List<Block>>) {
   @waiting.truncate(unplaced)
 }
 
-// Returns the bytes of a table of `size` entries.
-pub fn Store.finish(take self, size: Size) -> List<u8> {
+// Returns a layer of `size` entries.
+pub fn Store.finish(take self, size: Size) -> SavedLayer {
   proved require @is_valid()
-  claim answers(Table.from_bytes(result), size, old @given)
+  claim answers(result, size, old @given)
 
   while not (@arrivals.is_empty() and @stages.all(stage => stage.waiting.is_empty())) {
     @run_round()

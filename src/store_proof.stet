@@ -2,12 +2,12 @@
 // suits it. Nothing here is compiled.
 part of store
 
-// Whether a table has `size` entries, and leads each of these blocks to a stored one that gives
+// Whether a layer has `size` entries, and leads each of these blocks to a stored one that gives
 // only answers that it accepts.
-pub spec fn answers(loaded: Table, size: Int, given: [Block]) -> Bool {
-  loaded.size == size and every at, block in given {
+pub spec fn answers(saved: SavedLayer, size: Int, given: [Block]) -> Bool {
+  saved.head.size == size and every at, block in given {
     any stored: Stored {
-      packed.leads_to(loaded, at, stored) and stored.block.is_within(block)
+      packed.leads_to(saved, at, stored) and stored.block.is_within(block)
     }
   }
 }
@@ -197,20 +197,21 @@ proof fn all_are_served(store: Store, added: [Stored]) {
   }
 }
 
-pub proof fn lookups_are_accepted(loaded: Table, given: [Block]) {
-  require answers(loaded, loaded.size, given), given.size == loaded.size.ceil_div(block_size)
+pub proof fn lookups_are_accepted(loaded: packed.Table, saved: SavedLayer, given: [Block]) {
+  require packed.has_layer(loaded, saved)
+  require answers(saved, loaded.size, given), given.size == loaded.size.ceil_div(block_size)
   claim every entry in 0..loaded.size {
     loaded.get(entry) is some(value)
       and given[entry / block_size].accepts(entry % block_size, value)
   } by {
-    lookup_is_accepted(loaded, given[entry / block_size], entry)
+    lookup_is_accepted(loaded, saved, given[entry / block_size], entry)
   }
 }
 
-proof fn lookup_is_accepted(loaded: Table, block: Block, entry: Int) {
-  require 0 <= entry < loaded.size
+proof fn lookup_is_accepted(loaded: packed.Table, saved: SavedLayer, block: Block, entry: Int) {
+  require packed.has_layer(loaded, saved), 0 <= entry < loaded.size
   require any stored: Stored {
-    packed.leads_to(loaded, entry / block_size, stored) and stored.block.is_within(block)
+    packed.leads_to(saved, entry / block_size, stored) and stored.block.is_within(block)
   }
 
   claim loaded.get(entry) is some(value) and block.accepts(entry % block_size, value)

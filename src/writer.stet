@@ -1,5 +1,10 @@
-// Writes a table, in the format that's described in packed.stet.
+// Writes a layer, in the format that's described in packed.stet.
 part of packed
+
+// A layer's bytes, which are ready to go in a table.
+pub type SavedLayer { pub readonly head: Header, pub readonly bytes: List<u8> }
+  claim has_parts(@bytes, @head) and @bytes.size == @head.start(@head.groups.size)
+  claim index_is_sound(@bytes, @head) and blocks_are_sound(@bytes, @head)
 
 // Collects stored blocks, which are numbered from 0 in the order that they're added.
 pub type Writer {
@@ -65,22 +70,20 @@ fn GroupWriter.add(edit self, stored: Stored) {
   @members = proof_only(@members + [stored])
 }
 
-// Returns the table's bytes. `index` has a stored block's number for each 64 entries.
-pub fn Writer.finish(take self, size: Size, index: [u32]) -> List<u8> {
+// Returns a layer of `size` entries. `index` has a stored block's number for each 64 of them.
+pub fn Writer.finish(take self, size: Size, index: [u32]) -> SavedLayer {
   require index.size == size.ceil_div(block_size)
 
-  // The bytes load, and the table leads each of its blocks to the stored one that `index` gave it.
-  claim has_blocks(Table.from_bytes(result), size, index, old @added)
+  // It leads each of its blocks to the stored one that `index` gave it.
+  claim has_blocks(result, size, index, old @added)
 
   spec writer = self
   head = @header(size)
   var bytes = @header_and_index(head, index)
   spec start = bytes
   append_groups(edit bytes, take @groups, proof_only(head))
-  spec body = bytes
-  bytes.put_le32(crc.crc32(0, bytes))
-  proof is_saved(bytes, body, start, head, writer, index)
-  bytes
+  proof is_saved(bytes, start, head, writer, index)
+  SavedLayer { head, bytes }
 }
 
 fn Writer.header(self, size: Size) -> Header {

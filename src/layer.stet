@@ -1,0 +1,119 @@
+// A layer of a loaded table: a set of stored blocks, and an index that says which one to read.
+part of packed
+
+type StoredCount = Int where 0 <= it <= header.max_stored
+
+// `first` is the number of the group's first block, which starts at bit `at`.
+type Group { shape: Shape, block_bits: u16, first: StoredCount, count: StoredCount, at: Size }
+
+// A layer is the table's bytes from `from` up to `to`, and counts its bits from there.
+type Layer {
+  from: Size,
+  to: Size,
+  size: Size,
+  stored_blocks: StoredCount,
+  index_at: Size,
+  index_width: Width,
+  groups: List<Group>,
+}
+  // Any number leads to a group, and every part starts inside the layer.
+  claim @size == 0 or @groups.size > 0 and @groups[0].first == 0
+  claim @from <= @to <= 1 << 48 and @index_at <= 8 * (@to - @from)
+  claim every group in @groups { group.at <= 8 * (@to - @from) }
+  claim every i, group in @groups {
+    group.block_bits == group.shape.bits()
+      and every j in i + 1..@groups.size { group.first + group.count <= @groups[j].first }
+  }
+
+// Reads the header at byte `from`, and works out where each part is.
+fn Layer.lay_out(body: [u8], from: Size) -> Layer {
+  require from <= body.size
+  claim if succeeds { result.from == from and result.to <= body.size }
+  claim every head: Header {
+    if has_parts(body[from..], head) { succeeds and result.is_laid_out(head) }
+  }
+
+  var input = cursor.new(body[from..])
+  found = header.read(edit input)
+  Header { size, stored_blocks, .. } = found
+  index_width = found.index_width()
+  index_at = 8 * input.position()
+  proof header.starts_rise(found, 0, found.groups.size)
+  _ = input.bytes((size.ceil_div(block_size) * index_width).ceil_div(8))
+
+  var groups = List<Group>()
+  for i, group in found.groups {
+    invariant groups.size == i and every j, done in groups {
+      done.at <= 8 * input.position()
+        and done.block_bits == done.shape.bits()
+        and done.is_for(found.groups[j])
+    }
+
+    invariant if has_parts(body[from..], found) {
+      input.position() == found.start(i)
+        and every j, done in groups { done.at == 8 * found.start(j) }
+    }
+
+    proof header.starts_rise(found, i + 1, found.groups.size)
+    block_bits = u16(group.shape.bits())
+    at = 8 * input.position()
+    groups.push(Group {
+      shape: group.shape,
+      block_bits,
+      first: group.first,
+      count: group.count,
+      at,
+    })
+
+    _ = input.bytes((group.count * block_bits).ceil_div(8))
+  }
+
+  if size > 0 and groups.is_empty() { fail LoadError.malformed }
+  Layer { from, to: from + input.position(), size, stored_blocks, index_at, index_width, groups }
+}
+
+// Returns the number that the index has for a block.
+inline fn Layer.stored_number(self, bytes: [u8], block: Size) -> u32 {
+  shape.read_number(bytes[@from..@to], @index_at + block * @index_width, @index_width)
+}
+
+// Returns one value of the stored block that has this number.
+inline fn Layer.read(self, bytes: [u8], number: u32, position: Position) -> u32 {
+  proved require @size > 0 and @to <= bytes.size
+  claim every saved: SavedLayer {
+    every stored: Stored {
+      if @is_for(bytes, saved) and saved.holds(number, stored) {
+        result == stored.plan.value(stored.block, position)
+      }
+    }
+  }
+
+  group = @groups[@groups.partition_point(group => group.first <= number) - 1]
+  prove every other in @groups {
+    if other.has(number) { other == group }
+  }
+
+  at = group.at + (number - group.first) * group.block_bits
+  shape.read(bytes[@from..@to], at, group.shape, position)
+}
+
+fn Layer.has_sound_index(self, bytes: [u8]) -> Bool {
+  proved require @to <= bytes.size
+  claim result == @index_is_sound(bytes)
+
+  // An index of no width takes no bytes however long it is, so it mustn't be read through.
+  if @index_width == 0 { return @size == 0 or @stored_blocks > 0 }
+
+  for block in 0..@size.ceil_div(block_size) {
+    if @stored_number(bytes, block) >= @stored_blocks { return false }
+  }
+
+  true
+}
+
+fn Layer.has_sound_blocks(self, bytes: [u8]) -> Bool {
+  proved require @to <= bytes.size
+  claim result == @blocks_are_sound(bytes)
+
+  @groups.all(group => shape.are_sound(bytes[@from..@to], group.at, group.shape, group.count))
+}
