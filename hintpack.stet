@@ -160,8 +160,8 @@ pub fn Packer.finish(take self) -> Table {
   // The entries that a last, short block lacks are irrelevant.
   if @size % block_size != 0 { @store.add(@draft.take_block()) }
   spec given = @store.given
-  saved = @store.finish(@size)
+  saved = [@store.finish(@size)]
   hints = Table.from_bytes(packed.save(saved)) catch e { panic("a new table didn't load: {e}") }
-  proof store.lookups_are_accepted(hints, saved, given)
+  proof store.lookups_are_accepted(hints, saved[0], given)
   hints
 }

@@ -56,6 +56,15 @@ pub spec fn is_sound(bytes: [u8], at: Int, shape: Shape, block: Int) -> Bool {
     or bitmap_at(bytes, at + block * shape.bits()).count_ones() == shape.runs - 1
 }
 
+// Whether a block, of the series that starts at bit `at`, has only values less than a limit.
+pub spec fn is_below(bytes: [u8], at: Int, shape: Shape, block: Int, limit: Int) -> Bool {
+  opaque
+  values_at = at + block * shape.bits() + shape.start_bits()
+  every run in 0..shape.runs {
+    number_at(bytes, values_at + run * shape.width, shape.width) < limit
+  }
+}
+
 pub proof fn written_is_sound(bytes: [u8], at: Int, count: Int, block: Block, plan: Plan) {
   spec start = at + count * plan.shape().bits()
 

@@ -17,6 +17,8 @@ pub data Group { shape: Shape, first: StoredCount, count: StoredCount }
 pub type Header {
   // The number of entries.
   pub readonly size: Size,
+  // Whether the index is written out in this layer. That isn't saved, since only the first has one.
+  pub readonly has_index: Bool,
   pub readonly groups: List<Group>,
   pub readonly stored_blocks: StoredCount,
 }
@@ -32,18 +34,22 @@ spec fn blocks_before(groups: [Group], at: Int) -> Int {
   if 0 < at <= groups.size { groups[at - 1].first + groups[at - 1].count } else { 0 }
 }
 
-pub fn Header.new(size: Size) -> Header { Header { size, groups: [], stored_blocks: 0 } }
+pub fn Header.new(size: Size, has_index: Bool) -> Header {
+  Header { size, has_index, groups: [], stored_blocks: 0 }
+}
 
 pub fn Header.add(edit self, shape: Shape, count: StoredCount) {
   require count <= max_stored - @stored_blocks
-  claim @size == old @size
+  claim @size == old @size and @has_index == old @has_index
   claim @groups == old @groups + [Group { shape, first: old @stored_blocks, count }]
 
   @groups.push(Group { shape, first: @stored_blocks, count })
   @stored_blocks += count
 }
 
-pub fn Header.index_width(self) -> Width { u32(max(@stored_blocks - 1, 0)).bit_width() }
+pub fn Header.index_width(self) -> Width {
+  if @has_index { u32(max(@stored_blocks - 1, 0)).bit_width() } else { 0 }
+}
 
 // The byte at which a group's blocks start. After the last group, that's where the layer ends.
 pub spec fn Header.start(self, group: Int) -> Int {
@@ -98,14 +104,14 @@ pub fn Header.bytes(self) -> List<u8> {
 pub data Malformed {}
 
 // Reads what `bytes` wrote.
-pub fn read(edit input: cursor.Cursor) -> Header fails cursor.Error | Malformed {
+pub fn read(edit input: cursor.Cursor, has_index: Bool) -> Header fails cursor.Error | Malformed {
   claim every header: Header {
-    if (old input.rest).starts_with(header.encoding()) {
+    if (old input.rest).starts_with(header.encoding()) and header.has_index == has_index {
       succeeds and result == header and old input.rest == header.encoding() + input.rest
     }
   }
 
-  var found = Header.new(input.varint_size())
+  var found = Header.new(input.varint_size(), has_index)
   count = input.varint_size()
   for i in 0..count {
     // This is the claim, for the groups so far.

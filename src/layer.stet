@@ -26,15 +26,17 @@ type Layer {
   }
 
 // Reads the header at byte `from`, and works out where each part is.
-fn Layer.lay_out(body: [u8], from: Size) -> Layer {
+fn Layer.lay_out(body: [u8], from: Size, has_index: Bool) -> Layer {
   require from <= body.size
   claim if succeeds { result.from == from and result.to <= body.size }
   claim every head: Header {
-    if has_parts(body[from..], head) { succeeds and result.is_laid_out(head) }
+    if has_parts(body[from..], head) and head.has_index == has_index {
+      succeeds and result.is_laid_out(head)
+    }
   }
 
   var input = cursor.new(body[from..])
-  found = header.read(edit input)
+  found = header.read(edit input, has_index)
   Header { size, stored_blocks, .. } = found
   index_width = found.index_width()
   index_at = 8 * input.position()
@@ -116,4 +118,14 @@ fn Layer.has_sound_blocks(self, bytes: [u8]) -> Bool {
   claim result == @blocks_are_sound(bytes)
 
   @groups.all(group => shape.are_sound(bytes[@from..@to], group.at, group.shape, group.count))
+}
+
+// Whether this layer has an entry for each block of the next, and names only blocks that it stores.
+fn Layer.can_index(self, bytes: [u8], next: Layer) -> Bool {
+  proved require @to <= bytes.size
+  claim result == @is_index_of(bytes, next)
+
+  @size == next.size.ceil_div(block_size) and @groups.all(group => {
+    shape.are_below(bytes[@from..@to], group.at, group.shape, group.count, next.stored_blocks)
+  })
 }

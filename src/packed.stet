@@ -1,15 +1,21 @@
 // A packed table, which is looked up in the same bytes that it's saved as.
 //
-//   "HPK1"
+//   4 bytes  "HPK1" if there's one layer, or "HPK2" if there are two to nine
+//   the layers, one after another
+//   4 bytes  the CRC-32 of everything before, little-endian
+//
+// The last layer has the table's values. A layer's index has, for each 64 of its entries, the
+// number of their stored block, counting through its groups. The first layer writes its index out.
+// For each of the others, the index is the entries of the layer before. A layer is:
+//
 //   varint   the number of entries
 //   varint   the number of groups. A group is all the stored blocks of one shape
 //   for each group: a byte for its runs, a byte for its width, and a varint for its blocks
-//   index    for each 64 entries, the number of their stored block, counting through the groups
+//   in the first layer only: the index, in numbers just wide enough for the last stored block
 //   for each group: its blocks, one after another (shape.stet)
-//   4 bytes  the CRC-32 of everything before, little-endian
 //
-// Varints are LEB128. The index's numbers are just wide enough for the last stored block. The index
-// and each group are written lowest bit first, and padded to a whole byte.
+// Varints are LEB128. The index and each group are written lowest bit first, and padded to a whole
+// byte.
 part layer, writer, packed_proof
 
 import crc
@@ -22,8 +28,15 @@ import ./header { Header }
 import ./shape { Shape, Width }
 import ./stored { Stored }
 
-const magic = "HPK1"
+// Releases that know only of one layer refuse the second of these.
+const flat_magic = "HPK1"
+const layered_magic = "HPK2"
+
+const magic_size = 4
 const checksum_size = 4
+
+// Nine layers bring the index of the largest table down to four numbers.
+const max_layers = 9
 
 pub type Table {
   // The number of entries.
@@ -32,26 +45,39 @@ pub type Table {
   pub readonly bytes: List<u8>,
   // The number of blocks that are stored, each of which may serve many parts of the table.
   pub readonly stored_blocks: StoredCount,
-  layer: Layer,
+  layers: List<Layer>,
 }
-  claim @layer.to <= @bytes.size and @layer.size == @size
+  claim 1 <= @layers.size <= max_layers
+  claim every layer in @layers { layer.to <= @bytes.size and (@size == 0 or layer.size > 0) }
 
 // Returns one of the entry's acceptable values, or none if the table has no such entry.
 pub fn Table.get(self, entry: Int) -> u32? {
   claim never panics
   claim (result is not none) == (0 <= entry < @size)
-  claim every saved: SavedLayer {
-    every stored: Stored {
-      if 0 <= entry < @size
-          and has_layer(self, saved)
-          and leads_to(saved, entry / block_size, stored) {
-        result == stored.plan.value(stored.block, entry % block_size)
+  claim every saved: List<SavedLayer> {
+    every value: u32 {
+      if 0 <= entry < @size and has_layers(self, saved) and has_value(saved, entry, value) {
+        result == value
       }
     }
   }
 
   if not (0 <= entry < @size) { return none }
-  @layer.read(@bytes, @layer.stored_number(@bytes, entry / block_size), entry % block_size)
+
+  // Each layer gives the number of a block in the next, and the last gives the entry's value.
+  var number = @layers[0].stored_number(@bytes, entry_above(entry, @layers.size))
+  for i, layer in @layers {
+    number = layer.read(@bytes, number, entry_above(entry, @layers.size - 1 - i) % block_size)
+  }
+
+  number
+}
+
+// Returns the entry that stands for this one, so many layers before its own.
+inline fn entry_above(entry: Size, layers: Int) -> Size {
+  require 0 <= layers <= max_layers
+
+  entry >> (block_size.trailing_zeros() * layers)
 }
 
 pub type LoadError = not_a_table | bad_checksum | malformed
@@ -71,28 +97,59 @@ LoadError is Shown {
 pub fn Table.from_bytes(take bytes: List<u8>) -> Table fails LoadError {
   claim never panics
   claim if succeeds { result.bytes == old bytes and is_sealed(old bytes) }
-  claim if succeeds { result.is_sound() }
-  claim every saved: SavedLayer {
-    if is_table(old bytes, saved) { succeeds and has_layer(result, saved) }
+  claim if succeeds { are_sound(result.bytes, result.layers) }
+  claim every saved: List<SavedLayer> {
+    if is_table(old bytes, saved) { succeeds and has_layers(result, saved) }
   }
 
-  if not bytes.starts_with(magic) { fail :not_a_table }
+  is_flat = bytes.starts_with(flat_magic)
+  if not (is_flat or bytes.starts_with(layered_magic)) { fail :not_a_table }
   end = bytes.size - checksum_size
-  if end < magic.size or bytes.le32(end) != crc.crc32(0, bytes[..end]) { fail :bad_checksum }
+  if end < magic_size or bytes.le32(end) != crc.crc32(0, bytes[..end]) { fail :bad_checksum }
 
-  layer = Layer.lay_out(bytes[..end], magic.size) catch _ { fail :malformed }
-  if not (layer.to == end and layer.has_sound_index(bytes) and layer.has_sound_blocks(bytes)) {
-    fail :malformed
-  }
-
-  Table { size: layer.size, bytes, stored_blocks: layer.stored_blocks, layer }
+  layers = lay_out(bytes[..end]) catch _ { fail :malformed }
+  last = layers.last() else fail :malformed
+  if is_flat != (layers.size == 1) or not have_sound_parts(bytes, layers) { fail :malformed }
+  Table { size: last.size, bytes, stored_blocks: last.stored_blocks, layers }
 }
 
-// Returns the bytes of the table that has this layer.
-pub fn save(saved: SavedLayer) -> List<u8> {
-  claim has_layer(Table.from_bytes(result), saved)
+// Finds the layers, which have to stop just where the body does.
+fn lay_out(body: [u8]) -> List<Layer> {
+  require magic_size <= body.size
 
-  var bytes = concat([magic, saved.bytes])
+  var layers = List<Layer>(), at: Size = magic_size
+  while at < body.size {
+    decreases max_layers - layers.size
+
+    if layers.size == max_layers { fail LoadError.malformed }
+    layer = Layer.lay_out(body, at, has_index: layers.is_empty())
+    at = layer.to
+    layers.push(layer)
+  }
+
+  layers
+}
+
+fn have_sound_parts(bytes: [u8], layers: [Layer]) -> Bool {
+  proved require every layer in layers { layer.to <= bytes.size }
+  claim result == are_sound(bytes, layers)
+
+  for i, layer in layers {
+    if not (layer.has_sound_index(bytes) and layer.has_sound_blocks(bytes)) { return false }
+    if i > 0 and not layers[i - 1].can_index(bytes, layer) { return false }
+  }
+
+  true
+}
+
+// Returns the bytes of the table that has these layers.
+pub fn save(saved: [SavedLayer]) -> List<u8> {
+  require saved.size <= max_layers
+  proved require are_stacked(saved)
+  claim has_layers(Table.from_bytes(result), saved)
+
+  var bytes = concat([if saved.size == 1 { flat_magic } else { layered_magic }])
+  for layer in saved { bytes.extend(layer.bytes) }
   bytes.put_le32(crc.crc32(0, bytes))
   bytes
 }

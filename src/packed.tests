@@ -1,10 +1,12 @@
+import leb128
+
 import ./block { Block }
 import ./plain { Sample, block_of, is_acceptable, parse_block }
 
 fn write_table(blocks: [Block], size: Size, index: [u32]) -> List<u8> {
   var writer = Writer.new()
   for block in blocks { writer.add(Stored.new(block)) }
-  save(writer.finish(size, index))
+  save([writer.finish(size, index)])
 }
 
 // A table with a block of each layout, and two of one shape.
@@ -13,7 +15,7 @@ fn varied_table() -> List<u8> {
   write_table(texts.map(text => block_of(parse_block(text))), 380, [0, 1, 2, 3, 4, 1])
 }
 
-fn sealed(body: [u8]) -> List<u8> {
+fn sealed(body: [u8], magic: Str = flat_magic) -> List<u8> {
   var bytes = concat([magic, body])
   bytes.put_le32(crc.crc32(0, bytes))
   bytes
@@ -92,4 +94,58 @@ test "a forged table is either refused or answers every lookup" (changes: List<(
   }
 
   for entry in 0..loaded.size by 7 { expect loaded.get(entry) is not none }
+}
+
+// ## Layers
+
+// Two entries, in one block of two runs: a 2, and then 0 from entry 1 on.
+const two_then_zero: List<u8> = [2, 1, 2, 2, 1, 0b10_000001, 0b00]
+
+// 100 entries, and three stored blocks of one run each: 7, 8 and 9.
+const seven_eight_nine: List<u8> = [100, 1, 1, 8, 3, 7, 8, 9]
+
+test "a layered table, worked by hand" {
+  loaded = Table.from_bytes(sealed(two_then_zero + seven_eight_nine, layered_magic))
+  expect loaded.size == 100 and loaded.stored_blocks == 3 and loaded.get(100) is none
+  for entry in 0..100 {
+    expect loaded.get(entry) == if entry < 64 { 9 } else { 7 }
+  }
+}
+
+test "layers that don't fit together are refused, even with the right checksum" {
+  bodies: List<List<u8>> = [
+    [],
+    two_then_zero,  // There's only one.
+    two_then_zero + seven_eight_nine + [0],  // There's a byte too many.
+    two_then_zero + [64, 1, 1, 8, 3, 7, 8, 9],  // The index is too long.
+    two_then_zero + [129, 1, 1, 1, 8, 3, 7, 8, 9],  // The index is too short.
+    two_then_zero + [100, 1, 1, 8, 2, 7, 8],  // The index has block 2 of 0 to 1.
+    [2, 1, 2, 2, 1, 0b10_000001, 0b11] + seven_eight_nine,  // Its last run has block 3 of 0 to 2.
+    [2, 1, 1, 0, 1] + [100, 1, 1, 8, 0],  // No block is stored.
+    [2, 1, 1, 0, 1] + [100, 1, 12, 0, 1, 0xff, 0x0f, 0, 0, 0, 0, 0, 0],  // A bitmap has 13 runs.
+  ]
+
+  for body in bodies {
+    expect Table.from_bytes(sealed(body, layered_magic)) fails :malformed
+  }
+
+  expect Table.from_bytes(sealed(two_then_zero + seven_eight_nine)) fails :malformed
+}
+
+// Returns layers that lead up to 2^56 entries. Each has 2^32 stored blocks that take no room.
+fn hollow_layers(count: Size) -> List<u8> {
+  var body = List<u8>()
+  for above in reverse 0..count {
+    leb128.put(edit body, max(u64(1) << 56 >> min(6 * above, 63), 1))
+    body.extend([1, 1, 0])
+    leb128.put(edit body, if above == count - 1 { 1 } else { 1 << 32 })
+  }
+
+  body
+}
+
+test "layers that stand for billions of blocks load at once, but there can't be ten" {
+  loaded = Table.from_bytes(sealed(hollow_layers(each(2..=9)), layered_magic))
+  expect loaded.size == 1 << 56 and loaded.get(loaded.size - 1) == 0
+  expect Table.from_bytes(sealed(hollow_layers(each(10, 1000)), layered_magic)) fails :malformed
 }

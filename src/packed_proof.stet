@@ -3,16 +3,32 @@ part of packed
 
 // ## What the format asks of a table's bytes
 
-// Whether the bytes are a whole table that has this layer.
-spec fn is_table(bytes: [u8], saved: SavedLayer) -> Bool {
-  is_sealed(bytes) and bytes[magic.size..bytes.size - checksum_size] == saved.bytes
+// Whether the bytes are a whole table that has these layers.
+spec fn is_table(bytes: [u8], saved: [SavedLayer]) -> Bool {
+  is_sealed(bytes)
+    and bytes.starts_with(if saved.size == 1 { flat_magic } else { layered_magic })
+    and bytes[magic_size..bytes.size - checksum_size] == joined(saved)
+    and saved.size <= max_layers
+    and are_stacked(saved)
 }
 
-// Whether the bytes start with the magic, and end with their checksum.
+spec fn joined(saved: [SavedLayer]) -> [u8] { saved.flat_map(layer => layer.bytes) }
+
+// Whether the first layer has its own index, and each of the others has the layer before as its.
+pub spec fn are_stacked(saved: [SavedLayer]) -> Bool {
+  saved.size > 0 and every i, layer in saved {
+    layer.head.has_index == (i == 0)
+      and (i == 0
+        or saved[i - 1].head.size == layer.head.size.ceil_div(block_size)
+          and saved[i - 1].is_below(layer.head.stored_blocks))
+  }
+}
+
+// Whether the bytes start with a magic, and end with their checksum.
 spec fn is_sealed(bytes: [u8]) -> Bool {
   end = bytes.size - checksum_size
-  end >= magic.size
-    and bytes.starts_with(magic)
+  end >= magic_size
+    and (bytes.starts_with(flat_magic) or bytes.starts_with(layered_magic))
     and bytes.size <= 1 << 48
     and bytes.le32(end) == crc.crc32_of(0, bytes[..end])
 }
@@ -65,8 +81,12 @@ spec fn Layer.is_for(self, bytes: [u8], saved: SavedLayer) -> Bool {
   @is_laid_out(saved.head) and @to <= bytes.size and bytes[@from..@to] == saved.bytes
 }
 
-pub spec fn has_layer(loaded: Table, saved: SavedLayer) -> Bool {
-  loaded.layer.is_for(loaded.bytes, saved)
+pub spec fn has_layers(loaded: Table, saved: [SavedLayer]) -> Bool {
+  are_for(loaded.bytes, loaded.layers, saved) and loaded.size == saved[saved.size - 1].head.size
+}
+
+spec fn are_for(bytes: [u8], layers: [Layer], saved: [SavedLayer]) -> Bool {
+  layers.size == saved.size and every i, layer in layers { layer.is_for(bytes, saved[i]) }
 }
 
 // Whether each number in the index is that of a stored block.
@@ -85,8 +105,21 @@ spec fn Layer.blocks_are_sound(self, bytes: [u8]) -> Bool {
   }
 }
 
-spec fn Table.is_sound(self) -> Bool {
-  @layer.index_is_sound(@bytes) and @layer.blocks_are_sound(@bytes)
+// Whether a layer has an entry for each block of the next, and only numbers of its stored blocks.
+spec fn Layer.is_index_of(self, bytes: [u8], next: Layer) -> Bool {
+  @to <= bytes.size and @size == next.size.ceil_div(block_size) and every group in @groups {
+    every block in 0..group.count {
+      shape.is_below(bytes[@from..@to], group.at, group.shape, block, next.stored_blocks)
+    }
+  }
+}
+
+spec fn are_sound(bytes: [u8], layers: [Layer]) -> Bool {
+  every i, layer in layers {
+    layer.index_is_sound(bytes)
+      and layer.blocks_are_sound(bytes)
+      and (i == 0 or layers[i - 1].is_index_of(bytes, layer))
+  }
 }
 
 spec fn Group.has(self, number: Int) -> Bool { @first <= number < @first + @count }
@@ -101,6 +134,33 @@ pub spec fn SavedLayer.holds(self, number: Int, stored: Stored) -> Bool {
     group.first <= number < group.first + group.count
       and group.shape == stored.plan.shape()
       and shape.is_written(@bytes, at, stored.block, stored.plan)
+  }
+}
+
+// Whether every value that a layer stores is less than a limit.
+pub spec fn SavedLayer.is_below(self, limit: Int) -> Bool {
+  every i, group in @head.groups {
+    every block in 0..group.count {
+      shape.is_below(@bytes, 8 * @head.start(i), group.shape, block, limit)
+    }
+  }
+}
+
+// Whether these layers lead an entry of the last of them to a stored block that has this value for
+// it. With no layer before it, that's by the index that it has written out.
+pub spec fn has_value(saved: [SavedLayer], entry: Int, value: u32) -> Bool {
+  decreases saved.size
+
+  last = saved.last() else return false
+  entry >= 0 and any number: u32 {
+    (if saved.size == 1 {
+      number == number_for(last.bytes, last.head, entry / block_size)
+    } else {
+      has_value(saved[..saved.size - 1], entry / block_size, number)
+    })
+      and any stored: Stored {
+        last.holds(number, stored) and value == stored.plan.value(stored.block, entry % block_size)
+      }
   }
 }
 

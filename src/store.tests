@@ -7,7 +7,7 @@ type Patience = Int where 0 <= it <= 20
 fn pack(entries: [Entry], window: Size?, patience: Size, tuning: Tuning) -> List<u8> {
   var store = Store.new(window, patience, tuning)
   for chunk in entries.chunks(64) { store.add(block_of(chunk)) }
-  packed.save(store.finish(entries.size))
+  packed.save([store.finish(entries.size)])
 }
 
 test "the pipeline gives the plain version's table, whatever its batches" (
@@ -22,7 +22,7 @@ test "the pipeline gives the plain version's table, whatever its batches" (
   for block in expected.stored.map(host => block_of(host.users)) { writer.add(Stored.new(block)) }
 
   expect pack(entries, none, patience, Tuning { batch_size, shelf_capacity })
-    == packed.save(writer.finish(entries.size, expected.index.map(number => u32(number))))
+    == packed.save([writer.finish(entries.size, expected.index.map(number => u32(number)))])
 }
 
 test "a block is found again after several full shelves" {
@@ -34,7 +34,7 @@ test "a block is found again after several full shelves" {
     }
   }
 
-  hints = packed.Table.from_bytes(packed.save(store.finish(2 * 64 * distinct)))
+  hints = packed.Table.from_bytes(packed.save([store.finish(2 * 64 * distinct)]))
   expect hints.stored_blocks == distinct
   for n in 0..2 * distinct {
     expect hints.get(64 * n) == u32(n % distinct % 60)

@@ -198,7 +198,7 @@ proof fn all_are_served(store: Store, added: [Stored]) {
 }
 
 pub proof fn lookups_are_accepted(loaded: packed.Table, saved: SavedLayer, given: [Block]) {
-  require packed.has_layer(loaded, saved)
+  require packed.has_layers(loaded, [saved])
   require answers(saved, loaded.size, given), given.size == loaded.size.ceil_div(block_size)
   claim every entry in 0..loaded.size {
     loaded.get(entry) is some(value)
@@ -209,7 +209,7 @@ pub proof fn lookups_are_accepted(loaded: packed.Table, saved: SavedLayer, given
 }
 
 proof fn lookup_is_accepted(loaded: packed.Table, saved: SavedLayer, block: Block, entry: Int) {
-  require packed.has_layer(loaded, saved), 0 <= entry < loaded.size
+  require packed.has_layers(loaded, [saved]), 0 <= entry < loaded.size
   require any stored: Stored {
     packed.leads_to(saved, entry / block_size, stored) and stored.block.is_within(block)
   }

@@ -89,7 +89,7 @@ pub fn Writer.finish(take self, size: Size, index: [u32]) -> SavedLayer {
 fn Writer.header(self, size: Size) -> Header {
   claim result.size == size and describes(result, @groups)
 
-  var head = Header.new(size)
+  var head = Header.new(size, has_index: true)
   for group in @groups { head.add(group.shape, group.count) }
 
   head
