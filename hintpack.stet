@@ -6,8 +6,8 @@
 pub module
 
 import ./src/block { Draft, block_size }
+import ./src/indexer { Indexer }
 import ./src/packed
-import ./src/store { Store }
 
 pub type Table = packed.Table
 pub type LoadError = packed.LoadError
@@ -29,21 +29,21 @@ pub type Packer {
   // The number of entries so far.
   pub readonly size: Size,
   draft: Draft,
-  store: Store,
+  blocks: Indexer,
 }
-  claim @store.is_valid() and @store.given.size == @size / block_size
+  claim @blocks.size() == @size / block_size
   claim every position in @size % block_size..block_size { @draft.is_blank(position) }
 
 // Whether an entry that has been added may be answered with a value. The claims of the methods
 // that add entries say which values those are.
 pub spec fn Packer.accepts(self, entry: Int, value: u32) -> Bool {
-  accepts(@draft, @store, entry, value)
+  accepts(@draft, @blocks, entry, value)
 }
 
-spec fn accepts(draft: Draft, store: Store, entry: Int, value: u32) -> Bool {
+spec fn accepts(draft: Draft, blocks: Indexer, entry: Int, value: u32) -> Bool {
   position = entry % block_size
-  if 0 <= entry and entry / block_size < store.given.size {
-    store.given[entry / block_size].accepts(position, value)
+  if 0 <= entry and entry / block_size < blocks.size() {
+    blocks.accepts(entry / block_size, position, value)
   } else {
     draft.is_blank(position) or draft.lists(position, value)
   }
@@ -65,7 +65,7 @@ pub spec fn Packer.keeps(self, before: Packer) -> Bool {
 pub fn Packer.new(window: Size? = none, patience: Size = default_patience) -> Packer {
   claim result.size == 0
 
-  Packer { size: 0, draft: Draft.new(), store: Store.new(window, patience) }
+  Packer { size: 0, draft: Draft.new(), blocks: Indexer.new(window, patience) }
 }
 
 // Adds an entry that may be answered with any of these values. Their order doesn't matter.
@@ -95,7 +95,7 @@ pub fn Packer.add_one_of(edit self, values: [u32]) fails NoAcceptableValue {
   }
 
   @size += 1
-  hand_on_if_full(edit @draft, edit @store, @size)
+  hand_on_if_full(edit @draft, edit @blocks, @size)
 }
 
 // Adds an entry that has only one right answer.
@@ -105,7 +105,7 @@ pub fn Packer.add_exact(edit self, value: u32) {
 
   @draft.allow(@size % block_size, value)
   @size += 1
-  hand_on_if_full(edit @draft, edit @store, @size)
+  hand_on_if_full(edit @draft, edit @blocks, @size)
 }
 
 // Adds entries that nobody will ask for. Looking one up gives an arbitrary value.
@@ -115,37 +115,41 @@ pub fn Packer.add_irrelevant(edit self, count: Size = 1) {
     every value: u32 { @accepts(entry, value) }
   }
 
-  end = @size + count
+  end: Size = @size + count
   while @size < end {
-    invariant old @size <= @size <= end
-      and @store.is_valid()
-      and @store.given.size == @size / block_size
+    invariant old @size <= @size <= end and @blocks.size() == @size / block_size
     invariant every entry in 0..@size {
       every value: u32 {
-        accepts(@draft, @store, entry, value)
+        accepts(@draft, @blocks, entry, value)
           == (entry >= old @size or (old self).accepts(entry, value))
       }
     }
 
-    @size += min(end - @size, block_size - @size % block_size)
-    hand_on_if_full(edit @draft, edit @store, @size)
+    // This finishes the current block, or takes all the whole ones that are left.
+    left = end - @size
+    position = @size % block_size
+    in_block = min(left, block_size - position)
+    @size += if in_block == block_size { left - left % block_size } else { in_block }
+    hand_on_if_full(edit @draft, edit @blocks, @size)
   }
 }
 
-// Hands the current block on, if the table's first `size` entries complete it.
-inline fn hand_on_if_full(edit draft: Draft, edit store: Store, size: Size) {
-  proved require store.is_valid() and size > 0 and store.given.size == (size - 1) / block_size
+// If the table's first `size` entries end a block, hands the draft on as each block that's missing.
+inline fn hand_on_if_full(edit draft: Draft, edit blocks: Indexer, size: Size) {
+  proved require size > 0 and blocks.size() == (size - 1) / block_size
   proved require size % block_size == 0
     or every position in size % block_size..block_size { draft.is_blank(position) }
-  claim store.is_valid() and store.given.size == size / block_size
+  claim blocks.size() == size / block_size
   claim every position in size % block_size..block_size { draft.is_blank(position) }
   claim every entry in 0..size {
     every value: u32 {
-      accepts(draft, store, entry, value) == accepts(old draft, old store, entry, value)
+      accepts(draft, blocks, entry, value) == accepts(old draft, old blocks, entry, value)
     }
   }
 
-  if size % block_size == 0 { store.add(draft.take_block()) }
+  if size % block_size == 0 {
+    blocks.add(draft.take_block(), size / block_size - blocks.size())
+  }
 }
 
 pub fn Packer.finish(take self) -> Table {
@@ -158,10 +162,9 @@ pub fn Packer.finish(take self) -> Table {
   claim Table.from_bytes(result.bytes) == result
 
   // The entries that a last, short block lacks are irrelevant.
-  if @size % block_size != 0 { @store.add(@draft.take_block()) }
-  spec given = @store.given
-  saved = [@store.finish(@size)]
+  if @size % block_size != 0 { @blocks.add(@draft.take_block(), 1) }
+  (writer, index) = @blocks.finish()
+  saved = [writer.finish(@size, index)]
   hints = Table.from_bytes(packed.save(saved)) catch e { panic("a new table didn't load: {e}") }
-  proof store.lookups_are_accepted(hints, saved[0], given)
   hints
 }

@@ -223,6 +223,14 @@ test "a table may be empty, or have nothing that matters" {
   expect answers(hints).size == size and hints.stored_blocks == min(size, 1)
 }
 
+test "a table in which nothing matters can have 2^56 entries" {
+  var packer = Packer.new()
+  packer.add_irrelevant(3)
+  packer.add_irrelevant((1 << 56) - 3)
+  hints = packer.finish()
+  expect hints.size == 1 << 56 and hints.bytes.size < 30 and hints.get(hints.size - 1) is not none
+}
+
 test "a refusal says what's wrong" {
   expect "{NoAcceptableValue { entry: 7 }}" == "entry 7 has no acceptable value"
   expect "{LoadError.not_a_table}".contains("isn't a packed table")

@@ -69,6 +69,9 @@ pub spec fn is_fillable(irrelevant: Entries, columns: [Column]) -> Bool {
   }
 }
 
+// Whether all of the entries accept the same values, as those of a stretch do.
+pub fn Block.is_uniform(self) -> Bool { @columns.all(column => column.entries == all_entries) }
+
 // Returns a block in which each entry accepts just the values that it does in both of these, or
 // none if that would leave some entry with no value.
 pub fn Block.intersection(self, other: Block) -> Block? {

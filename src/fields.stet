@@ -30,7 +30,7 @@ pub inline fn put_all(edit out: Writer, numbers: [u32], width: Int) {
 
   spec at = (old out).position()
   claim out.position() == at + numbers.size * width and follows(out, old out)
-  claim are_at(written(out), at, width, numbers)
+  claim are_at(written(out), at, width, numbers) and out.out.starts_with(old out.out)
 
   for done, number in numbers {
     invariant out.position() == at + done * width and follows(out, old out)
@@ -129,24 +129,4 @@ pub proof fn copy_has_numbers(
   } by {
     copy_has_number(duplicate, to, original, from, size, at + i * width, width)
   }
-}
-
-// Appends one more of a series of fields, which began at bit `at`.
-pub proof fn one_more(out: Writer, before: Writer, at: Int, width: Int, numbers: [u32], done: Int) {
-  require 0 <= at, 0 <= width, 0 <= done < numbers.size, follows(out, before)
-  require before.position() == at + done * width,
-    are_at(written(before), at, width, numbers[..done])
-  require number_at(written(out), before.position(), width) == numbers[done]
-  claim are_at(written(out), at, width, numbers[..done + 1])
-
-  copy_has_numbers(
-    written(out),
-    0,
-    written(before),
-    0,
-    before.position(),
-    at,
-    width,
-    numbers[..done],
-  )
 }

@@ -22,9 +22,10 @@ import crc
 import cursor
 import cursor/low_bits { number_at }
 
-import ./block { Position, block_size }
+import ./block { Block, Position, block_size }
 import ./fields { written }
 import ./header { Header }
+import ./index { Index }
 import ./shape { Shape, Width }
 import ./stored { Stored }
 

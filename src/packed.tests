@@ -6,7 +6,7 @@ import ./plain { Sample, block_of, is_acceptable, parse_block }
 fn write_table(blocks: [Block], size: Size, index: [u32]) -> List<u8> {
   var writer = Writer.new()
   for block in blocks { writer.add(Stored.new(block)) }
-  save([writer.finish(size, index)])
+  plain.flat_table(writer, size, writer.renumber(index))
 }
 
 // A table with a block of each layout, and two of one shape.

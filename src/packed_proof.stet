@@ -164,19 +164,6 @@ pub spec fn has_value(saved: [SavedLayer], entry: Int, value: u32) -> Bool {
   }
 }
 
-// Whether the index leads one of the table's blocks to a stored block.
-pub spec fn leads_to(saved: SavedLayer, block: Int, stored: Stored) -> Bool {
-  saved.holds(number_for(saved.bytes, saved.head, block), stored)
-}
-
-// Whether a layer has `size` entries, and leads each of its blocks to the one of `stored` that
-// `index` gives.
-pub spec fn has_blocks(saved: SavedLayer, size: Int, index: [u32], stored: [Stored]) -> Bool {
-  saved.head.size == size and every block, number in index {
-    number < stored.size and leads_to(saved, block, stored[number])
-  }
-}
-
 // ## Writing
 
 // Whether these blocks, which have one shape, come one after another from bit `at` on.
@@ -219,19 +206,35 @@ proof fn copies_are_written(
 
 spec fn describes(head: Header, groups: [GroupWriter]) -> Bool {
   head.groups.size == groups.size and every i, group in groups {
-    head.groups[i].shape == group.shape and head.groups[i].count == group.count
+    head.groups[i].shape == group.shape
+      and head.groups[i].first == blocks_before(groups, i)
+      and head.groups[i].count == group.count
   }
 }
 
-// The saved index numbers the blocks by group, and not in the order that they were added.
-spec fn renumbered(head: Header, places: [Place], index: [u32]) -> [u32] {
-  index.map(number => saved_number_of(head, places, number))
+// The number that a block is saved with, given the one that it was added with.
+pub spec fn Writer.saved_number(self, number: Int) -> Int {
+  place = @places.get(number) else return 0
+  blocks_before(@groups, place.group_id) + place.in_group
 }
 
-spec fn saved_number_of(head: Header, places: [Place], number: u32) -> u32 {
-  place = places.get(number) else return 0
-  group = head.groups.get(place.group_id) else return 0
-  u32.wrap(group.first + place.in_group)
+spec fn blocks_before(groups: [GroupWriter], id: Int) -> Int {
+  decreases id
+
+  if 0 < id <= groups.size { blocks_before(groups, id - 1) + groups[id - 1].count } else { 0 }
+}
+
+// Whether the block that's saved with this number gives only answers that another accepts.
+pub spec fn Writer.serves(self, saved: Int, block: Block) -> Bool {
+  any number, stored in @added {
+    @saved_number(number) == saved and stored.block.is_within(block)
+  }
+}
+
+// Whether an index has only the numbers of blocks that will be saved.
+pub spec fn Writer.has_numbers(self, index: Index) -> Bool {
+  count = blocks_before(@groups, @groups.size)
+  (index.spans.size == 0 or count > 0) and every number in index.numbers { number < count }
 }
 
 proof fn fits_index(head: Header, number: Int) {
@@ -263,11 +266,10 @@ proof fn one_more_group(bytes: [u8], blocks: [u8], head: Header, groups: [GroupW
 
 // The bytes are made in two stages: `start` has the header and the index, and then the groups are
 // added.
-proof fn is_saved(bytes: [u8], start: [u8], head: Header, writer: Writer, index: [u32]) {
-  spec numbers = renumbered(head, writer.places, index)
-
-  require describes(head, writer.groups), index.size == head.size.ceil_div(block_size)
-  require every number in index { number < writer.added.size }
+proof fn is_saved(bytes: [u8], start: [u8], head: Header, writer: Writer, numbers: [u32]) {
+  require describes(head, writer.groups), head.size == 0 or head.stored_blocks > 0
+  require numbers.size == head.size.ceil_div(block_size) or head.index_width() == 0
+  require every number in numbers { number < head.stored_blocks }
   require start.starts_with(head.encoding()), start.size == head.start(0)
   require fields.are_at(start, 8 * head.encoding().size, head.index_width(), numbers)
   require start.is_prefix_of(bytes),
@@ -275,10 +277,9 @@ proof fn is_saved(bytes: [u8], start: [u8], head: Header, writer: Writer, index:
     has_groups(bytes, head, writer.groups)
 
   claim has_parts(bytes, head) and index_is_sound(bytes, head) and blocks_are_sound(bytes, head)
-  claim every saved: SavedLayer {
-    if saved.bytes == bytes and saved.head == head {
-      has_blocks(saved, head.size, index, writer.added)
-    }
+  claim every block, number in numbers { number_for(bytes, head, block) == number }
+  claim every i, group in writer.groups {
+    are_written(bytes, 8 * head.start(i), group.shape, group.members)
   }
 
   fields.copy_has_numbers(
@@ -291,15 +292,6 @@ proof fn is_saved(bytes: [u8], start: [u8], head: Header, writer: Writer, index:
     head.index_width(),
     numbers,
   )
-  prove every block, number in index {
-    place = writer.places[number]
-    is_at(writer.groups, place, writer.added[number])
-      and number_for(bytes, head, block) == head.groups[place.group_id].first + place.in_group
-  }
-
-  prove index_is_sound(bytes, head)
-
-  prove head.size == 0 or index[0] < writer.added.size
   prove every i, group in writer.groups {
     are_written(bytes, 8 * head.start(i), group.shape, group.members)
   } by {

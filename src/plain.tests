@@ -2,6 +2,8 @@
 import random
 
 import ./block { Block, Draft }
+import ./index { Index, Spans }
+import ./packed
 
 // An entry's acceptable values, or none if it's irrelevant.
 pub type Entry = List<u32>?
@@ -64,6 +66,13 @@ pub fn block_of(entries: [Entry]) -> Block {
   }
 
   draft.take_block()
+}
+
+// Returns a table of one layer, whose index has these saved numbers.
+pub fn flat_table(writer: packed.Writer, size: Size, numbers: [u32]) -> List<u8> {
+  var spans = Spans.new()
+  for _ in numbers { spans.push() }
+  packed.save([writer.finish(size, Index { spans, numbers })])
 }
 
 // Returns a block's entries, each with its values in the order of the columns.

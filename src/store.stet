@@ -9,9 +9,8 @@ part store_proof
 
 import parallel
 
-import ./block { Block, all_entries, block_size }
-import ./packed { SavedLayer }
-import ./shape
+import ./block { Block }
+import ./packed
 import ./shelf { Newcomer, Shelf }
 import ./sieve
 import ./stored { Stored }
@@ -60,9 +59,6 @@ pub fn Store.add(edit self, take block: Block) {
   at = @index.size
   @index.push(0)
   @given = proof_only(@given + [block])
-
-  // Any stored block suits one that's all irrelevant, and the first block is always stored as 0.
-  if at > 0 and block.irrelevant == all_entries { return }
   @arrivals.push(Arrival { at, block })
   while @arrivals.size >= @tuning.batch_size { @run_round() }
 }
@@ -198,10 +194,11 @@ fn Stage.place_waiting(edit self, given: ProofOnly<List<Block>>) {
   @waiting.truncate(unplaced)
 }
 
-// Returns a layer of `size` entries.
-pub fn Store.finish(take self, size: Size) -> SavedLayer {
+// Returns the stored blocks, and for each block that was added, the saved number of its stored one.
+pub fn Store.finish(take self) -> (packed.Writer, List<u32>) {
   proved require @is_valid()
-  claim answers(result, size, old @given)
+  claim result.1.size == old @given.size
+  claim every at, block in old @given { result.0.serves(result.1[at], block) }
 
   while not (@arrivals.is_empty() and @stages.all(stage => stage.waiting.is_empty())) {
     @run_round()
@@ -216,5 +213,6 @@ pub fn Store.finish(take self, size: Size) -> SavedLayer {
   }
 
   proof all_are_served(placed, @writer.added)
-  @writer.finish(size, @index)
+  numbers = @writer.renumber(@index)
+  (@writer, numbers)
 }

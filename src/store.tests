@@ -4,10 +4,15 @@ import ./stored { Stored }
 type Few = Int where 1 <= it <= 5
 type Patience = Int where 0 <= it <= 20
 
+fn finish(take store: Store, size: Size) -> List<u8> {
+  (writer, numbers) = store.finish()
+  plain.flat_table(writer, size, numbers)
+}
+
 fn pack(entries: [Entry], window: Size?, patience: Size, tuning: Tuning) -> List<u8> {
   var store = Store.new(window, patience, tuning)
   for chunk in entries.chunks(64) { store.add(block_of(chunk)) }
-  packed.save([store.finish(entries.size)])
+  finish(store, entries.size)
 }
 
 test "the pipeline gives the plain version's table, whatever its batches" (
@@ -22,7 +27,7 @@ test "the pipeline gives the plain version's table, whatever its batches" (
   for block in expected.stored.map(host => block_of(host.users)) { writer.add(Stored.new(block)) }
 
   expect pack(entries, none, patience, Tuning { batch_size, shelf_capacity })
-    == packed.save([writer.finish(entries.size, expected.index.map(number => u32(number)))])
+    == plain.flat_table(writer, entries.size, writer.renumber(expected.index.map(n => u32(n))))
 }
 
 test "a block is found again after several full shelves" {
@@ -34,7 +39,7 @@ test "a block is found again after several full shelves" {
     }
   }
 
-  hints = packed.Table.from_bytes(packed.save([store.finish(2 * 64 * distinct)]))
+  hints = packed.Table.from_bytes(finish(store, 2 * 64 * distinct))
   expect hints.stored_blocks == distinct
   for n in 0..2 * distinct {
     expect hints.get(64 * n) == u32(n % distinct % 60)
@@ -61,7 +66,7 @@ fn stored_after_repeat(distinct: Size, repeated: Size, window: Size, tuning: Tun
   var store = Store.new(window, 0, tuning)
   for n in 0..distinct { store.add(block_of([some([u32(n)])])) }
   store.add(block_of([some([u32(repeated)])]))
-  store.finish(64 * (distinct + 1)).head.stored_blocks
+  packed.Table.from_bytes(finish(store, 64 * (distinct + 1))).stored_blocks
 }
 
 test "a block in the window is found, and one far outside it isn't" {

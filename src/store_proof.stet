@@ -2,16 +2,6 @@
 // suits it. Nothing here is compiled.
 part of store
 
-// Whether a layer has `size` entries, and leads each of these blocks to a stored one that gives
-// only answers that it accepts.
-pub spec fn answers(saved: SavedLayer, size: Int, given: [Block]) -> Bool {
-  saved.head.size == size and every at, block in given {
-    any stored: Stored {
-      packed.leads_to(saved, at, stored) and stored.block.is_within(block)
-    }
-  }
-}
-
 // ## A stage
 
 spec fn is_waiting(waiting: [Waiting], at: Int) -> Bool {
@@ -121,8 +111,7 @@ spec fn Store.is_served(self, at: Int) -> Bool {
 }
 
 spec fn is_served_by(closed: [Stored], stages: [Stage], number: u32, block: Block) -> Bool {
-  block.irrelevant == all_entries
-    or number < closed.size and closed[number].block.is_within(block)
+  number < closed.size and closed[number].block.is_within(block)
     or any stage in stages { stage.serves(number, block) }
 }
 
@@ -193,34 +182,6 @@ proof fn all_are_served(store: Store, added: [Stored]) {
   require store.is_valid(), store.arrivals.size == 0, store.writer.added.is_prefix_of(added)
   require every stage in store.stages { stage.waiting.size == 0 and stage.is_in(added) }
   claim every at, number in store.index {
-    if number < added.size { added[number].block.is_within(store.given[at]) }
-  }
-}
-
-pub proof fn lookups_are_accepted(loaded: packed.Table, saved: SavedLayer, given: [Block]) {
-  require packed.has_layers(loaded, [saved])
-  require answers(saved, loaded.size, given), given.size == loaded.size.ceil_div(block_size)
-  claim every entry in 0..loaded.size {
-    loaded.get(entry) is some(value)
-      and given[entry / block_size].accepts(entry % block_size, value)
-  } by {
-    lookup_is_accepted(loaded, saved, given[entry / block_size], entry)
-  }
-}
-
-proof fn lookup_is_accepted(loaded: packed.Table, saved: SavedLayer, block: Block, entry: Int) {
-  require packed.has_layers(loaded, [saved]), 0 <= entry < loaded.size
-  require any stored: Stored {
-    packed.leads_to(saved, entry / block_size, stored) and stored.block.is_within(block)
-  }
-
-  claim loaded.get(entry) is some(value) and block.accepts(entry % block_size, value)
-
-  prove every stored: Stored {
-    if stored.block.is_within(block) {
-      block.accepts(entry % block_size, stored.plan.value(stored.block, entry % block_size))
-    }
-  } by {
-    shape.values_fit(stored.block, stored.plan)
+    number < added.size and added[number].block.is_within(store.given[at])
   }
 }

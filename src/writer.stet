@@ -70,19 +70,43 @@ fn GroupWriter.add(edit self, stored: Stored) {
   @members = proof_only(@members + [stored])
 }
 
-// Returns a layer of `size` entries. `index` has a stored block's number for each 64 of them.
-pub fn Writer.finish(take self, size: Size, index: [u32]) -> SavedLayer {
-  require index.size == size.ceil_div(block_size)
+// A saved index numbers the blocks by group, and not in the order that they were added. Returns the
+// saved numbers of these blocks, which hold so long as no more are added.
+pub fn Writer.renumber(self, take numbers: List<u32>) -> List<u32> {
+  claim result.size == old numbers.size
+  claim every i, number in old numbers {
+    number < @added.size and result[i] == @saved_number(number)
+  }
 
-  // It leads each of its blocks to the stored one that `index` gave it.
-  claim has_blocks(result, size, index, old @added)
+  head = @header(0)
+  for edit number in numbers {
+    place = @places[number]
+    number = u32(head.groups[place.group_id].first + place.in_group)
+  }
 
-  spec writer = self
+  numbers
+}
+
+// Returns a layer of `size` entries. The index has to have the saved numbers.
+pub fn Writer.finish(take self, size: Size, index: Index) -> SavedLayer {
+  require index.spans.size == size.ceil_div(block_size)
+  proved require @has_numbers(index)
+  claim result.head.size == size and result.head.has_index
+  claim every number, stored in old @added { result.holds((old self).saved_number(number), stored) }
+
+  claim every block in 0..index.spans.size {
+    number_for(result.bytes, result.head, block) == (index.number(block) else 0)
+  }
+
   head = @header(size)
-  var bytes = @header_and_index(head, index)
+
+  // An index of no width takes no bytes however long it is, so it mustn't be written through.
+  numbers = if head.index_width() > 0 { index.flat() } else { [] }
+  spec writer = self
+  var bytes = header_and_index(head, numbers)
   spec start = bytes
   append_groups(edit bytes, take @groups, proof_only(head))
-  proof is_saved(bytes, start, head, writer, index)
+  proof is_saved(bytes, start, head, writer, numbers)
   SavedLayer { head, bytes }
 }
 
@@ -95,29 +119,17 @@ fn Writer.header(self, size: Size) -> Header {
   head
 }
 
-fn Writer.header_and_index(self, head: Header, index: [u32]) -> List<u8> {
-  proved require describes(head, @groups) and index.size == head.size.ceil_div(block_size)
+fn header_and_index(head: Header, numbers: [u32]) -> List<u8> {
+  proved require numbers.size == head.size.ceil_div(block_size) or head.index_width() == 0
+  proved require every number in numbers { number.bit_width() <= head.index_width() }
 
   spec at = 8 * head.encoding().size
-  spec numbers = renumbered(head, @places, index)
   claim result.starts_with(head.encoding()) and result.size == head.start(0)
-  claim every number in index { number < @added.size }
   claim fields.are_at(result, at, head.index_width(), numbers)
 
   width = head.index_width()
   var out = low_bits.Writer.append_to(head.bytes())
-  for done, number in index {
-    // The numbers follow the header, with no gaps between them.
-    invariant out.out.starts_with(head.encoding()) and out.position() == at + done * width
-
-    place = @places[number]
-    saved_number = head.groups[place.group_id].first + place.in_group
-    proof fits_index(head, saved_number)
-    spec before = out
-    fields.put(edit out, saved_number, width)
-    proof fields.one_more(out, before, at, width, numbers, done)
-  }
-
+  fields.put_all(edit out, numbers, width)
   spec whole = out
   bytes = fields.finish(out)
   proof fields.copy_has_numbers(bytes, 0, written(whole), 0, whole.position(), at, width, numbers)

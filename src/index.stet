@@ -1,0 +1,104 @@
+// An index that takes no more room for a long stretch of blocks than for one.
+//
+// Each block that matters has a slot, which is where the number of its stored block is kept.
+// Irrelevant blocks have none, and the blocks of a stretch all have the same one.
+
+// The blocks from `start` up to `end` have the slots from `first` to `last` in turn, and any that
+// are left over have the last one too.
+pub data Span { start: Size, end: Size, first: Size, last: Size }
+
+spec fn Span.slot(self, block: Int) -> Int { min(@first + block - @start, @last) }
+
+// Says which slot each block has.
+pub type Spans {
+  // The number of blocks.
+  pub readonly size: Size = 0,
+  pub readonly slot_count: Size = 0,
+  pub readonly list: List<Span> = [],
+  pub readonly slots: ProofOnly<List<Size?>> = proof_only([]),
+}
+  claim @slots.size == @size
+  claim @list.is_empty() or @list[@list.size - 1].last == @slot_count - 1
+  claim every i, span in @list {
+    end_before(@list, i) <= span.start < span.end <= @size
+      and span.first <= span.last < min(@slot_count, span.first + span.end - span.start)
+      and (every block in end_before(@list, i)..span.start { @slots[block] is none })
+      and every block in span.start..span.end { @slots[block] == span.slot(block) }
+  }
+  claim every block in end_before(@list, @list.size)..@size { @slots[block] is none }
+
+pub spec fn end_before(spans: [Span], i: Int) -> Int {
+  if 0 < i <= spans.size { spans[i - 1].end } else { 0 }
+}
+
+// Whether these are the blocks that there were before, and then `count` that have one slot or none.
+pub spec fn Spans.extends(self, before: Spans, count: Int, slot: Size?) -> Bool {
+  @size == before.size + count and every block, each in @slots {
+    each == if block < before.size { before.slots[block] } else { slot }
+  }
+}
+
+pub fn Spans.new() -> Spans {
+  claim result.size == 0 and result.slot_count == 0
+
+  Spans {}
+}
+
+// Adds blocks that are irrelevant.
+pub fn Spans.skip(edit self, count: Size) {
+  claim @extends(old self, count, none) and @slot_count == old @slot_count
+
+  @size += count
+  @slots = proof_only(@slots + range_list(0, count).map(_ => none))
+}
+
+// Adds a block that has a new slot.
+pub fn Spans.push(edit self) {
+  claim @extends(old self, 1, old @slot_count) and @slot_count == old @slot_count + 1
+
+  if edit @list.last() is some(span) and span.start + span.last - span.first == @size - 1 {
+    span.end += 1
+    span.last += 1
+  } else {
+    @list.push(Span { start: @size, end: @size + 1, first: @slot_count, last: @slot_count })
+  }
+
+  @slots = proof_only(@slots + [some(@slot_count)])
+  @size += 1
+  @slot_count += 1
+}
+
+// Adds blocks that have the same slot as the one before them.
+pub fn Spans.repeat(edit self, count: Size) {
+  proved require @size > 0 and @slots[@size - 1] is not none
+  claim @extends(old self, count, (old @slots)[old @size - 1]) and @slot_count == old @slot_count
+
+  @list[@list.size - 1].end += count
+  @slots = proof_only(@slots + range_list(0, count).map(_ => @slots[@size - 1]))
+  @size += count
+}
+
+// `numbers` has a stored block's number for each slot.
+pub data Index { spans: Spans, numbers: List<u32> } where numbers.size == spans.slot_count
+
+// A block's number, or none if any will do.
+pub spec fn Index.number(self, block: Int) -> u32? {
+  @numbers.get(try (try @spans.slots.get(block)))
+}
+
+// Returns a number for every block. An irrelevant one gets 0.
+pub fn Index.flat(self) -> List<u32> {
+  claim result.size == @spans.size
+  claim every block, number in result { number == (@number(block) else 0) }
+
+  var flat = List<u32>()
+  flat.reserve(@spans.size)
+  for span in @spans.list {
+    flat.grow_to(span.start, 0)
+    flat.extend(@numbers[span.first..span.last])
+    flat.grow_to(span.end, @numbers[span.last])
+  }
+
+  flat.grow_to(@spans.size, 0)
+  flat
+}

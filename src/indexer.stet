@@ -1,0 +1,77 @@
+// Takes a table's blocks in order, and makes its index.
+//
+// The store sees neither irrelevant blocks nor the repeats in a stretch, so those take no time. And
+// it sees the same blocks however a stretch is cut into pieces, so the table is the same.
+import ./block { Block, all_entries, block_size }
+import ./index { Index, Spans }
+import ./packed { Writer }
+import ./store { Store }
+
+pub type Indexer {
+  // It has been given a block for each slot.
+  store: Store,
+  spans: Spans,
+  // The last block, if a stretch could go on from it.
+  stretch: Block? = none,
+}
+  claim @store.is_valid() and @store.given.size == @spans.slot_count
+  claim if @stretch is some(block) { @spans.size > 0 and @given(@spans.size - 1) == block }
+
+// The number of blocks so far.
+pub fn Indexer.size(self) -> Size { @spans.size }
+
+// A block that has been added, or none if it was left out as irrelevant.
+pub spec fn Indexer.given(self, at: Int) -> Block? {
+  @store.given.get(try (try @spans.slots.get(at)))
+}
+
+pub spec fn Indexer.accepts(self, at: Int, position: Int, value: u32) -> Bool {
+  if @given(at) is some(block) { block.accepts(position, value) } else { true }
+}
+
+pub fn Indexer.new(window: Size?, patience: Size) -> Indexer {
+  claim result.size() == 0
+
+  Indexer { store: Store.new(window, patience), spans: Spans.new() }
+}
+
+// Adds the table's next block, `count` times. Only a stretch's block comes more than once.
+pub fn Indexer.add(edit self, take block: Block, count: Size) {
+  proved require count > 0
+  claim @size() == (old self).size() + count
+  claim every at in 0..(old self).size() { @given(at) == (old self).given(at) }
+  claim every at in (old self).size()..@size() {
+    @given(at) == old block or @given(at) is none and (old block).irrelevant == all_entries
+  }
+
+  is_irrelevant = block.irrelevant == all_entries
+  var left = count
+
+  // The first block is stored even if it's irrelevant, so that every entry has one to read.
+  if @spans.size == 0 or not (is_irrelevant or @stretch == block) {
+    @stretch = if block.is_uniform() { block } else { none }
+    @store.add(block)
+    @spans.push()
+    left -= 1
+  }
+
+  if is_irrelevant {
+    @stretch = none
+    @spans.skip(left)
+  } else {
+    @spans.repeat(left)
+  }
+}
+
+// Returns the stored blocks, and the index that leads to them.
+pub fn Indexer.finish(take self) -> (Writer, Index) {
+  claim result.1.spans.size == (old self).size() and result.0.has_numbers(result.1)
+  claim every at in 0..(old self).size() {
+    if (old self).given(at) is some(block) {
+      result.1.number(at) is some(number) and result.0.serves(number, block)
+    }
+  }
+
+  (writer, numbers) = @store.finish()
+  (writer, Index { spans: @spans, numbers })
+}
