@@ -5,7 +5,7 @@
 
 pub module
 
-import ./src/block { Draft, block_size }
+import ./src/block { Draft, block_size, entries_from }
 import ./src/indexer { Indexer }
 import ./src/packed
 
@@ -24,7 +24,7 @@ NoAcceptableValue is Shown {
 // to get past them. This is enough for 256. More would slow the tables that have little to share.
 pub const default_patience = 320
 
-// Takes a table's entries in order, starting with entry 0.
+// Takes a table's entries in order, starting with entry 0. Adding more than 2^56 is a panic.
 pub type Packer {
   // The number of entries so far.
   pub readonly size: Size,
@@ -115,20 +115,52 @@ pub fn Packer.add_irrelevant(edit self, count: Size = 1) {
     every value: u32 { @accepts(entry, value) }
   }
 
+  @add_alike(count, [])
+}
+
+// Adds `count` entries, each of which may be answered with any of these values. It's the same as
+// adding them one at a time, but takes no longer for a trillion than for a hundred.
+pub fn Packer.add_stretch(edit self, count: Size, values: [u32]) fails NoAcceptableValue {
+  claim fails == values.is_empty()
+  claim if fails { identical(self, old self) } else { @size == old @size + count }
+  claim @keeps(old self)
+  claim every entry in old @size..@size {
+    every value: u32 { @accepts(entry, value) == values.has(value) }
+  }
+
+  if values.is_empty() { fail NoAcceptableValue { entry: @size } }
+  @add_alike(count, values)
+}
+
+// Adds entries that all accept these values, or are irrelevant if there are none.
+inline fn Packer.add_alike(edit self, count: Size, values: [u32]) {
+  claim @size == old @size + count and @keeps(old self)
+  claim every entry in old @size..@size {
+    every value: u32 {
+      @accepts(entry, value) == (values.is_empty() or values.has(value))
+    }
+  }
+
   end: Size = @size + count
   while @size < end {
     invariant old @size <= @size <= end and @blocks.size() == @size / block_size
     invariant every entry in 0..@size {
       every value: u32 {
         accepts(@draft, @blocks, entry, value)
-          == (entry >= old @size or (old self).accepts(entry, value))
+          == if entry < old @size {
+            (old self).accepts(entry, value)
+          } else {
+            values.is_empty() or values.has(value)
+          }
       }
     }
 
-    // This finishes the current block, or takes all the whole ones that are left.
     left = end - @size
     position = @size % block_size
     in_block = min(left, block_size - position)
+    for value in values { @draft.allow_all(entries_from(position, in_block), value) }
+
+    // A draft that the stretch fills stands for all of the whole blocks that are left.
     @size += if in_block == block_size { left - left % block_size } else { in_block }
     hand_on_if_full(edit @draft, edit @blocks, @size)
   }
@@ -136,9 +168,13 @@ pub fn Packer.add_irrelevant(edit self, count: Size = 1) {
 
 // If the table's first `size` entries end a block, hands the draft on as each block that's missing.
 inline fn hand_on_if_full(edit draft: Draft, edit blocks: Indexer, size: Size) {
-  proved require size > 0 and blocks.size() == (size - 1) / block_size
-  proved require size % block_size == 0
-    or every position in size % block_size..block_size { draft.is_blank(position) }
+  proved require if size % block_size == 0 {
+    blocks.size() < size / block_size
+  } else {
+    blocks.size() == size / block_size
+      and every position in size % block_size..block_size { draft.is_blank(position) }
+  }
+
   claim blocks.size() == size / block_size
   claim every position in size % block_size..block_size { draft.is_blank(position) }
   claim every entry in 0..size {

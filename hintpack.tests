@@ -1,10 +1,12 @@
 import codec
 import random
+import sim
+import tasks
 
 import ./src/plain { Entry, Sample, is_acceptable }
 
-fn pack(entries: [Entry], patience: Size = default_patience) -> Table {
-  var packer = Packer.new(patience: patience)
+fn pack(entries: [Entry], patience: Size = default_patience, window: Size? = none) -> Table {
+  var packer = Packer.new(window, patience)
   for entry in entries {
     match entry {
       none => packer.add_irrelevant()
@@ -236,4 +238,95 @@ test "a refusal says what's wrong" {
   expect "{LoadError.not_a_table}".contains("isn't a packed table")
   expect "{LoadError.bad_checksum}".contains("damaged or cut short")
   expect "{LoadError.malformed}".contains("don't fit together")
+}
+
+// ## Stretches
+
+data Stretch { count: Size, entry: Entry }
+
+fn pack_stretches(
+  stretches: [Stretch],
+  patience: Size = default_patience,
+  window: Size? = none,
+) -> Table {
+  var packer = Packer.new(window, patience)
+  for Stretch { count, entry } in stretches {
+    if entry is some(values) {
+      packer.add_stretch(count, values)
+    } else {
+      packer.add_irrelevant(count)
+    }
+  }
+
+  packer.finish()
+}
+
+test "a stretch with no values is refused, and one of no entries adds nothing" {
+  var packer = Packer.new()
+  packer.add_exact(4)
+  expect packer.add_stretch(each(5, 0), []) fails NoAcceptableValue { entry: 1 }
+  packer.add_stretch(0, [9])
+  packer.add_stretch(100_000, [6, 4])
+  hints = packer.finish()
+  expect answers(hints) == List.filled(100_001, u32(4))
+
+  expect hints.bytes == pack([some([u32(4)])] + List.filled(100_000, some([u32(6), 4]))).bytes
+  expect hints.bytes
+    == pack_stretches([
+      Stretch { count: 1, entry: [4] },
+      Stretch { count: 63, entry: [4, 6, 4] },
+      Stretch { count: 99_937, entry: [4, 6, 4] },
+    ]).bytes
+}
+
+// Returns a stretch for each of a sample's entries. Their lengths are of every size up to 2^bits,
+// and many are whole blocks.
+fn stretches_of(sample: Sample, count: Size, bits: Size) -> List<Stretch> {
+  var rng = random.new(sample.seed)
+  sample.entries(count).map(entry => {
+    length = rng.below(1 << rng.below(bits + 1))
+    Stretch { count: if rng.below(3) == 0 { length - length % 64 } else { length }, entry }
+  })
+}
+
+test "stretches give the same bytes as their entries one at a time" (
+  sample: Sample,
+  patience: u8,
+  window: u8?,
+) {
+  stretches = stretches_of(sample, 12, bits: 12)
+  entries = stretches.flat_map(stretch => List.filled(stretch.count, stretch.entry))
+  hints = pack_stretches(stretches, patience, window.map(blocks => Int(blocks)))
+  expect is_faithful(hints, entries)
+  expect hints.bytes == pack(entries, patience, window.map(blocks => Int(blocks))).bytes
+}
+
+test "the blocks of stretches are shared as the plain version shares them" (sample: Sample) {
+  stretches = stretches_of(sample, 10, bits: 9)
+  entries = stretches.flat_map(stretch => List.filled(stretch.count, stretch.entry))
+  expected = plain.share(entries, 1024, default_patience)
+  hints = pack_stretches(stretches)
+  expect hints.stored_blocks == expected.stored.size
+  for i, value in answers(hints) {
+    expect entries[i] is none or value == expected.stored[expected.index[i / 64]].filling[i % 64]
+  }
+}
+
+test "adding more than 2^56 entries stops the program" {
+  var packer = Packer.new()
+  packer.add_stretch((1 << 56) - 1, [7])
+  packer.add_exact(7)
+  expect packer.finish().get((1 << 56) - 1) == 7
+
+  call = each(0..4)
+  sim.allow_panics(1)
+  expect tasks.isolated(() => {
+    var full = copy packer
+    match call {
+      0 => full.add_exact(7)
+      1 => full.add_one_of([7, 8])
+      2 => full.add_irrelevant(1 << 56)
+      else => full.add_stretch(1, [7])
+    }
+  }) fails tasks.StopReport { .. }
 }

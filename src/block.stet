@@ -12,6 +12,14 @@ pub const all_entries: Entries = 0xffff_ffff_ffff_ffff
 
 pub type Position = Int where 0 <= it < block_size
 
+// Returns the `count` entries from `first` on.
+pub inline fn entries_from(first: Position, count: Size) -> Entries {
+  require 0 < count <= block_size - first
+  claim every at in 0..block_size { has_bit(result, at) == (first <= at < first + count) }
+
+  (all_entries >> (block_size - count)) <<% first
+}
+
 pub data Column { value: u32, entries: Entries }
 
 // An irrelevant entry accepts any value, and each other entry accepts the values of the columns
@@ -245,19 +253,32 @@ pub inline fn Draft.allow(edit self, position: Position, value: u32) {
     }
   }
 
-  entry = u64(1) << position
-  @relevant |= entry
+  @allow_all(u64(1) << position, value)
+}
+
+pub inline fn Draft.allow_all(edit self, entries: Entries, value: u32) {
+  claim every at in 0..block_size {
+    @is_blank(at) == ((old self).is_blank(at) and not has_bit(entries, at))
+  }
+
+  claim every at in 0..block_size {
+    every other: u32 {
+      @lists(at, other) == ((old self).lists(at, other) or has_bit(entries, at) and other == value)
+    }
+  }
+
+  @relevant |= entries
   if value < small_values {
-    @small[value] |= entry
+    @small[value] |= entries
     @small_end = max(@small_end, Int(value) + 1)
   } else {
-    @large.push(Column { value, entries: entry })
+    @large.push(Column { value, entries })
   }
 
   prove every at in 0..block_size {
     every other: u32 {
       has_value(@small, @large, at, other)
-        == ((old self).lists(at, other) or at == position and other == value)
+        == ((old self).lists(at, other) or has_bit(entries, at) and other == value)
     }
   }
 }
