@@ -6,8 +6,9 @@
 pub module
 
 import ./src/block { Draft, block_size, entries_from }
+import ./src/index { Index }
 import ./src/indexer { Indexer }
-import ./src/packed
+import ./src/packed { SavedLayer }
 
 pub type Table = packed.Table
 pub type LoadError = packed.LoadError
@@ -23,6 +24,11 @@ NoAcceptableValue is Shown {
 // any newcomer, but too costly to share, so it takes a little more patience than there are values
 // to get past them. This is enough for 256. More would slow the tables that have little to share.
 pub const default_patience = 320
+
+// An index is packed with these, whatever the caller's options are. More patience makes it only a
+// little smaller, and can take longer than all of the table's own blocks.
+const index_window = 4096
+const index_patience = 16
 
 // Takes a table's entries in order, starting with entry 0. Adding more than 2^56 is a panic.
 pub type Packer {
@@ -197,10 +203,38 @@ pub fn Packer.finish(take self) -> Table {
   // The table is just what loading its bytes gives.
   claim Table.from_bytes(result.bytes) == result
 
+  saved = @into_layers()
+  Table.from_bytes(packed.save(saved)) catch e { panic("a new table didn't load: {e}") }
+}
+
+// An index is itself a table, whose entries are exact or irrelevant. So wherever it takes less room
+// that way, it's packed as one, and so is that one's index in turn.
+fn Packer.into_layers(take self) -> List<SavedLayer> {
+  decreases @size
+
   // The entries that a last, short block lacks are irrelevant.
   if @size % block_size != 0 { @blocks.add(@draft.take_block(), 1) }
   (writer, index) = @blocks.finish()
-  saved = [writer.finish(@size, index)]
-  hints = Table.from_bytes(packed.save(saved)) catch e { panic("a new table didn't load: {e}") }
-  hints
+  if index.is_worth_packing() {
+    var layers = index_packer(index).into_layers()
+    if layers.sum(layer => layer.bytes.size) < writer.index_size(@size) {
+      layers.push(writer.finish(@size, none))
+      return layers
+    }
+  }
+
+  [writer.finish(@size, index)]
+}
+
+// Returns a packer that has an entry for each block of an index.
+fn index_packer(index: Index) -> Packer {
+  var packer = Packer.new(index_window, index_patience)
+  for span in index.spans.list {
+    packer.add_irrelevant(span.start - packer.size)
+    for number in index.numbers[span.first..span.last] { packer.add_exact(number) }
+    packer.add_alike(span.end - packer.size, [index.numbers[span.last]])
+  }
+
+  packer.add_irrelevant(index.spans.size - packer.size)
+  packer
 }

@@ -1,4 +1,5 @@
 import codec
+import crc
 import random
 import sim
 import tasks
@@ -329,4 +330,141 @@ test "adding more than 2^56 entries stops the program" {
       else => full.add_stretch(1, [7])
     }
   }) fails tasks.StopReport { .. }
+}
+
+// ## Vast tables
+
+fn largest_table() -> List<u8> {
+  var packer = Packer.new()
+  packer.add_exact(1)
+  packer.add_irrelevant((1 << 56) - 2)
+  packer.add_exact(2)
+  packer.finish().bytes
+}
+
+test "the largest table is small, and has both of its ends" {
+  hints = Table.from_bytes(largest_table())
+  expect hints.get(0) == 1 and hints.get((1 << 56) - 1) == 2 and hints.get(1 << 56) is none
+  expect hints.bytes.size <= 1000
+}
+
+test "the largest table is refused if it's cut short or has any bit flipped" {
+  bytes = largest_table()
+  for at in 0..bytes.size {
+    expected: LoadError = if at < 4 { :not_a_table } else { :bad_checksum }
+    expect Table.from_bytes(copy bytes[..at]) fails e and e == expected
+    for bit in 0..8 {
+      var damaged = copy bytes
+      damaged[at] ^= u8(1) << bit
+      expect Table.from_bytes(damaged) fails e and e == expected
+    }
+  }
+}
+
+// Earlier releases refuse any table that doesn't begin with HPK1.
+test "only a table that gains by layers has the new format" {
+  expect largest_table().starts_with("HPK2")
+  expect pack_stretches([Stretch { count: 1 << 56, entry: [7] }]).bytes.starts_with("HPK1")
+  expect pack(List.filled_by(70 * 64, entry => some([u32(entry / 3)]))).bytes.starts_with("HPK1")
+}
+
+// Checks both ends of each stretch, each side of the edges of every layer's blocks that are nearest
+// to them, and some entries between.
+fn expect_answers(hints: Table, stretches: [Stretch]) {
+  var rng = random.new(1), start = 0
+  for Stretch { count, entry } in stretches {
+    end = start + count
+    var samples = List<Int>()
+    for bits in 0..56 by 6 {
+      (first, last) = (start.round_up(1 << bits), end - end % (1 << bits))
+      samples.extend([first - 1, first, last - 1, last, start + rng.below(count + 1)])
+    }
+
+    for at in samples.filter(at => start <= at < end) {
+      expect hints.get(at) is some(value) and is_acceptable(entry, value)
+    }
+
+    start = end
+  }
+
+  expect hints.size == start and hints.get(start) is none
+}
+
+test "the blocks at the ends of vast stretches have the fewest runs" {
+  trillion = 1_000_000_000_000
+  stretches = [
+    Stretch { count: 100, entry: [3, 5] },
+    Stretch { count: trillion, entry: [5, 8] },
+    Stretch { count: 1, entry: [8] },
+    Stretch { count: 1000 * trillion, entry: none },
+    Stretch { count: trillion, entry: [7] },
+  ]
+
+  hints = Table.from_bytes(pack_stretches(stretches).bytes)
+  expect_answers(hints, stretches)
+  expect hints.size == 1_002_000_000_000_101 and hints.get(hints.size - 1) == 7
+  expect hints.stored_blocks == 3 and hints.bytes.size <= 1000
+  for entry in 64..128 { expect hints.get(entry) == 5 }
+  for entry in trillion + 64..=trillion + 100 { expect hints.get(entry) == 8 }
+}
+
+test "vast stretches are right, small, and the same in any pieces" (
+  sample: Sample,
+  patience: u8,
+  window: u8?,
+) {
+  stretches = stretches_of(sample, 16, bits: 52)
+  hints = pack_stretches(stretches, patience, window.map(blocks => Int(blocks)))
+  expect_answers(Table.from_bytes(hints.bytes), stretches)
+  expect hints.bytes.size <= 1000
+
+  var rng = random.new(sample.seed), pieces = List<Stretch>()
+  for Stretch { count, entry } in stretches {
+    first = rng.below(count + 1)
+    pieces.push(Stretch { count: first, entry })
+    pieces.push(Stretch {
+      count: count - first,
+      entry: entry.map(values => values.reversed() + values),
+    })
+  }
+
+  expect pack_stretches(pieces, patience, window.map(blocks => Int(blocks))).bytes == hints.bytes
+}
+
+test "blocks are shared across a stretch as they are between neighbors" (
+  sample: plain.SparseSample,
+  patience: u8,
+) {
+  entries = sample.entries(8 * 64)
+  halves = [entries[..4 * 64], entries[4 * 64..]].map(half => {
+    half.map(entry => Stretch { count: 1, entry })
+  })
+
+  gap = 1 << 50
+  near = pack(entries, patience, window: 1)
+  far = pack_stretches(
+    halves[0] + [Stretch { count: gap, entry: none }] + halves[1],
+    patience,
+    window: 1,
+  )
+  expect far.stored_blocks == near.stored_blocks
+  for i, entry in entries {
+    expect entry is none or far.get(if i < 4 * 64 { i } else { i + gap }) == near.get(i)
+  }
+}
+
+test "a forged vast table is either refused or answers every lookup" (
+  sample: Sample,
+  changes: List<(u16, u8)>,
+) {
+  var bytes = pack_stretches(stretches_of(sample, 6, bits: 52)).bytes
+  bytes.truncate(bytes.size - 4)
+  for (at, byte) in changes.first_items(2) { bytes[4 + Int(at) % (bytes.size - 4)] = byte }
+  bytes.put_le32(crc.crc32(0, bytes))
+  hints = Table.from_bytes(bytes) catch e {
+    expect e == :malformed
+    return
+  }
+
+  for entry in 0..hints.size by hints.size / 100 + 1 { expect hints.get(entry) is not none }
 }

@@ -51,15 +51,16 @@ pub fn Header.index_width(self) -> Width {
   if @has_index { u32(max(@stored_blocks - 1, 0)).bit_width() } else { 0 }
 }
 
+// The bytes that the index takes.
+pub fn Header.index_size(self) -> Size { (@size.ceil_div(block_size) * @index_width()).ceil_div(8) }
+
 // The byte at which a group's blocks start. After the last group, that's where the layer ends.
 pub spec fn Header.start(self, group: Int) -> Int {
   require 0 <= group <= @groups.size
   decreases group
   claim result >= @encoding().size
 
-  if group == 0 {
-    return @encoding().size + (@size.ceil_div(block_size) * @index_width()).ceil_div(8)
-  }
+  if group == 0 { return @encoding().size + @index_size() }
 
   @start(group - 1) + (@groups[group - 1].count * @groups[group - 1].shape.bits()).ceil_div(8)
 }

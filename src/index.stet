@@ -2,6 +2,7 @@
 //
 // Each block that matters has a slot, which is where the number of its stored block is kept.
 // Irrelevant blocks have none, and the blocks of a stretch all have the same one.
+import ./block { block_size }
 
 // The blocks from `start` up to `end` have the slots from `first` to `last` in turn, and any that
 // are left over have the last one too.
@@ -85,6 +86,14 @@ pub data Index { spans: Spans, numbers: List<u32> } where numbers.size == spans.
 pub spec fn Index.number(self, block: Int) -> u32? {
   @numbers.get(try (try @spans.slots.get(block)))
 }
+
+pub spec fn Index.is_below(self, limit: Int) -> Bool {
+  every number in @numbers { number < limit }
+}
+
+// Whether enough blocks are irrelevant or repeats to try packing the index like a table. Other
+// tables keep a flat index, which is the quickest to write and to read.
+pub fn Index.is_worth_packing(self) -> Bool { @spans.size - @numbers.size >= block_size }
 
 // Returns a number for every block. An irrelevant one gets 0.
 pub fn Index.flat(self) -> List<u32> {

@@ -65,7 +65,9 @@ pub fn Indexer.add(edit self, take block: Block, count: Size) {
 
 // Returns the stored blocks, and the index that leads to them.
 pub fn Indexer.finish(take self) -> (Writer, Index) {
-  claim result.1.spans.size == (old self).size() and result.0.has_numbers(result.1)
+  claim result.1.spans.size == (old self).size()
+  claim result.1.is_below(result.0.stored_blocks())
+  claim (old self).size() == 0 or result.0.stored_blocks() > 0
   claim every at in 0..(old self).size() {
     if (old self).given(at) is some(block) {
       result.1.number(at) is some(number) and result.0.serves(number, block)

@@ -41,7 +41,7 @@ fn Layer.lay_out(body: [u8], from: Size, has_index: Bool) -> Layer {
   index_width = found.index_width()
   index_at = 8 * input.position()
   proof header.starts_rise(found, 0, found.groups.size)
-  _ = input.bytes((size.ceil_div(block_size) * index_width).ceil_div(8))
+  _ = input.bytes(found.index_size())
 
   var groups = List<Group>()
   for i, group in found.groups {

@@ -231,11 +231,7 @@ pub spec fn Writer.serves(self, saved: Int, block: Block) -> Bool {
   }
 }
 
-// Whether an index has only the numbers of blocks that will be saved.
-pub spec fn Writer.has_numbers(self, index: Index) -> Bool {
-  count = blocks_before(@groups, @groups.size)
-  (index.spans.size == 0 or count > 0) and every number in index.numbers { number < count }
-}
+pub spec fn Writer.stored_blocks(self) -> Int { blocks_before(@groups, @groups.size) }
 
 proof fn fits_index(head: Header, number: Int) {
   require 0 <= number < head.stored_blocks

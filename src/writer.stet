@@ -78,7 +78,7 @@ pub fn Writer.renumber(self, take numbers: List<u32>) -> List<u32> {
     number < @added.size and result[i] == @saved_number(number)
   }
 
-  head = @header(0)
+  head = @header(0, has_index: false)
   for edit number in numbers {
     place = @places[number]
     number = u32(head.groups[place.group_id].first + place.in_group)
@@ -87,21 +87,29 @@ pub fn Writer.renumber(self, take numbers: List<u32>) -> List<u32> {
   numbers
 }
 
-// Returns a layer of `size` entries. The index has to have the saved numbers.
-pub fn Writer.finish(take self, size: Size, index: Index) -> SavedLayer {
-  require index.spans.size == size.ceil_div(block_size)
-  proved require @has_numbers(index)
-  claim result.head.size == size and result.head.has_index
+// Returns the bytes that the index of a layer of `size` entries would take if it were written out.
+pub fn Writer.index_size(self, size: Size) -> Size { @header(size, has_index: true).index_size() }
+
+// Returns a layer of `size` entries. It's given an index, with the saved numbers, unless the layer
+// before it is its index.
+pub fn Writer.finish(take self, size: Size, take index: Index?) -> SavedLayer {
+  proved require if index is some(given) { given.spans.size == size.ceil_div(block_size) }
+  proved require size == 0 or @stored_blocks() > 0
+  proved require if index is some(given) { given.is_below(@stored_blocks()) }
+  claim result.head.size == size and result.head.has_index == (old index is not none)
+  claim result.head.stored_blocks == (old self).stored_blocks()
   claim every number, stored in old @added { result.holds((old self).saved_number(number), stored) }
 
-  claim every block in 0..index.spans.size {
-    number_for(result.bytes, result.head, block) == (index.number(block) else 0)
+  claim if old index is some(given) {
+    every block in 0..given.spans.size {
+      number_for(result.bytes, result.head, block) == (given.number(block) else 0)
+    }
   }
 
-  head = @header(size)
+  head = @header(size, has_index: index is not none)
 
   // An index of no width takes no bytes however long it is, so it mustn't be written through.
-  numbers = if head.index_width() > 0 { index.flat() } else { [] }
+  numbers = if index is some(given) and head.index_width() > 0 { given.flat() } else { [] }
   spec writer = self
   var bytes = header_and_index(head, numbers)
   spec start = bytes
@@ -110,10 +118,10 @@ pub fn Writer.finish(take self, size: Size, index: Index) -> SavedLayer {
   SavedLayer { head, bytes }
 }
 
-fn Writer.header(self, size: Size) -> Header {
-  claim result.size == size and describes(result, @groups)
+fn Writer.header(self, size: Size, has_index: Bool) -> Header {
+  claim result.size == size and result.has_index == has_index and describes(result, @groups)
 
-  var head = Header.new(size, has_index: true)
+  var head = Header.new(size, has_index)
   for group in @groups { head.add(group.shape, group.count) }
 
   head

@@ -112,7 +112,7 @@ fn main() {
   ]
 
   impatient = many_values.pack(Packer.new(patience: 0))
-  if impatient.bytes.size != 94_194 or impatient.stored_blocks != 11_171 {
+  if impatient.bytes.size != 83_505 or impatient.stored_blocks != 11_171 {
     panic("a patience of 0 gives a different table")
   }
 
