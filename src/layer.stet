@@ -15,7 +15,11 @@ type Layer {
   index_at: Size,
   index_width: Width,
   groups: List<Group>,
+  // For each range of numbers, the group of its first. A lookup reads several layers in a row, so
+  // searching each one's groups would take most of its time.
+  likely_groups: List<Size>,
 }
+  claim every id in @likely_groups { id < @groups.size }
   // Any number leads to a group, and every part starts inside the layer.
   claim @size == 0 or @groups.size > 0 and @groups[0].first == 0
   claim @from <= @to <= 1 << 48 and @index_at <= 8 * (@to - @from)
@@ -71,7 +75,41 @@ fn Layer.lay_out(body: [u8], from: Size, has_index: Bool) -> Layer {
   }
 
   if size > 0 and groups.is_empty() { fail LoadError.malformed }
-  Layer { from, to: from + input.position(), size, stored_blocks, index_at, index_width, groups }
+  to = from + input.position()
+  likely_groups = list_likely_groups(groups, stored_blocks)
+  Layer { from, to, size, stored_blocks, index_at, index_width, groups, likely_groups }
+}
+
+// A layer's numbers are cut into at most 1,024 ranges. This is the bits of a place within one.
+inline fn range_bits(stored_blocks: StoredCount) -> Int {
+  max(u64(stored_blocks).bit_width() - 10, 0)
+}
+
+fn list_likely_groups(groups: [Group], stored_blocks: StoredCount) -> List<Size> {
+  proved require stored_blocks == 0 or groups.size > 0 and groups[0].first == 0
+  claim every id in result { id < groups.size }
+
+  bits = range_bits(stored_blocks)
+  List.filled_by(stored_blocks >> bits, range => find_group(groups, range << bits))
+}
+
+inline fn find_group(groups: [Group], number: Size) -> Size {
+  groups.partition_point(group => group.first <= number) - 1
+}
+
+inline fn Layer.group_of(self, number: u32) -> Group {
+  proved require @size > 0
+  claim @groups.has(result) and result.first <= number
+  claim every other in @groups {
+    if other.has(number) { other == result }
+  }
+
+  if @likely_groups.get(number >> range_bits(@stored_blocks)) is some(id) {
+    likely = @groups[id]
+    if likely.first <= number < likely.first + likely.count { return likely }
+  }
+
+  @groups[find_group(@groups, number)]
 }
 
 // Returns the number that the index has for a block.
@@ -90,11 +128,7 @@ inline fn Layer.read(self, bytes: [u8], number: u32, position: Position) -> u32 
     }
   }
 
-  group = @groups[@groups.partition_point(group => group.first <= number) - 1]
-  prove every other in @groups {
-    if other.has(number) { other == group }
-  }
-
+  group = @group_of(number)
   at = group.at + (number - group.first) * group.block_bits
   shape.read(bytes[@from..@to], at, group.shape, position)
 }
