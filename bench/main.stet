@@ -5,6 +5,7 @@
 //   bench regions ENTRIES        long stretches of impossible boards and of similar hints
 //   bench sparse ENTRIES VALUES  few entries matter, and neighbors have the same one of many values
 //   bench noise ENTRIES          random hints, half of them irrelevant: the hardest kind to search
+//   bench vast HINTS             that many entries matter among 2^56, and only those are checked
 //
 // Set WINDOW to pack with a window of that many blocks.
 import hintpack { Packer, Table }
@@ -16,7 +17,7 @@ data Usage {}
 
 Usage is Shown {
   fn text(self) -> Text {
-    "usage: bench sliding ROWS COLUMNS | lights-out | regions N | sparse N VALUES | noise N"
+    "usage: bench sliding ROWS COLUMNS | lights-out | regions N | sparse N VALUES | noise N | vast N"
   }
 }
 
@@ -38,6 +39,7 @@ fn main() {
       measure(size, entry => sparse_hints(entry, u64(values)))
     }
     [size] if kind == "noise" and size > 0 => measure(size, noise_hints)
+    [count] if kind == "vast" and 0 < count <= vast_size => measure_vast(count)
     else => fail Usage {}
   }
 }
@@ -50,10 +52,22 @@ fn Hints.accepts(self, value: u32) -> Bool {
   @mask == 0 or 0 <= bit < 32 and (@mask >> bit) & 1 == 1
 }
 
+fn new_packer() -> Packer {
+  Packer.new(Env.get("WINDOW").map(text => Size.of(text.to_int() else -1) else fail Usage {}))
+}
+
+fn finish(take packer: Packer, start: MonotonicTime) -> Table {
+  packed = packer.finish()
+  Console.print("{packed.size.with_commas()} entries packed in {Clock.monotonic() - start}")
+  bits = (8.0 * F64(packed.bytes.size) / F64(packed.size)).to_fixed(3)
+  Console.print("{packed.bytes.size.with_commas()} bytes, or {bits} bits for each entry")
+  Console.print("{packed.stored_blocks.with_commas()} stored blocks")
+  packed
+}
+
 fn measure(size: Size, hints_for: fn(Int) -> Hints) {
-  window = Env.get("WINDOW").map(text => Size.of(text.to_int() else -1) else fail Usage {})
   start = Clock.monotonic()
-  var packer = Packer.new(window), values = List<u32>()
+  var packer = new_packer(), values = List<u32>()
   for entry in 0..size {
     var hints = hints_for(entry)
     values.clear()
@@ -65,14 +79,35 @@ fn measure(size: Size, hints_for: fn(Int) -> Hints) {
     if values.is_empty() { packer.add_irrelevant() } else { packer.add_one_of(values) }
   }
 
-  packed = packer.finish()
-  Console.print("{size.with_commas()} entries packed in {Clock.monotonic() - start}")
-  bits = (8.0 * F64(packed.bytes.size) / F64(size)).to_fixed(3)
-  Console.print("{packed.bytes.size.with_commas()} bytes, or {bits} bits for each entry")
-  Console.print("{packed.stored_blocks.with_commas()} stored blocks")
-
+  packed = finish(packer, start)
   for entry in 0..size {
     if not hints_for(entry).accepts(answer(packed, entry)) { panic("entry {entry} is wrong") }
+  }
+
+  Console.print("every answer is acceptable")
+  time_lookups(packed)
+}
+
+const vast_size = 1 << 56
+
+// One entry matters in each of `count` equal parts of the table, and has one of 16 values.
+fn measure_vast(count: Size) {
+  part = vast_size / count
+  hints = List.filled_by(count, i => {
+    (i * part + Int(scrambled(i, 0) % u64(part)), u32(scrambled(i, 1 << 40) % 16))
+  })
+
+  start = Clock.monotonic()
+  var packer = new_packer()
+  for (entry, hint) in hints {
+    packer.add_irrelevant(entry - packer.size)
+    packer.add_exact(hint)
+  }
+
+  packer.add_irrelevant(vast_size - packer.size)
+  packed = finish(packer, start)
+  for (entry, hint) in hints {
+    if answer(packed, entry) != hint { panic("entry {entry} is wrong") }
   }
 
   Console.print("every answer is acceptable")
