@@ -55,6 +55,11 @@ spec fn accepts(draft: Draft, blocks: Indexer, entry: Int, value: u32) -> Bool {
   }
 }
 
+// Whether every value that has been added is less than a limit.
+pub spec fn Packer.is_below(self, limit: Int) -> Bool {
+  @draft.is_below(limit) and @blocks.is_below(limit)
+}
+
 // Whether the entries of an earlier state accept just what they did.
 pub spec fn Packer.keeps(self, before: Packer) -> Bool {
   every entry in 0..before.size {
@@ -69,7 +74,7 @@ pub spec fn Packer.keeps(self, before: Packer) -> Bool {
 // `patience` is how many compatible blocks may turn out too costly to share, before a block settles
 // for one whose values already suit it, or is stored by itself.
 pub fn Packer.new(window: Size? = none, patience: Size = default_patience) -> Packer {
-  claim result.size == 0
+  claim result.size == 0 and every limit: Int { result.is_below(limit) }
 
   Packer { size: 0, draft: Draft.new(), blocks: Indexer.new(window, patience) }
 }
@@ -84,22 +89,7 @@ pub fn Packer.add_one_of(edit self, values: [u32]) fails NoAcceptableValue {
   }
 
   if values.is_empty() { fail NoAcceptableValue { entry: @size } }
-  position = @size % block_size
-  for i, value in values {
-    invariant every at in 0..block_size {
-      @draft.is_blank(at) == ((old @draft).is_blank(at) and (at != position or i == 0))
-    }
-
-    invariant every at in 0..block_size {
-      every other: u32 {
-        @draft.lists(at, other)
-          == ((old @draft).lists(at, other) or at == position and values[..i].has(other))
-      }
-    }
-
-    @draft.allow(position, value)
-  }
-
+  @draft.allow_each(entries_from(@size % block_size, 1), values)
   @size += 1
   hand_on_if_full(edit @draft, edit @blocks, @size)
 }
@@ -147,6 +137,10 @@ inline fn Packer.add_alike(edit self, count: Size, values: [u32]) {
     }
   }
 
+  claim every limit: Int {
+    if (old self).is_below(limit) and every value in values { value < limit } { @is_below(limit) }
+  }
+
   end: Size = @size + count
   while @size < end {
     invariant old @size <= @size <= end and @blocks.size() == @size / block_size
@@ -161,10 +155,17 @@ inline fn Packer.add_alike(edit self, count: Size, values: [u32]) {
       }
     }
 
+    invariant every position in @size % block_size..block_size { @draft.is_blank(position) }
+    invariant every limit: Int {
+      if (old self).is_below(limit) and every value in values { value < limit } {
+        @draft.is_below(limit) and @blocks.is_below(limit)
+      }
+    }
+
     left = end - @size
     position = @size % block_size
     in_block = min(left, block_size - position)
-    for value in values { @draft.allow_all(entries_from(position, in_block), value) }
+    @draft.allow_each(entries_from(position, in_block), values)
 
     // A draft that the stretch fills stands for all of the whole blocks that are left.
     @size += if in_block == block_size { left - left % block_size } else { in_block }
@@ -189,6 +190,12 @@ inline fn hand_on_if_full(edit draft: Draft, edit blocks: Indexer, size: Size) {
     }
   }
 
+  claim every limit: Int {
+    if (old draft).is_below(limit) and (old blocks).is_below(limit) {
+      draft.is_below(limit) and blocks.is_below(limit)
+    }
+  }
+
   if size % block_size == 0 {
     blocks.add(draft.take_block(), size / block_size - blocks.size())
   }
@@ -207,34 +214,97 @@ pub fn Packer.finish(take self) -> Table {
   Table.from_bytes(packed.save(saved)) catch e { panic("a new table didn't load: {e}") }
 }
 
+// Whether layers have an acceptable value for an entry, unless any will do.
+spec fn Packer.is_answered_by(self, layers: [SavedLayer], entry: Int) -> Bool {
+  (every value: u32 { @accepts(entry, value) }) or any value: u32 {
+    packed.has_value(layers, entry, value) and @accepts(entry, value)
+  }
+}
+
 // An index is itself a table, whose entries are exact or irrelevant. So wherever it takes less room
 // that way, it's packed as one, and so is that one's index in turn.
+// allow(may-not-terminate): each index has a 64th of the entries, and one under 64 isn't packed.
 fn Packer.into_layers(take self) -> List<SavedLayer> {
-  decreases @size
+  claim packed.are_stacked(result) and result[result.size - 1].head.size == old @size
+  claim every entry in 0..old @size { (old self).is_answered_by(result, entry) }
+  claim every limit: Int {
+    if limit > 0 and (old self).is_below(limit) { result[result.size - 1].is_below(limit) }
+  }
 
   // The entries that a last, short block lacks are irrelevant.
   if @size % block_size != 0 { @blocks.add(@draft.take_block(), 1) }
-  (writer, index) = @blocks.finish()
-  if index.is_worth_packing() {
-    var layers = index_packer(index).into_layers()
-    if layers.sum(layer => layer.bytes.size) < writer.index_size(@size) {
-      layers.push(writer.finish(@size, none))
-      return layers
+  spec blocks = @blocks
+  prove every entry in 0..@size {
+    every value: u32 {
+      (old self).accepts(entry, value)
+        == blocks.accepts(entry / block_size, entry % block_size, value)
     }
   }
 
-  [writer.finish(@size, index)]
+  (writer, index) = @blocks.finish()
+  var layers = List<SavedLayer>()
+  if index.is_worth_packing() {
+    packer = index_packer(index)
+    spec numbers = packer
+    layers = packer.into_layers()
+    proof has_numbers(layers, numbers, index)
+    if layers.sum(layer => layer.bytes.size) >= writer.index_size(@size) { layers.clear() }
+  }
+
+  spec above = layers
+  spec stored = writer
+  spec numbered = index
+  layers.push(writer.finish(@size, if layers.is_empty() { index } else { none }))
+  proof packed.one_more_layer(layers, above, numbered)
+  prove every entry in 0..old @size { (old self).is_answered_by(layers, entry) } by {
+    if blocks.given(entry / block_size) is some(given)
+        and numbered.number(entry / block_size) is some(number) {
+      packed.served_entry_is_accepted(layers, stored, number, given, entry)
+    }
+  }
+
+  layers
+}
+
+// Whether each entry so far accepts only its block's number, if that has one.
+spec fn Packer.follows(self, index: Index) -> Bool {
+  (every at in 0..@size {
+    every value: u32 {
+      if index.number(at) is some(number) { @accepts(at, value) == (value == number) }
+    }
+  })
+    and every limit: Int {
+      if index.is_below(limit) { @is_below(limit) }
+    }
+}
+
+proof fn has_numbers(layers: [SavedLayer], packer: Packer, index: Index) {
+  require packer.follows(index), every at in 0..packer.size { packer.is_answered_by(layers, at) }
+  claim every at in 0..packer.size {
+    if index.number(at) is some(number) { packed.has_value(layers, at, number) }
+  } by {
+    prove not (packer.accepts(at, 0) and packer.accepts(at, 1))
+  }
 }
 
 // Returns a packer that has an entry for each block of an index.
 fn index_packer(index: Index) -> Packer {
+  claim result.size == index.spans.size and result.follows(index)
+
   var packer = Packer.new(index_window, index_patience)
-  for span in index.spans.list {
-    packer.add_irrelevant(span.start - packer.size)
-    for number in index.numbers[span.first..span.last] { packer.add_exact(number) }
+  for i, span in index.spans.list {
+    invariant packer.size == index.spans.end_before(i) and packer.follows(index)
+
+    packer.add_alike(span.start - packer.size, [])
+    for slot in span.first..span.last {
+      invariant packer.size == span.start + slot - span.first and packer.follows(index)
+
+      packer.add_alike(1, [index.numbers[slot]])
+    }
+
     packer.add_alike(span.end - packer.size, [index.numbers[span.last]])
   }
 
-  packer.add_irrelevant(index.spans.size - packer.size)
+  packer.add_alike(index.spans.size - packer.size, [])
   packer
 }

@@ -38,3 +38,46 @@ pub fn pack_and_load(entries: [Entry], window: Size?, patience: Size) -> Table {
 
   Table.from_bytes(packer.finish().bytes)
 }
+
+pub data Stretch { count: Size, entry: Entry }
+
+spec fn start_of(stretches: [Stretch], i: Int) -> Int {
+  decreases i
+  claim result >= 0
+
+  if 0 < i <= stretches.size { start_of(stretches, i - 1) + stretches[i - 1].count } else { 0 }
+}
+
+// The same holds for every entry of every stretch, however long it is and wherever it begins.
+pub fn pack_stretches_and_load(stretches: [Stretch], window: Size?, patience: Size) -> Table {
+  claim succeeds == every stretch in stretches { stretch.entry is not :one_of([]) }
+  claim if succeeds {
+    result.size == start_of(stretches, stretches.size) and every i, stretch in stretches {
+      every at in start_of(stretches, i)..start_of(stretches, i + 1) {
+        result.get(at) is some(value) and is_acceptable(stretch.entry, value)
+      }
+    }
+  }
+
+  var packer = Packer.new(window, patience)
+  for i, stretch in stretches {
+    invariant packer.size == start_of(stretches, i)
+    invariant every done in stretches[..i] { done.entry is not :one_of([]) }
+    invariant every done in 0..i {
+      start_of(stretches, done + 1) <= packer.size
+        and every at in start_of(stretches, done)..start_of(stretches, done + 1) {
+          every value: u32 {
+            packer.accepts(at, value) == is_acceptable(stretches[done].entry, value)
+          }
+        }
+    }
+
+    match stretch.entry {
+      :irrelevant => packer.add_irrelevant(stretch.count)
+      :exact(value) => packer.add_stretch(stretch.count, [value])
+      :one_of(values) => packer.add_stretch(stretch.count, values)
+    }
+  }
+
+  Table.from_bytes(packer.finish().bytes)
+}

@@ -44,6 +44,23 @@ pub spec fn is_listed(columns: [Column], position: Int, value: u32) -> Bool {
   any column in columns { column.value == value and has_bit(column.entries, position) }
 }
 
+// Whether every value that this block lists is less than a limit.
+pub spec fn Block.is_below(self, limit: Int) -> Bool {
+  opaque
+  every position in 0..block_size {
+    every value: u32 {
+      if is_listed(@columns, position, value) { value < limit }
+    }
+  }
+}
+
+pub proof fn intersection_is_below(both: Block, a: Block, b: Block) {
+  require both.is_within(a), both.is_within(b), both.irrelevant == a.irrelevant & b.irrelevant
+  claim every limit: Int {
+    if a.is_below(limit) and b.is_below(limit) { both.is_below(limit) }
+  }
+}
+
 // Whether every answer that this block allows is one that the other allows too.
 pub spec fn Block.is_within(self, other: Block) -> Bool {
   opaque
@@ -85,6 +102,7 @@ pub fn Block.is_uniform(self) -> Bool { @columns.all(column => column.entries ==
 pub fn Block.intersection(self, other: Block) -> Block? {
   claim if result is some(both) { both.is_within(self) and both.is_within(other) }
   claim if result is some(both) { both.keeps_common(self, other) }
+  claim if result is some(both) { both.irrelevant == @irrelevant & other.irrelevant }
   claim if result is none {
     any position in 0..block_size {
       every value: u32 {
@@ -236,6 +254,14 @@ pub spec fn Draft.lists(self, position: Int, value: u32) -> Bool {
 // Whether an entry has been given no values.
 pub spec fn Draft.is_blank(self, position: Int) -> Bool { not has_bit(@relevant, position) }
 
+pub spec fn Draft.is_below(self, limit: Int) -> Bool {
+  every position in 0..block_size {
+    every value: u32 {
+      if @lists(position, value) { value < limit }
+    }
+  }
+}
+
 pub fn Draft.new() -> Draft {
   claim every position in 0..block_size { result.is_blank(position) }
 
@@ -283,6 +309,34 @@ pub inline fn Draft.allow_all(edit self, entries: Entries, value: u32) {
   }
 }
 
+pub inline fn Draft.allow_each(edit self, entries: Entries, values: [u32]) {
+  claim every at in 0..block_size {
+    @is_blank(at) == ((old self).is_blank(at) and (values.is_empty() or not has_bit(entries, at)))
+  }
+
+  claim every at in 0..block_size {
+    every other: u32 {
+      @lists(at, other)
+        == ((old self).lists(at, other) or has_bit(entries, at) and values.has(other))
+    }
+  }
+
+  for i, value in values {
+    invariant every at in 0..block_size {
+      @is_blank(at) == ((old self).is_blank(at) and (i == 0 or not has_bit(entries, at)))
+    }
+
+    invariant every at in 0..block_size {
+      every other: u32 {
+        @lists(at, other)
+          == ((old self).lists(at, other) or has_bit(entries, at) and values[..i].has(other))
+      }
+    }
+
+    @allow_all(entries, value)
+  }
+}
+
 // Returns the block, and leaves the draft ready for the next one.
 pub fn Draft.take_block(edit self) -> Block {
   claim every position in 0..block_size {
@@ -293,6 +347,9 @@ pub fn Draft.take_block(edit self) -> Block {
   }
 
   claim every position in 0..block_size { @is_blank(position) }
+  claim every limit: Int {
+    if (old self).is_below(limit) { result.is_below(limit) }
+  }
 
   var columns = List<Column>()
   for value in 0..@small_end {

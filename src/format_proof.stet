@@ -75,6 +75,46 @@ pub proof fn written_is_sound(bytes: [u8], at: Int, count: Int, block: Block, pl
   prove run_at(bytes, start, plan.shape(), 63) == plan.starts.count_ones() - 1
 }
 
+pub proof fn written_is_below(
+  bytes: [u8],
+  at: Int,
+  count: Int,
+  block: Block,
+  plan: Plan,
+  limit: Int,
+) {
+  spec shape = plan.shape()
+  spec start = at + count * shape.bits()
+
+  require is_written(bytes, start, block, plan), plan.fits(block), limit > 0, block.is_below(limit)
+
+  claim is_below(bytes, at, shape, count, limit)
+
+  prove every position in 0..block_size { plan.value(block, position) < limit } by {
+    runs.picked_value_is_below(block, plan.starts, position, limit)
+  }
+
+  prove every run in 0..shape.runs {
+    number_at(bytes, start + shape.start_bits() + run * shape.width, shape.width) < limit
+  } by {
+    position = last_in_run(plan.starts, run, 63)
+    prove run_at(bytes, start, shape, position) == run
+    prove value_at(bytes, start, shape, position) < limit
+  }
+}
+
+// The last entry of a run, of those up to a position.
+spec fn last_in_run(starts: Entries, run: Int, position: Position) -> Position {
+  require has_bit(starts, 0), 0 <= run < runs.runs_through(starts, position)
+  decreases position
+  claim runs.runs_through(starts, result) == run + 1
+
+  proof runs.counts_starts(starts, position)
+
+  if runs.runs_through(starts, position) == run + 1 { return position }
+  last_in_run(starts, run, position - 1)
+}
+
 // ## Copying a block
 
 pub proof fn copy_is_written(

@@ -19,6 +19,9 @@ pub type Spans {
   pub readonly slots: ProofOnly<List<Size?>> = proof_only([]),
 }
   claim @slots.size == @size
+  claim every each in @slots {
+    if each is some(slot) { slot < @slot_count }
+  }
   claim @list.is_empty() or @list[@list.size - 1].last == @slot_count - 1
   claim every i, span in @list {
     end_before(@list, i) <= span.start < span.end <= @size
@@ -28,7 +31,9 @@ pub type Spans {
   }
   claim every block in end_before(@list, @list.size)..@size { @slots[block] is none }
 
-pub spec fn end_before(spans: [Span], i: Int) -> Int {
+pub spec fn Spans.end_before(self, i: Int) -> Int { end_before(@list, i) }
+
+spec fn end_before(spans: [Span], i: Int) -> Int {
   if 0 < i <= spans.size { spans[i - 1].end } else { 0 }
 }
 
@@ -102,7 +107,10 @@ pub fn Index.flat(self) -> List<u32> {
 
   var flat = List<u32>()
   flat.reserve(@spans.size)
-  for span in @spans.list {
+  for i, span in @spans.list {
+    invariant flat.size == end_before(@spans.list, i)
+    invariant every block, number in flat { number == (@number(block) else 0) }
+
     flat.grow_to(span.start, 0)
     flat.extend(@numbers[span.first..span.last])
     flat.grow_to(span.end, @numbers[span.last])

@@ -15,6 +15,7 @@ pub type Indexer {
   stretch: Block? = none,
 }
   claim @store.is_valid() and @store.given.size == @spans.slot_count
+  claim @spans.size == 0 or @spans.slot_count > 0
   claim if @stretch is some(block) { @spans.size > 0 and @given(@spans.size - 1) == block }
 
 // The number of blocks so far.
@@ -29,8 +30,10 @@ pub spec fn Indexer.accepts(self, at: Int, position: Int, value: u32) -> Bool {
   if @given(at) is some(block) { block.accepts(position, value) } else { true }
 }
 
+pub spec fn Indexer.is_below(self, limit: Int) -> Bool { @store.is_below(limit) }
+
 pub fn Indexer.new(window: Size?, patience: Size) -> Indexer {
-  claim result.size() == 0
+  claim result.size() == 0 and every limit: Int { result.is_below(limit) }
 
   Indexer { store: Store.new(window, patience), spans: Spans.new() }
 }
@@ -42,6 +45,10 @@ pub fn Indexer.add(edit self, take block: Block, count: Size) {
   claim every at in 0..(old self).size() { @given(at) == (old self).given(at) }
   claim every at in (old self).size()..@size() {
     @given(at) == old block or @given(at) is none and (old block).irrelevant == all_entries
+  }
+
+  claim every limit: Int {
+    if (old self).is_below(limit) and (old block).is_below(limit) { @is_below(limit) }
   }
 
   is_irrelevant = block.irrelevant == all_entries
@@ -66,6 +73,10 @@ pub fn Indexer.add(edit self, take block: Block, count: Size) {
 // Returns the stored blocks, and the index that leads to them.
 pub fn Indexer.finish(take self) -> (Writer, Index) {
   claim result.1.spans.size == (old self).size()
+  claim every limit: Int {
+    if (old self).is_below(limit) { result.0.is_below(limit) }
+  }
+
   claim result.1.is_below(result.0.stored_blocks())
   claim (old self).size() == 0 or result.0.stored_blocks() > 0
   claim every at in 0..(old self).size() {

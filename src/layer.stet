@@ -120,16 +120,21 @@ inline fn Layer.stored_number(self, bytes: [u8], block: Size) -> u32 {
 // Returns one value of the stored block that has this number.
 inline fn Layer.read(self, bytes: [u8], number: u32, position: Position) -> u32 {
   proved require @size > 0 and @to <= bytes.size
-  claim every saved: SavedLayer {
-    every stored: Stored {
-      if @is_for(bytes, saved) and saved.holds(number, stored) {
-        result == stored.plan.value(stored.block, position)
-      }
-    }
-  }
+  claim @reads(bytes, number, position, result)
 
   group = @group_of(number)
   at = group.at + (number - group.first) * group.block_bits
+  prove every saved: SavedLayer {
+    every stored: Stored {
+      if @is_for(bytes, saved) and saved.holds(number, stored) {
+        group.shape == stored.plan.shape()
+          and shape.is_written(bytes[@from..@to], at, stored.block, stored.plan)
+      }
+    }
+  } by {
+    is_in_group(self, bytes, saved, number, stored)
+  }
+
   shape.read(bytes[@from..@to], at, group.shape, position)
 }
 

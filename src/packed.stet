@@ -54,6 +54,7 @@ pub type Table {
 // Returns one of the entry's acceptable values, or none if the table has no such entry.
 pub fn Table.get(self, entry: Int) -> u32? {
   claim never panics
+  claim terminates
   claim (result is not none) == (0 <= entry < @size)
   claim every saved: List<SavedLayer> {
     every value: u32 {
@@ -68,7 +69,12 @@ pub fn Table.get(self, entry: Int) -> u32? {
   // Each layer gives the number of a block in the next, and the last gives the entry's value.
   var number = @layers[0].stored_number(@bytes, entry_above(entry, @layers.size))
   for i, layer in @layers {
+    invariant is_passed_on(self, i, entry_above(entry, @layers.size - i), number)
+
+    proof entries_nest(entry, @layers.size - 1 - i)
+    spec before = number
     number = layer.read(@bytes, number, entry_above(entry, @layers.size - 1 - i) % block_size)
+    proof passes_on(self, i, entry_above(entry, @layers.size - 1 - i), before, number)
   }
 
   number
@@ -97,6 +103,7 @@ LoadError is Shown {
 // nothing.
 pub fn Table.from_bytes(take bytes: List<u8>) -> Table fails LoadError {
   claim never panics
+  claim terminates
   claim if succeeds { result.bytes == old bytes and is_sealed(old bytes) }
   claim if succeeds { are_sound(result.bytes, result.layers) }
   claim every saved: List<SavedLayer> {
@@ -109,6 +116,12 @@ pub fn Table.from_bytes(take bytes: List<u8>) -> Table fails LoadError {
   if end < magic_size or bytes.le32(end) != crc.crc32(0, bytes[..end]) { fail :bad_checksum }
 
   layers = lay_out(bytes[..end]) catch _ { fail :malformed }
+  prove every saved: List<SavedLayer> {
+    if is_table(bytes, saved) { are_for(bytes, layers, saved) and are_sound(bytes, layers) }
+  } by {
+    saved_layers_are_sound(bytes, end, layers, saved)
+  }
+
   last = layers.last() else fail :malformed
   if is_flat != (layers.size == 1) or not have_sound_parts(bytes, layers) { fail :malformed }
   Table { size: last.size, bytes, stored_blocks: last.stored_blocks, layers }
@@ -117,15 +130,48 @@ pub fn Table.from_bytes(take bytes: List<u8>) -> Table fails LoadError {
 // Finds the layers, which have to stop just where the body does.
 fn lay_out(body: [u8]) -> List<Layer> {
   require magic_size <= body.size
+  claim if succeeds {
+    result.size <= max_layers and every layer in result { layer.to <= body.size }
+  }
+
+  claim every saved: List<SavedLayer> {
+    if has_body(body, saved) { succeeds and are_for(body, result, saved) }
+  }
 
   var layers = List<Layer>(), at: Size = magic_size
   while at < body.size {
     decreases max_layers - layers.size
+    invariant at <= body.size and layers.size <= max_layers
+    invariant every layer in layers { layer.to <= body.size }
+    invariant every saved: List<SavedLayer> {
+      if has_body(body, saved) { has_read(body, layers, at, saved) }
+    }
+
+    prove every saved: List<SavedLayer> {
+      if has_body(body, saved) {
+        layers.size < saved.size and has_parts(body[at..], saved[layers.size].head)
+      }
+    } by {
+      next_layer_is_there(body, layers, at, saved)
+    }
 
     if layers.size == max_layers { fail LoadError.malformed }
     layer = Layer.lay_out(body, at, has_index: layers.is_empty())
+    prove every saved: List<SavedLayer> {
+      if has_body(body, saved) { has_read(body, layers + [layer], layer.to, saved) }
+    } by {
+      next_layer_is_there(body, layers, at, saved)
+      reads_one_more(body, layers, layer, saved)
+    }
+
     at = layer.to
     layers.push(layer)
+  }
+
+  prove every saved: List<SavedLayer> {
+    if has_body(body, saved) { are_for(body, layers, saved) }
+  } by {
+    next_layer_is_there(body, layers, at, saved)
   }
 
   layers
@@ -150,7 +196,14 @@ pub fn save(saved: [SavedLayer]) -> List<u8> {
   claim has_layers(Table.from_bytes(result), saved)
 
   var bytes = concat([if saved.size == 1 { flat_magic } else { layered_magic }])
-  for layer in saved { bytes.extend(layer.bytes) }
+  for i, layer in saved {
+    invariant bytes
+      == (if saved.size == 1 { flat_magic } else { layered_magic }).bytes + joined(saved[..i])
+
+    bytes.extend(layer.bytes)
+  }
+
   bytes.put_le32(crc.crc32(0, bytes))
+  prove is_table(bytes, saved)
   bytes
 }

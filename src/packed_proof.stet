@@ -7,7 +7,13 @@ part of packed
 spec fn is_table(bytes: [u8], saved: [SavedLayer]) -> Bool {
   is_sealed(bytes)
     and bytes.starts_with(if saved.size == 1 { flat_magic } else { layered_magic })
-    and bytes[magic_size..bytes.size - checksum_size] == joined(saved)
+    and has_body(bytes[..bytes.size - checksum_size], saved)
+}
+
+// Whether the bytes before the checksum have just these layers after their magic.
+spec fn has_body(body: [u8], saved: [SavedLayer]) -> Bool {
+  body.size >= magic_size
+    and body[magic_size..] == joined(saved)
     and saved.size <= max_layers
     and are_stacked(saved)
 }
@@ -82,7 +88,7 @@ spec fn Layer.is_for(self, bytes: [u8], saved: SavedLayer) -> Bool {
 }
 
 pub spec fn has_layers(loaded: Table, saved: [SavedLayer]) -> Bool {
-  are_for(loaded.bytes, loaded.layers, saved) and loaded.size == saved[saved.size - 1].head.size
+  are_for(loaded.bytes, loaded.layers, saved) and loaded.size == saved.last()?.head.size
 }
 
 spec fn are_for(bytes: [u8], layers: [Layer], saved: [SavedLayer]) -> Bool {
@@ -139,10 +145,21 @@ pub spec fn SavedLayer.holds(self, number: Int, stored: Stored) -> Bool {
 
 // Whether every value that a layer stores is less than a limit.
 pub spec fn SavedLayer.is_below(self, limit: Int) -> Bool {
+  opaque
   every i, group in @head.groups {
     every block in 0..group.count {
       shape.is_below(@bytes, 8 * @head.start(i), group.shape, block, limit)
     }
+  }
+}
+
+// Whether the last of these layers has this number for one of its blocks.
+pub spec fn has_number(saved: [SavedLayer], block: Int, number: u32) -> Bool {
+  last = saved.last() else return false
+  if saved.size == 1 {
+    number == number_for(last.bytes, last.head, block)
+  } else {
+    has_value(saved[..saved.size - 1], block, number)
   }
 }
 
@@ -161,6 +178,143 @@ pub spec fn has_value(saved: [SavedLayer], entry: Int, value: u32) -> Bool {
       and any stored: Stored {
         last.holds(number, stored) and value == stored.plan.value(stored.block, entry % block_size)
       }
+  }
+}
+
+// ## Loading and looking up
+
+// Whether these are the first layers that were saved, and the others follow from byte `at`.
+spec fn has_read(body: [u8], layers: [Layer], at: Int, saved: [SavedLayer]) -> Bool {
+  opaque
+  0 <= at <= body.size
+    and layers.size <= saved.size
+    and (every i, layer in layers { layer.is_for(body, saved[i]) })
+    and body[at..] == joined(saved[layers.size..])
+}
+
+proof fn next_layer_is_there(body: [u8], layers: [Layer], at: Int, saved: [SavedLayer]) {
+  require has_read(body, layers, at, saved)
+  claim (at < body.size) == (layers.size < saved.size)
+  claim if at < body.size {
+    has_parts(body[at..], saved[layers.size].head)
+  } else {
+    are_for(body, layers, saved)
+  }
+
+  if layers.size < saved.size { joined_splits(saved, layers.size) }
+}
+
+proof fn joined_splits(saved: [SavedLayer], i: Int) {
+  require 0 <= i < saved.size
+  claim joined(saved[i..]) == saved[i].bytes + joined(saved[i + 1..])
+
+  prove saved[i..] == [saved[i]] + saved[i + 1..]
+}
+
+proof fn reads_one_more(body: [u8], layers: [Layer], layer: Layer, saved: [SavedLayer]) {
+  require has_read(body, layers, layer.from, saved), layers.size < saved.size
+  require layer.is_laid_out(saved[layers.size].head)
+  claim has_read(body, layers + [layer], layer.to, saved)
+
+  joined_splits(saved, layers.size)
+  prove body[layer.from..layer.to] == saved[layers.size].bytes
+  prove body[layer.to..] == joined(saved[layers.size + 1..])
+}
+
+proof fn saved_layers_are_sound(bytes: [u8], end: Int, layers: [Layer], saved: [SavedLayer]) {
+  require 0 <= end <= bytes.size, are_for(bytes[..end], layers, saved), are_stacked(saved)
+  claim are_for(bytes, layers, saved) and are_sound(bytes, layers)
+
+  prove every i, layer in layers { layer.is_for(bytes, saved[i]) } by {
+    prove bytes[layer.from..layer.to] == bytes[..end][layer.from..layer.to]
+  }
+
+  prove every layer in layers {
+    layer.index_is_sound(bytes) and layer.blocks_are_sound(bytes)
+  }
+
+  prove every i in 1..layers.size { layers[i - 1].is_index_of(bytes, layers[i]) }
+}
+
+proof fn entries_nest(entry: Size, layers: Int) {
+  require 0 <= layers < max_layers
+  claim entry_above(entry, layers + 1) == entry_above(entry, layers) / block_size by {
+    cases layers
+  }
+}
+
+// Whether a lookup that has read `done` layers has the number that was saved, where `at` is its
+// entry in the last of those, or its block if there are none.
+spec fn is_passed_on(loaded: Table, done: Int, at: Int, number: u32) -> Bool {
+  every saved: List<SavedLayer> {
+    every value: u32 {
+      if has_layers(loaded, saved) and has_passed(saved, done, at, value) { number == value }
+    }
+  }
+}
+
+spec fn has_passed(saved: [SavedLayer], done: Int, at: Int, value: u32) -> Bool {
+  0 <= done <= saved.size
+    and saved.size > 0
+    and if done == 0 {
+      value == number_for(saved[0].bytes, saved[0].head, at)
+    } else {
+      has_value(saved[..done], at, value)
+    }
+}
+
+proof fn passes_on(loaded: Table, done: Int, at: Int, number: u32, next: u32) {
+  require 0 <= done < loaded.layers.size,
+    at >= 0,
+    is_passed_on(loaded, done, at / block_size, number)
+  require loaded.layers[done].reads(loaded.bytes, number, at % block_size, next)
+  claim is_passed_on(loaded, done + 1, at, next)
+
+  prove every saved: List<SavedLayer> {
+    every value: u32 {
+      if has_layers(loaded, saved) and has_value(saved[..done + 1], at, value) { next == value }
+    }
+  } by {
+    prove saved[..done + 1][..done] == saved[..done]
+    prove every other: u32 {
+      if has_number(saved[..done + 1], at / block_size, other) { other == number }
+    } by {
+      prove has_passed(saved, done, at / block_size, other)
+    }
+
+    prove loaded.layers[done].is_for(loaded.bytes, saved[done])
+    prove any stored: Stored {
+      saved[done].holds(number, stored)
+        and value == stored.plan.value(stored.block, at % block_size)
+    }
+  }
+}
+
+// Whether this is the value at a position, of whatever block was saved with this number.
+spec fn Layer.reads(self, bytes: [u8], number: u32, position: Position, value: u32) -> Bool {
+  every saved: SavedLayer {
+    every stored: Stored {
+      if @is_for(bytes, saved) and saved.holds(number, stored) {
+        value == stored.plan.value(stored.block, position)
+      }
+    }
+  }
+}
+
+proof fn is_in_group(layer: Layer, bytes: [u8], saved: SavedLayer, number: u32, stored: Stored) {
+  require layer.is_for(bytes, saved), saved.holds(number, stored)
+  claim any group in layer.groups {
+    at = group.at + (number - group.first) * group.block_bits
+    group.has(number)
+      and group.shape == stored.plan.shape()
+      and shape.is_written(saved.bytes, at, stored.block, stored.plan)
+  }
+
+  prove every i, group in layer.groups {
+    group.is_for(saved.head.groups[i])
+      and group.at + (number - group.first) * group.block_bits
+        == 8 * saved.head.start(i)
+          + (number - saved.head.groups[i].first) * saved.head.groups[i].shape.bits()
   }
 }
 
@@ -231,11 +385,21 @@ pub spec fn Writer.serves(self, saved: Int, block: Block) -> Bool {
   }
 }
 
+// Whether a layer has each block that was added, under its saved number.
+pub spec fn Writer.is_saved_as(self, saved: SavedLayer) -> Bool {
+  saved.head.stored_blocks == @stored_blocks()
+    and every number, stored in @added { saved.holds(@saved_number(number), stored) }
+}
+
+pub spec fn Writer.is_below(self, limit: Int) -> Bool {
+  every stored in @added { stored.block.is_below(limit) }
+}
+
 pub spec fn Writer.stored_blocks(self) -> Int { blocks_before(@groups, @groups.size) }
 
-proof fn fits_index(head: Header, number: Int) {
-  require 0 <= number < head.stored_blocks
-  claim number < pow2(head.index_width())
+proof fn fits_index(head: Header, number: u32) {
+  require head.has_index, number < head.stored_blocks
+  claim number.bit_width() <= head.index_width()
 }
 
 // Whether the bytes have the bits of these groups, each where the header puts it.
@@ -306,4 +470,116 @@ proof fn members_are_sound(bytes: [u8], at: Int, group_shape: Shape, members: [S
   claim every i in 0..members.size { shape.is_sound(bytes, at, group_shape, i) } by {
     shape.written_is_sound(bytes, at, i, members[i].block, members[i].plan)
   }
+}
+
+proof fn members_are_below(
+  bytes: [u8],
+  at: Int,
+  group_shape: Shape,
+  members: [Stored],
+  limit: Int,
+) {
+  require are_written(bytes, at, group_shape, members)
+  require limit > 0, every stored in members { stored.block.is_below(limit) }
+  claim every i in 0..members.size { shape.is_below(bytes, at, group_shape, i, limit) } by {
+    shape.written_is_below(bytes, at, i, members[i].block, members[i].plan, limit)
+  }
+}
+
+// A layer that has a writer's groups has its blocks, and no others.
+proof fn groups_are_saved(saved: SavedLayer, writer: Writer) {
+  require describes(saved.head, writer.groups)
+  require every i, group in writer.groups {
+    are_written(saved.bytes, 8 * saved.head.start(i), group.shape, group.members)
+  }
+
+  claim writer.is_saved_as(saved)
+  claim every limit: Int {
+    if limit > 0 and writer.is_below(limit) { saved.is_below(limit) }
+  } by {
+    prove every i, group in saved.head.groups {
+      every block in 0..group.count {
+        shape.is_below(saved.bytes, 8 * saved.head.start(i), group.shape, block, limit)
+      }
+    } by {
+      members_are_below(
+        saved.bytes,
+        8 * saved.head.start(i),
+        group.shape,
+        writer.groups[i].members,
+        limit,
+      )
+    }
+  }
+
+  prove every number, stored in writer.added {
+    saved.holds(writer.saved_number(number), stored)
+  } by {
+    place = writer.places[number]
+    holds_member(saved, place.group_id, writer.groups[place.group_id].members, place.in_group)
+  }
+}
+
+proof fn holds_member(saved: SavedLayer, group_id: Int, members: [Stored], in_group: Int) {
+  require 0 <= group_id < saved.head.groups.size
+
+  spec group = saved.head.groups[group_id]
+
+  require 0 <= in_group < members.size, members.size == group.count
+  require are_written(saved.bytes, 8 * saved.head.start(group_id), group.shape, members)
+
+  claim saved.holds(group.first + in_group, members[in_group])
+}
+
+// A block whose number leads to a stored block that serves it gets only answers that it accepts.
+pub proof fn served_entry_is_accepted(
+  saved: [SavedLayer],
+  writer: Writer,
+  number: u32,
+  block: Block,
+  entry: Int,
+) {
+  require saved.size > 0, writer.is_saved_as(saved[saved.size - 1]), writer.serves(number, block)
+  require entry >= 0, has_number(saved, entry / block_size, number)
+  claim any value: u32 {
+    has_value(saved, entry, value) and block.accepts(entry % block_size, value)
+  }
+
+  prove every i, stored in writer.added {
+    if writer.saved_number(i) == number and stored.block.is_within(block) {
+      value = stored.plan.value(stored.block, entry % block_size)
+      has_value(saved, entry, value) and block.accepts(entry % block_size, value)
+    }
+  } by {
+    shape.values_fit(stored.block, stored.plan)
+  }
+}
+
+// A layer has an index, whether it has written that out or has the layers above as it.
+pub proof fn one_more_layer(saved: [SavedLayer], above: [SavedLayer], index: Index) {
+  require saved.size == above.size + 1, above.is_prefix_of(saved)
+
+  spec last = saved[above.size]
+
+  require last.head.has_index == above.is_empty(),
+    last.head.size.ceil_div(block_size) == index.spans.size
+  require if above.is_empty() {
+    every block in 0..index.spans.size {
+      number_for(last.bytes, last.head, block) == (index.number(block) else 0)
+    }
+  } else {
+    are_stacked(above)
+      and above[above.size - 1].head.size == index.spans.size
+      and above[above.size - 1].is_below(last.head.stored_blocks)
+      and every block in 0..index.spans.size {
+        if index.number(block) is some(number) { has_value(above, block, number) }
+      }
+  }
+
+  claim are_stacked(saved)
+  claim every block in 0..index.spans.size {
+    if index.number(block) is some(number) { has_number(saved, block, number) }
+  }
+
+  prove saved[..saved.size - 1] == above
 }

@@ -85,6 +85,10 @@ pub fn Shelf.place(edit self, edit newcomer: Newcomer) -> Slot? {
   claim newcomer.alone.block == old newcomer.alone.block
   claim @capacity == old @capacity and (result is not none or @blocks.size == @capacity)
 
+  claim every limit: Int {
+    if (old self).is_below(limit) and newcomer.alone.block.is_below(limit) { @is_below(limit) }
+  }
+
   // If any block's values already suit the newcomer, it shares such a block, whatever its patience.
   claim if any stored in old @blocks { stored.suits(old newcomer.alone.block) } {
     result is some(slot)
@@ -118,6 +122,11 @@ fn Shelf.find_host(self, edit newcomer: Newcomer, edit false_leads: Size) -> (Sl
       and narrowed.block.is_within(@blocks[slot].block)
       and narrowed.block.is_within(newcomer.alone.block)
       and narrowed.block.keeps_common(@blocks[slot].block, newcomer.alone.block)
+      and every limit: Int {
+        if @is_below(limit) and newcomer.alone.block.is_below(limit) {
+          narrowed.block.is_below(limit)
+        }
+      }
   }
 
   claim if any stored in @blocks { stored.suits(old newcomer.alone.block) } {

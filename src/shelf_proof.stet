@@ -2,6 +2,10 @@
 // compiled.
 part of shelf
 
+pub spec fn Shelf.is_below(self, limit: Int) -> Bool {
+  every stored in @blocks { stored.block.is_below(limit) }
+}
+
 spec fn is_fill_for(filling: Block, stored: Stored) -> Bool {
   shape.is_only(filling, stored.plan.values(stored.block))
 }

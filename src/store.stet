@@ -47,6 +47,7 @@ pub type Store {
 
 pub fn Store.new(window: Size?, patience: Size, tuning: Tuning = Tuning {}) -> Store {
   claim result.is_valid() and result.given == []
+  claim every limit: Int { result.is_below(limit) }
 
   Store { window, patience, tuning, writer: packed.Writer.new() }
 }
@@ -55,6 +56,9 @@ pub fn Store.new(window: Size?, patience: Size, tuning: Tuning = Tuning {}) -> S
 pub fn Store.add(edit self, take block: Block) {
   proved require @is_valid()
   claim @is_valid() and @given == old @given + [old block]
+  claim every limit: Int {
+    if (old self).is_below(limit) and (old block).is_below(limit) { @is_below(limit) }
+  }
 
   at = @index.size
   @index.push(0)
@@ -65,7 +69,7 @@ pub fn Store.add(edit self, take block: Block) {
 
 fn Store.run_round(edit self) {
   proved require @is_valid()
-  claim @is_valid() and @given == old @given
+  claim @is_valid() and @given == old @given and @stays_below(old self)
 
   // A round does just one of these, or two batches would merge and load the cores unevenly.
   @pass_on(if @is_past_window() { @close_oldest_shelf() } else { @admit_arrivals() })
@@ -77,6 +81,9 @@ fn Store.run_round(edit self) {
 fn Store.pass_on(edit self, take batch: List<Waiting>) {
   proved require @is_consistent(batch) and @is_at_rest()
   claim @is_consistent([]) and @given == old @given
+  claim every limit: Int {
+    if (old self).is_below(limit) and are_below(old batch, limit) { @is_below(limit) }
+  }
 
   for i, edit stage in @stages {
     invariant @stages.size == old @stages.size and batch == passed_to(old @stages, old batch, i)
@@ -102,6 +109,7 @@ fn Store.place_waiting(edit self) {
   proved require @is_consistent([])
   claim @is_consistent([]) and @given == old @given
   claim every stage in @stages { stage.is_settled() }
+  claim @stays_below(old self)
 
   given = @given
   @stages.parallel_each((_, edit stage) => stage.place_waiting(given))
@@ -110,7 +118,7 @@ fn Store.place_waiting(edit self) {
 
 fn Store.record_placed(edit self) {
   proved require @is_consistent([]) and every stage in @stages { stage.is_settled() }
-  claim @is_valid() and @given == old @given
+  claim @is_valid() and @given == old @given and @stays_below(old self)
 
   for i, stage in @stages {
     for j, placed in stage.placed {
@@ -140,6 +148,9 @@ fn Store.is_past_window(self) -> Bool {
 fn Store.close_oldest_shelf(edit self) -> List<Waiting> {
   proved require @is_valid() and @stages.size >= 2
   claim @is_consistent(result) and @is_at_rest() and @given == old @given
+  claim every limit: Int {
+    if (old self).is_below(limit) { @is_below(limit) and are_below(result, limit) }
+  }
 
   oldest = @stages.remove(0)
   oldest.shelf.write(edit @writer)
@@ -149,6 +160,9 @@ fn Store.close_oldest_shelf(edit self) -> List<Waiting> {
 fn Store.admit_arrivals(edit self) -> List<Waiting> {
   proved require @is_valid()
   claim @is_consistent(result) and @is_at_rest() and @given == old @given
+  claim every limit: Int {
+    if (old self).is_below(limit) { @is_below(limit) and are_below(result, limit) }
+  }
 
   batch = parallel.map(replace(edit @arrivals, []), arrival => {
     Waiting { at: arrival.at, newcomer: Newcomer.new(arrival.block, @patience) }
@@ -168,11 +182,18 @@ fn Store.admit_arrivals(edit self) -> List<Waiting> {
 fn Stage.place_waiting(edit self, given: ProofOnly<List<Block>>) {
   claim if (old self).is_right(given) { @is_right(given) }
   claim @follows(old self) and @is_settled()
+  claim every limit: Int {
+    if (old self).is_below(limit) { @is_below(limit) }
+  }
 
   var unplaced = 0
   for i in 0..@waiting.size {
     invariant 0 <= unplaced <= i and @waiting.size == old @waiting.size
     invariant if (old self).is_right(given) { @is_right(given) }
+    invariant every limit: Int {
+      if (old self).is_below(limit) { @is_below(limit) }
+    }
+
     invariant @has_narrowed(old self) and (unplaced == 0 or @is_full())
     invariant every at: Size {
       if (old self).has(at) {
@@ -198,7 +219,13 @@ fn Stage.place_waiting(edit self, given: ProofOnly<List<Block>>) {
 pub fn Store.finish(take self) -> (packed.Writer, List<u32>) {
   proved require @is_valid()
   claim result.1.size == old @given.size
-  claim every at, block in old @given { result.0.serves(result.1[at], block) }
+  claim every at, block in old @given {
+    result.0.serves(result.1[at], block) and result.1[at] < result.0.stored_blocks()
+  }
+
+  claim every limit: Int {
+    if (old self).is_below(limit) { result.0.is_below(limit) }
+  }
 
   while not (@arrivals.is_empty() and @stages.all(stage => stage.waiting.is_empty())) {
     @run_round()
@@ -208,6 +235,7 @@ pub fn Store.finish(take self) -> (packed.Writer, List<u32>) {
   for i, stage in @stages {
     invariant i == @stages.size or @writer.added.size == @stages[i].first
     invariant every done in @stages[..i] { done.is_in(@writer.added) }
+    invariant @stays_below(old self)
 
     stage.shelf.write(edit @writer)
   }

@@ -115,6 +115,29 @@ spec fn is_served_by(closed: [Stored], stages: [Stage], number: u32, block: Bloc
     or any stage in stages { stage.serves(number, block) }
 }
 
+// ## No value is made up
+
+spec fn are_below(waiting: [Waiting], limit: Int) -> Bool {
+  every each in waiting { each.newcomer.alone.block.is_below(limit) }
+}
+
+spec fn Stage.is_below(self, limit: Int) -> Bool {
+  @shelf.is_below(limit) and are_below(@waiting, limit)
+}
+
+// Whether every value that a block lists, anywhere in the pipeline, is less than a limit.
+pub spec fn Store.is_below(self, limit: Int) -> Bool {
+  @writer.is_below(limit)
+    and (every each in @arrivals { each.block.is_below(limit) })
+    and every stage in @stages { stage.is_below(limit) }
+}
+
+spec fn Store.stays_below(self, before: Store) -> Bool {
+  every limit: Int {
+    if before.is_below(limit) { @is_below(limit) }
+  }
+}
+
 // ## The steps of a round
 
 // The batch that stage `i` gets next.

@@ -36,11 +36,18 @@ pub fn Stored.shared_with(self, newcomer: Stored) -> Stored fails Refusal {
   claim if succeeds { result.block.keeps_common(@block, newcomer.block) }
   claim if succeeds { result.bits() <= @bits() + newcomer.bits() }
 
+  claim every limit: Int {
+    if succeeds and @block.is_below(limit) and newcomer.block.is_below(limit) {
+      result.block.is_below(limit)
+    }
+  }
+
   // Values that already suit the newcomer are never refused.
   claim if @suits(newcomer.block) { succeeds }
 
   proof shape.values_fit(@block, @plan)
   both = @block.intersection(newcomer.block) else fail :conflict
+  proof block.intersection_is_below(both, @block, newcomer.block)
   together = if both == @block { Stored { block: both, plan: @plan } } else { Stored.new(both) }
   proof if @suits(newcomer.block) {
     shape.kept_values_cost_no_more(@block, @plan, together.block, together.plan)

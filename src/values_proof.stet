@@ -185,6 +185,18 @@ pub proof fn picked_value_fits(block: Block, starts: Entries, width: Int, positi
   prove has_value(block.irrelevant, block.columns, run_around(starts, position), width)
 }
 
+pub proof fn picked_value_is_below(block: Block, starts: Entries, position: Position, limit: Int) {
+  require limit > 0, block.is_below(limit)
+  claim picked_value(block.irrelevant, block.columns, starts, position) < limit
+
+  entries = run_around(starts, position) & ~block.irrelevant
+  prove every column in block.columns {
+    if entries != 0 and entries & ~column.entries == 0 { column.value < limit }
+  } by {
+    prove is_listed(block.columns, entries.trailing_zeros(), column.value)
+  }
+}
+
 // Runs that the smaller values can fill are no wider than the largest of those.
 pub proof fn fits_largest_value(block: Block, count: Int, starts: Entries, width: Int) {
   require 0 <= count <= block.columns.size

@@ -19,6 +19,9 @@ pub type Writer {
   // Each block that was added has a place, which is where its group has written it.
   claim @places.size == @added.size
     and every number, place in @places { is_at(@groups, place, @added[number]) }
+  claim every group in @groups {
+    every member in group.members { @added.has(member) }
+  }
 
 type Place { group_id: u16, in_group: u32 }
 
@@ -75,11 +78,19 @@ fn GroupWriter.add(edit self, stored: Stored) {
 pub fn Writer.renumber(self, take numbers: List<u32>) -> List<u32> {
   claim result.size == old numbers.size
   claim every i, number in old numbers {
-    number < @added.size and result[i] == @saved_number(number)
+    number < @added.size and result[i] == @saved_number(number) < @stored_blocks()
   }
 
   head = @header(0, has_index: false)
-  for edit number in numbers {
+  for i, edit number in numbers {
+    invariant numbers.size == old numbers.size and every j, added in old numbers {
+      if j < i {
+        added < @added.size and numbers[j] == @saved_number(added) < @stored_blocks()
+      } else {
+        numbers[j] == added
+      }
+    }
+
     place = @places[number]
     number = u32(head.groups[place.group_id].first + place.in_group)
   }
@@ -97,8 +108,10 @@ pub fn Writer.finish(take self, size: Size, take index: Index?) -> SavedLayer {
   proved require size == 0 or @stored_blocks() > 0
   proved require if index is some(given) { given.is_below(@stored_blocks()) }
   claim result.head.size == size and result.head.has_index == (old index is not none)
-  claim result.head.stored_blocks == (old self).stored_blocks()
-  claim every number, stored in old @added { result.holds((old self).saved_number(number), stored) }
+  claim (old self).is_saved_as(result)
+  claim every limit: Int {
+    if limit > 0 and (old self).is_below(limit) { result.is_below(limit) }
+  }
 
   claim if old index is some(given) {
     every block in 0..given.spans.size {
@@ -110,16 +123,24 @@ pub fn Writer.finish(take self, size: Size, take index: Index?) -> SavedLayer {
 
   // An index of no width takes no bytes however long it is, so it mustn't be written through.
   numbers = if index is some(given) and head.index_width() > 0 { given.flat() } else { [] }
+  prove every number in numbers { number.bit_width() <= head.index_width() } by {
+    fits_index(head, number)
+  }
+
   spec writer = self
   var bytes = header_and_index(head, numbers)
   spec start = bytes
   append_groups(edit bytes, take @groups, proof_only(head))
   proof is_saved(bytes, start, head, writer, numbers)
-  SavedLayer { head, bytes }
+  saved = SavedLayer { head, bytes }
+  proof groups_are_saved(saved, writer)
+  saved
 }
 
 fn Writer.header(self, size: Size, has_index: Bool) -> Header {
   claim result.size == size and result.has_index == has_index and describes(result, @groups)
+
+  claim result.stored_blocks == @stored_blocks()
 
   var head = Header.new(size, has_index)
   for group in @groups { head.add(group.shape, group.count) }
