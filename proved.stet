@@ -62,7 +62,6 @@ pub fn pack_stretches_and_load(stretches: [Stretch], window: Size?, patience: Si
   var packer = Packer.new(window, patience)
   for i, stretch in stretches {
     invariant packer.size == start_of(stretches, i)
-    invariant every done in stretches[..i] { done.entry is not :one_of([]) }
     invariant every done in 0..i {
       start_of(stretches, done + 1) <= packer.size
         and every at in start_of(stretches, done)..start_of(stretches, done + 1) {

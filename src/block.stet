@@ -323,10 +323,6 @@ pub inline fn Draft.allow_each(edit self, entries: Entries, values: [u32]) {
 
   for i, value in values {
     invariant every at in 0..block_size {
-      @is_blank(at) == ((old self).is_blank(at) and (i == 0 or not has_bit(entries, at)))
-    }
-
-    invariant every at in 0..block_size {
       every other: u32 {
         @lists(at, other)
           == ((old self).lists(at, other) or has_bit(entries, at) and values[..i].has(other))

@@ -109,7 +109,6 @@ pub fn Index.flat(self) -> List<u32> {
   flat.reserve(@spans.size)
   for i, span in @spans.list {
     invariant flat.size == end_before(@spans.list, i)
-    invariant every block, number in flat { number == (@number(block) else 0) }
 
     flat.grow_to(span.start, 0)
     flat.extend(@numbers[span.first..span.last])

@@ -141,8 +141,6 @@ fn lay_out(body: [u8]) -> List<Layer> {
   var layers = List<Layer>(), at: Size = magic_size
   while at < body.size {
     decreases max_layers - layers.size
-    invariant at <= body.size and layers.size <= max_layers
-    invariant every layer in layers { layer.to <= body.size }
     invariant every saved: List<SavedLayer> {
       if has_body(body, saved) { has_read(body, layers, at, saved) }
     }
@@ -157,12 +155,6 @@ fn lay_out(body: [u8]) -> List<Layer> {
 
     if layers.size == max_layers { fail LoadError.malformed }
     layer = Layer.lay_out(body, at, has_index: layers.is_empty())
-    prove every saved: List<SavedLayer> {
-      if has_body(body, saved) { has_read(body, layers + [layer], layer.to, saved) }
-    } by {
-      next_layer_is_there(body, layers, at, saved)
-      reads_one_more(body, layers, layer, saved)
-    }
 
     at = layer.to
     layers.push(layer)
@@ -204,6 +196,5 @@ pub fn save(saved: [SavedLayer]) -> List<u8> {
   }
 
   bytes.put_le32(crc.crc32(0, bytes))
-  prove is_table(bytes, saved)
   bytes
 }

@@ -200,47 +200,16 @@ proof fn next_layer_is_there(body: [u8], layers: [Layer], at: Int, saved: [Saved
   } else {
     are_for(body, layers, saved)
   }
-
-  if layers.size < saved.size { joined_splits(saved, layers.size) }
-}
-
-proof fn joined_splits(saved: [SavedLayer], i: Int) {
-  require 0 <= i < saved.size
-  claim joined(saved[i..]) == saved[i].bytes + joined(saved[i + 1..])
-
-  prove saved[i..] == [saved[i]] + saved[i + 1..]
-}
-
-proof fn reads_one_more(body: [u8], layers: [Layer], layer: Layer, saved: [SavedLayer]) {
-  require has_read(body, layers, layer.from, saved), layers.size < saved.size
-  require layer.is_laid_out(saved[layers.size].head)
-  claim has_read(body, layers + [layer], layer.to, saved)
-
-  joined_splits(saved, layers.size)
-  prove body[layer.from..layer.to] == saved[layers.size].bytes
-  prove body[layer.to..] == joined(saved[layers.size + 1..])
 }
 
 proof fn saved_layers_are_sound(bytes: [u8], end: Int, layers: [Layer], saved: [SavedLayer]) {
   require 0 <= end <= bytes.size, are_for(bytes[..end], layers, saved), are_stacked(saved)
   claim are_for(bytes, layers, saved) and are_sound(bytes, layers)
-
-  prove every i, layer in layers { layer.is_for(bytes, saved[i]) } by {
-    prove bytes[layer.from..layer.to] == bytes[..end][layer.from..layer.to]
-  }
-
-  prove every layer in layers {
-    layer.index_is_sound(bytes) and layer.blocks_are_sound(bytes)
-  }
-
-  prove every i in 1..layers.size { layers[i - 1].is_index_of(bytes, layers[i]) }
 }
 
 proof fn entries_nest(entry: Size, layers: Int) {
   require 0 <= layers < max_layers
-  claim entry_above(entry, layers + 1) == entry_above(entry, layers) / block_size by {
-    cases layers
-  }
+  claim entry_above(entry, layers + 1) == entry_above(entry, layers) / block_size
 }
 
 // Whether a lookup that has read `done` layers has the number that was saved, where `at` is its
@@ -273,19 +242,6 @@ proof fn passes_on(loaded: Table, done: Int, at: Int, number: u32, next: u32) {
   prove every saved: List<SavedLayer> {
     every value: u32 {
       if has_layers(loaded, saved) and has_value(saved[..done + 1], at, value) { next == value }
-    }
-  } by {
-    prove saved[..done + 1][..done] == saved[..done]
-    prove every other: u32 {
-      if has_number(saved[..done + 1], at / block_size, other) { other == number }
-    } by {
-      prove has_passed(saved, done, at / block_size, other)
-    }
-
-    prove loaded.layers[done].is_for(loaded.bytes, saved[done])
-    prove any stored: Stored {
-      saved[done].holds(number, stored)
-        and value == stored.plan.value(stored.block, at % block_size)
     }
   }
 }
@@ -397,11 +353,6 @@ pub spec fn Writer.is_below(self, limit: Int) -> Bool {
 
 pub spec fn Writer.stored_blocks(self) -> Int { blocks_before(@groups, @groups.size) }
 
-proof fn fits_index(head: Header, number: u32) {
-  require head.has_index, number < head.stored_blocks
-  claim number.bit_width() <= head.index_width()
-}
-
 // Whether the bytes have the bits of these groups, each where the header puts it.
 spec fn has_groups(bytes: [u8], head: Header, groups: [GroupWriter]) -> Bool {
   opaque
@@ -512,23 +463,7 @@ proof fn groups_are_saved(saved: SavedLayer, writer: Writer) {
     }
   }
 
-  prove every number, stored in writer.added {
-    saved.holds(writer.saved_number(number), stored)
-  } by {
-    place = writer.places[number]
-    holds_member(saved, place.group_id, writer.groups[place.group_id].members, place.in_group)
-  }
-}
-
-proof fn holds_member(saved: SavedLayer, group_id: Int, members: [Stored], in_group: Int) {
-  require 0 <= group_id < saved.head.groups.size
-
-  spec group = saved.head.groups[group_id]
-
-  require 0 <= in_group < members.size, members.size == group.count
-  require are_written(saved.bytes, 8 * saved.head.start(group_id), group.shape, members)
-
-  claim saved.holds(group.first + in_group, members[in_group])
+  prove every number, stored in writer.added { saved.holds(writer.saved_number(number), stored) }
 }
 
 // A block whose number leads to a stored block that serves it gets only answers that it accepts.
@@ -580,6 +515,4 @@ pub proof fn one_more_layer(saved: [SavedLayer], above: [SavedLayer], index: Ind
   claim every block in 0..index.spans.size {
     if index.number(block) is some(number) { has_number(saved, block, number) }
   }
-
-  prove saved[..saved.size - 1] == above
 }

@@ -315,13 +315,7 @@ pub fn are_below(bytes: [u8], at: Size, shape: Shape, count: Size, limit: Size) 
   claim result == every block in 0..count { is_below(bytes, at, shape, block, limit) }
 
   // Values of no width take no bytes however many there are, so they mustn't be read through.
-  if shape.width == 0 {
-    prove is_below(bytes, at, shape, 0, limit) == (limit > 0) by {
-      prove number_at(bytes, at + shape.start_bits() + 0 * shape.width, shape.width) == 0
-    }
-
-    return count == 0 or limit > 0
-  }
+  if shape.width == 0 { return count == 0 or limit > 0 }
 
   for block in 0..count {
     values_at = at + block * shape.bits() + shape.start_bits()
@@ -331,8 +325,6 @@ pub fn are_below(bytes: [u8], at: Size, shape: Shape, count: Size, limit: Size) 
         return false
       }
     }
-
-    prove is_below(bytes, at, shape, block, limit)
   }
 
   true

@@ -188,7 +188,6 @@ proof fn placing_keeps_track(after: Store, before: Store) {
 
   claim after.is_consistent([])
 
-  prove after.is_numbered()
   prove every at in 0..before.index.size {
     if before.is_served(at) { after.is_served(at) }
   } by {

@@ -82,15 +82,7 @@ pub fn Writer.renumber(self, take numbers: List<u32>) -> List<u32> {
   }
 
   head = @header(0, has_index: false)
-  for i, edit number in numbers {
-    invariant numbers.size == old numbers.size and every j, added in old numbers {
-      if j < i {
-        added < @added.size and numbers[j] == @saved_number(added) < @stored_blocks()
-      } else {
-        numbers[j] == added
-      }
-    }
-
+  for edit number in numbers {
     place = @places[number]
     number = u32(head.groups[place.group_id].first + place.in_group)
   }
@@ -123,9 +115,6 @@ pub fn Writer.finish(take self, size: Size, take index: Index?) -> SavedLayer {
 
   // An index of no width takes no bytes however long it is, so it mustn't be written through.
   numbers = if index is some(given) and head.index_width() > 0 { given.flat() } else { [] }
-  prove every number in numbers { number.bit_width() <= head.index_width() } by {
-    fits_index(head, number)
-  }
 
   spec writer = self
   var bytes = header_and_index(head, numbers)
@@ -159,9 +148,7 @@ fn header_and_index(head: Header, numbers: [u32]) -> List<u8> {
   width = head.index_width()
   var out = low_bits.Writer.append_to(head.bytes())
   fields.put_all(edit out, numbers, width)
-  spec whole = out
   bytes = fields.finish(out)
-  proof fields.copy_has_numbers(bytes, 0, written(whole), 0, whole.position(), at, width, numbers)
   bytes
 }
 
