@@ -66,6 +66,7 @@ pub fn Indexer.add(edit self, take block: Block, count: Size) {
     @stretch = none
     @spans.skip(left)
   } else {
+    @store.note_repeats(left)
     @spans.repeat(left)
   }
 }

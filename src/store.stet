@@ -37,6 +37,9 @@ pub type Store {
   tuning: Tuning,
   index: List<u32> = [],
   arrivals: List<Arrival> = [],
+  // How full the next batch is, and how many times the last block has been counted again.
+  batched: Size = 0,
+  repeats: Size = 0,
   stages: List<Stage> = [],
   next_first: Size = 0,
   // The shelves that have been closed.
@@ -64,7 +67,29 @@ pub fn Store.add(edit self, take block: Block) {
   @index.push(0)
   @given = proof_only(@given + [block])
   @arrivals.push(Arrival { at, block })
-  while @arrivals.size >= @tuning.batch_size { @run_round() }
+  @repeats = 0
+  @fill_batch(1)
+}
+
+// Notes that the last block came `count` more times, which needn't be placed. A window closes its
+// shelves between batches, so they still take their room in one, or a short stretch would change
+// what other blocks can share. A long stretch takes the room of just one batch.
+pub fn Store.note_repeats(edit self, count: Size) {
+  proved require @is_valid()
+  claim @is_valid() and @given == old @given and @stays_below(old self)
+
+  if @window is none { return }
+  counted = min(count, @tuning.batch_size - @repeats)
+  @repeats += counted
+  @fill_batch(counted)
+}
+
+fn Store.fill_batch(edit self, count: Size) {
+  proved require @is_valid()
+  claim @is_valid() and @given == old @given and @stays_below(old self)
+
+  @batched += count
+  while @batched >= @tuning.batch_size { @run_round() }
 }
 
 fn Store.run_round(edit self) {
@@ -164,6 +189,7 @@ fn Store.admit_arrivals(edit self) -> List<Waiting> {
     if (old self).is_below(limit) { @is_below(limit) and are_below(result, limit) }
   }
 
+  @batched = max(@batched - @tuning.batch_size, 0)
   batch = parallel.map(replace(edit @arrivals, []), arrival => {
     Waiting { at: arrival.at, newcomer: Newcomer.new(arrival.block, @patience) }
   })

@@ -106,3 +106,21 @@ test "entries that are given a second time store nothing more" (
   expect stored_blocks(entries + entries, patience, tuning)
     == stored_blocks(entries, patience, tuning)
 }
+
+test "repeats give the same table whether they're noted together or one by one" (
+  sample: SparseSample,
+  window: Few,
+  batch_size: Few,
+  shelf_capacity: Few,
+) {
+  var together = Store.new(window - 1, 2, Tuning { batch_size, shelf_capacity })
+  var apart = copy together
+  for i, chunk in sample.entries(30 * 64).chunks(64).list() {
+    together.add(block_of(chunk))
+    apart.add(block_of(chunk))
+    together.note_repeats(i % 8)
+    for _ in 0..i % 8 { apart.note_repeats(1) }
+  }
+
+  expect finish(together, 30 * 64) == finish(apart, 30 * 64)
+}

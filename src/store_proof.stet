@@ -132,7 +132,7 @@ pub spec fn Store.is_below(self, limit: Int) -> Bool {
     and every stage in @stages { stage.is_below(limit) }
 }
 
-spec fn Store.stays_below(self, before: Store) -> Bool {
+pub spec fn Store.stays_below(self, before: Store) -> Bool {
   every limit: Int {
     if before.is_below(limit) { @is_below(limit) }
   }

@@ -206,7 +206,30 @@ fn long_stretches() -> Vast {
   vast
 }
 
+// Random entries that fill many windows, with a stretch now and then, added in pieces of a size.
+fn windowed(stretch: Size, piece: Size) -> List<u8> {
+  var packer = Packer.new(window: 2048), rng = random.new(2)
+  for i in 0..1_500_000 {
+    if i % 20_000 == 1000 {
+      for _ in 0..stretch / piece { packer.add_stretch(piece, [1]) }
+    }
+
+    if rng.below(100) < 60 { packer.add_irrelevant() } else { packer.add_exact(u32(rng.below(4))) }
+  }
+
+  packer.finish().bytes
+}
+
+fn check_windowed() {
+  // Stretches this short have nothing to gain, and it took 299,565 bytes before there were any.
+  if windowed(200, piece: 200).size > 299_565 + 16 { panic("a table with a window has grown") }
+  if windowed(100_000, piece: 100_000) != windowed(100_000, piece: 1) {
+    panic("with a window, a stretch differs from its entries")
+  }
+}
+
 fn main() {
+  check_windowed()
   if check_rush_hour(5, start_entry: 281_728_633).stored_blocks != 48 {
     panic("Rush Hour has different stored blocks")
   }
