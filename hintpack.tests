@@ -368,6 +368,27 @@ test "only a table that gains by layers has the new format" {
   expect pack(List.filled_by(70 * 64, entry => some([u32(entry / 3)]))).bytes.starts_with("HPK1")
 }
 
+// As with the first release's table, this stops the writer and the reader from changing together.
+const first_layered_table = [
+  "48504b3281080201000101010100000101818004020100010101010184808002020201010102",
+  "018102f681808001030201010101010202018101b503d8fa8080400402010101010101020102",
+  "02018101029703caabbd808020040209010109010102010202014100962c0102890310f0fd2f",
+]
+
+test "a layered table that has been saved is still read, and written, the same way" {
+  saved = codec.from_hex(first_layered_table.join("")) else panic("it's hex")
+  stretches = [
+    Stretch { count: 1, entry: [1] },
+    Stretch { count: 1_000_000, entry: [300] },
+    Stretch { count: 1 << 40, entry: none },
+    Stretch { count: 5000, entry: [2] },
+    Stretch { count: 1, entry: [3] },
+  ]
+
+  expect_answers(Table.from_bytes(saved), stretches)
+  expect pack_stretches(stretches).bytes == saved
+}
+
 // Checks both ends of each stretch, each side of the edges of every layer's blocks that are nearest
 // to them, and some entries between.
 fn expect_answers(hints: Table, stretches: [Stretch]) {
