@@ -39,5 +39,7 @@ None.
 - Blocks are shared across a stretch as they'd be between neighbors.
 - The window, the patience and the count of stored blocks are only about blocks of my values.
 - A table with nothing to gain from stretches is at most 16 bytes larger than it used to be.
+- What an irrelevant entry gives may change when I pack again with a later release.
 - A window is the least that's searched, and some older blocks may be found too.
-- A table can store 2^32 different blocks. That's far beyond memory, and one more is a panic.
+- A table can store 2^32 different blocks of my values. That's far beyond memory, and one more is a
+  panic.

@@ -3,6 +3,10 @@ Packs a huge lookup table in which some entries don't matter and others have sev
 such as a puzzle's hints. You give each entry its acceptable values, and hintpack picks the ones
 that pack small. A lookup reads one block of 64 entries, and nothing is ever unpacked.
 
+A table can have up to 2^56 entries, and adding more is a panic. A long stretch of entries that are
+irrelevant, or that all accept the same values, costs next to nothing. So you can number your boards
+the easy way, even if nearly every number is impossible.
+
 Add it to your project with `stet add DIR studio/hintpack`, where DIR is this folder.
 
 ```stet
@@ -13,11 +17,12 @@ fn main() {
   packer.add_one_of([2, 7])  // Entry 0 has two equally good hints.
   packer.add_irrelevant(3)  // Nobody will ask for entries 1 to 3.
   packer.add_exact(7)  // Entry 4 has only one.
+  packer.add_stretch(1_000_000_000_000, [7, 9])  // The next trillion each accept 7 or 9.
   bytes = packer.finish().bytes  // Save these, and ship them.
 
   hints = Table.from_bytes(bytes)
   hint = hints.get(0) else panic("there's an entry 0")
-  Console.print("{hint}")  // This prints 7, which makes all five entries one run.
+  Console.print("{hint}")  // This prints 7, which makes all of the entries one run.
 }
 ```
 
@@ -26,6 +31,7 @@ fn main() {
 | `Packer.new(window: …, patience: …)` | Starts a table. Both options can be left out (see below). |
 | `add_one_of(values)` | Adds an entry that accepts any of these u32s. It fails if there are none. |
 | `add_exact(value)` | Adds an entry that has one right answer. |
+| `add_stretch(count, values)` | Adds entries that each accept any of these values, with the same bytes as if they were added one at a time. It fails if there are no values. |
 | `add_irrelevant(count)` | Adds entries that accept anything, or just one by default. |
 | `finish()` | Returns the Table, which has a `size`, its `bytes` and a count of `stored_blocks`. |
 | `Table.from_bytes(bytes)` | Loads a table, and fails if it's damaged. |
@@ -49,8 +55,17 @@ demo/main.stet packs every best move of the 8-puzzle, and solves the hardest boa
   each entry accepts dozens of values out of millions, that takes about five times the memory.
 - A block tries the oldest compatible blocks first. After 320 of them have turned out too costly, it
   only looks for values that already suit it. `patience` changes that number.
+- An index says which stored block serves each 64 entries. If at least 64 blocks are irrelevant or
+  repeats within a stretch, the index is packed as a table of its own, and kept that way if it's
+  smaller. So is that table's index, and a lookup reads one block from each of up to nine layers.
+  `window`, `patience` and `stored_blocks` are only about the blocks of your values.
 
-The saved format is described at the top of src/packed.stet and src/shape.stet.
+A stretch takes a few bytes in each layer, however long it is. In a table that's otherwise dense,
+the first long ones can also add up to about 2% to the index. That's paid only once.
+
+The saved format is described at the top of src/packed.stet and src/shape.stet. A table with one
+layer is saved as it always was, and tables from earlier releases still load. Those releases refuse
+a table that has more layers.
 
 ## When to change `patience`
 A sparse table needs a little more patience than it has different values, so the default usually
@@ -63,23 +78,24 @@ If it's too slow, try a quarter more than your number of values.
 
 | Table | Default | `patience: 1250` | `patience: 1_000_000` |
 |-|-:|-:|-:|
-| 20 million entries, 1 in 100 matters, 1,000 values | 723 KB, 1.5 s | 592 KB, 2 s | 592 KB, 2 s |
-| The sparse one in the list below | 3.81 MB, 4 s | 3.82 MB, 9 s | 3.61 MB, 20 s |
+| 20 million entries, 1 in 100 matters, 1,000 values | 460 KB, 1.5 s | 391 KB, 2 s | 391 KB, 2 s |
+| The sparse one in the list below | 2.72 MB, 5 s | 2.74 MB, 9 s | 2.60 MB, 20 s |
 
 If a sparse table's values hardly ever repeat, patience gains next to nothing. `patience: 16` packed
 such tables 3 to 12 times as fast as the default, and under 1% larger.
 
 ## Size and speed
-These are from bench/main.stet on four cores, which also checks every entry. A random lookup took
-25 to 200 ns.
+These are from bench/main.stet on four cores, which also checks every entry that matters. A random
+lookup took 15 to 200 ns.
 
 | Table | Entries | Plain bits each | Packed bits each | Time to pack |
 |-|-:|-:|-:|-:|
 | Lights Out | 34 million | 5 | 0.11 | 1 s |
 | The 3 by 4 sliding puzzle | 479 million | 2 | 0.71 | 65 s |
 | The same, with a window of 65,536 | 479 million | 2 | 0.73 | 17 s |
-| Made-up regions, mostly impossible | 1 billion | 3 | 0.29 | 12 s |
-| Made-up and sparse, with 256 values | 100 million | 8 | 0.30 | 4 s |
+| Made-up regions, mostly impossible | 1 billion | 3 | 0.09 | 14 s |
+| Made-up and sparse, with 256 values | 100 million | 8 | 0.22 | 5 s |
+| Made-up and vast: a million entries matter | 2^56 | 4 | 1.4 MB in all | 2 s |
 | Random, and half irrelevant | 100 million | 2 | 1.92 | 19 s |
 | The same kind, with a window of 16,384 | 1 billion | 2 | 2.08 | 36 s |
 
@@ -87,12 +103,16 @@ As the last row shows, a table with no pattern can grow, because of its index. T
 for 32 million random bits. Values are stored as they're given, so small numbers pack smaller.
 Packing each of the made-up tables took under 700 MB of memory.
 
+test/vast.stet packs a Rush Hour puzzle, in which 4,581 boards matter among 1.2 billion numbers,
+into 2.7 KB.
+
 ## What's proved, and what's tested
 These are proved, for every input and with any options:
 - **Every lookup gives one of the values that you added for that entry,** so an entry with one value
-  gets that value. That covers the whole way from the `add_` calls, through sharing and the saved
-  bytes, to `get` on a table that's loaded again. proved.stet states it. The bytes that are written
-  always load, and only an entry with no values is refused.
+  gets that value. That covers the whole way from the `add_` calls, through sharing, the index's
+  layers and the saved bytes, to `get` on a table that's loaded again, for stretches of any length.
+  proved.stet states it. The bytes that are written always load, and only an entry or a stretch with
+  no values is refused.
 - **A stored block is plain or has the fewest runs** of any values that it still accepts. It's plain
   only if that takes less room than those runs, or they number 64. Its values are as narrow as that
   many runs allow. The saved block has just those runs and values.
@@ -100,25 +120,29 @@ These are proved, for every input and with any options:
   newcomer and all of its earlier users accept, and no other stored block changes.
 - **A search of a shelf finds values that already suit.** A shelf is up to 1,024 stored blocks. If
   the values of any of them suit a newcomer, it shares such a block and isn't stored again.
-- **No bytes can make loading panic, or a lookup in a table that has loaded.** A table loads only if
-  its checksum is right, its index names only blocks that are stored, and each of those has a value
-  for each of its runs.
+- **No bytes can make loading panic or go on forever, or a lookup in a table that has loaded.** A
+  table loads only if its checksum is right, each layer's index names only blocks that are stored,
+  and each of those has a value for each of its runs.
 
 Apart from the last, the proofs are about calls that return. They rely on the claims of Stet's own
 libraries, and on parallel loops giving a plain loop's result.
 
 These are only tested:
 - That packing finishes, and doesn't panic. Its remaining overflow and index checks are made at run
-  time, as is the limit of 2^32 stored blocks.
-- That each block is offered once to each open shelf, oldest first. Finding a match however far back
-  rests on that, and so does a stored block having no users but those in the index.
+  time, as are the limits of 2^56 entries, nine layers and 2^32 stored blocks.
+- That a stretch gives the same bytes as its entries in any other pieces, and that it and scattered
+  entries take little room and time.
+- That loading takes time and memory in proportion to the bytes, even if they're forged.
+- That each block is offered once to each open shelf, oldest first, unless it's irrelevant or a
+  repeat within a stretch. Finding a match however far back rests on that, and so does a stored
+  block having no users but those in the index.
 - What `window` and `patience` do, and that a compatible block is narrowed and shared when no values
   suit already.
 - That the default patience packs sparse tables about as small as no limit does. That's tried on peg
   solitaire, on large drawn tables with up to 200 values, and on small ones with up to 256.
 - That a search compares few blocks that turn out to conflict, whatever the values. Packing's speed
   rests on that.
-- That the bytes are the same on any number of cores, and follow the format of the first release.
+- That the bytes are the same on any number of cores, and follow the formats that were released.
 - That damage changes the checksum. The tests flip each bit of a table, and cut it at each byte. A
   checksum doesn't stop a forgery: a forged table may load, and give wrong answers.
 
