@@ -34,7 +34,8 @@ None.
 - A stretch with no values is refused even if its count is 0, and the refusal names the entry at
   which it would have begun. Any other stretch of 0 adds nothing.
 - A stretch, irrelevant or with values, costs next to nothing however long it is: in bytes, and in
-  the time and memory to pack and to load. That holds with any window or patience.
+  the time and memory to pack and to load. That holds with any window or patience. A table that's
+  otherwise dense may pay, just once, up to about 3 bytes for each 4,096 of its other entries.
 - Where most blocks hold nothing that matters, the table doesn't pay for each of them.
 - Blocks are shared across a stretch as they'd be between neighbors.
 - The window, the patience and the count of stored blocks are only about blocks of my values.

@@ -61,7 +61,8 @@ demo/main.stet packs every best move of the 8-puzzle, and solves the hardest boa
   `window`, `patience` and `stored_blocks` are only about the blocks of your values.
 
 A stretch takes a few bytes in each layer, however long it is. In a table that's otherwise dense,
-the first long ones can also add up to about 2% to the index. That's paid only once.
+the layers themselves can take up to about 3 bytes for each 4,096 of the other entries. That's paid
+only once, however many stretches there are.
 
 The saved format is described at the top of src/packed.stet and src/shape.stet. A table with one
 layer is saved as it always was, and tables from earlier releases still load. Those releases refuse

@@ -155,7 +155,6 @@ fn lay_out(body: [u8]) -> List<Layer> {
 
     if layers.size == max_layers { fail LoadError.malformed }
     layer = Layer.lay_out(body, at, has_index: layers.is_empty())
-
     at = layer.to
     layers.push(layer)
   }
