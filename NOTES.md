@@ -1,7 +1,13 @@
 # Notes
 
 ## Open questions
-None.
+The ticket for adding entries from a list doesn't settle these.
+- **What if an item names an entry that the table already has?** The call is refused, even if that
+  entry was irrelevant or has the same values. It may have been packed and shared by then, so it
+  can't be changed, and skipping the item would break rules 1 and 2.
+- **What if several items have the same number?** The entry accepts all of their values, as when a
+  solver finds a board again with another good hint. If the later item is meant to correct the
+  earlier one, that would go against rule 11, so the studio has to drop the earlier one itself.
 
 ## Rules that must always hold
 1. A lookup gives me one of the values that I said were acceptable for that entry, however many
@@ -16,10 +22,12 @@ None.
 7. No bytes can make loading, or a lookup in a table that has loaded, panic or hang, or take time or
    memory out of proportion to their length.
 8. The same entries and options give the same bytes, on any number of cores, and whether I add them
-   one at a time or as stretches.
+   one at a time, as stretches or from a list.
 9. A table that an earlier release saved still loads, and gives the same answers. An earlier release
    refuses a table that it can't read, and never misreads it.
 10. Adding more than 2^56 entries may stop the program, but never gives a wrong table.
+11. The order of a list of items makes no difference, to the bytes or to a refusal.
+12. A refused call changes nothing, however much of its list was fine.
 
 ## Other rules
 - A value is any 32-bit unsigned number.
@@ -33,6 +41,9 @@ None.
 - Refusing an entry changes nothing, so the next one that's added takes its number.
 - A stretch with no values is refused even if its count is 0, and the refusal names the entry at
   which it would have begun. Any other stretch of 0 adds nothing.
+- An item's number may be any Int. One that's negative is refused like any other bad item.
+- An item with no values is refused, even if another item gives that entry some.
+- If the lowest refused number is out of range and has no values too, the refusal is for its range.
 - A stretch, irrelevant or with values, costs next to nothing however long it is: in bytes, and in
   the time and memory to pack and to load. That holds with any window or patience. A table that's
   otherwise dense may pay, just once, up to about 3 bytes for each 4,096 of its other entries.
