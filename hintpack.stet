@@ -20,6 +20,29 @@ NoAcceptableValue is Shown {
   fn text(self) -> Text { "entry {@entry} has no acceptable value" }
 }
 
+// An entry's number, counted from the start of the table, and its acceptable values.
+pub data Item { entry: Int, values: List<u32> }
+
+// Why a list was refused. Each case but the first has the lowest number of a refused item.
+pub type ListError =
+  | size_too_small
+  | negative(Int)
+  | already_added(Int)
+  | not_below_size(Int)
+  | no_values(Int)
+
+ListError is Shown {
+  fn text(self) -> Text {
+    match self {
+      :size_too_small => "the size is less than the table already has"
+      :negative(entry) => "entry {entry} has a negative number"
+      :already_added(entry) => "entry {entry} has already been added"
+      :not_below_size(entry) => "entry {entry} isn't below the size"
+      :no_values(entry) => "entry {entry} has no acceptable value"
+    }
+  }
+}
+
 // A sparse table soon stores a block of one run for each value. Those are compatible with nearly
 // any newcomer, but too costly to share, so it takes a little more patience than there are values
 // to get past them. This is enough for 256. More would slow the tables that have little to share.
@@ -126,6 +149,35 @@ pub fn Packer.add_stretch(edit self, count: Size, values: [u32]) fails NoAccepta
 
   if values.is_empty() { fail NoAcceptableValue { entry: @size } }
   @add_alike(count, values)
+}
+
+// Brings the table up to `size` entries. A listed entry accepts the values of all the items that
+// have its number, and the other new entries are irrelevant. The items may come in any order, but
+// can't name an entry that the table already has. A refused call changes nothing.
+pub fn Packer.add_listed(edit self, size: Int, take items: List<Item>) fails ListError {
+  if size < @size { fail :size_too_small }
+  items.sort_by_int(item => item.entry)
+  for item in items { item.check(@size, size) }
+
+  var values = List<u32>()
+  for i, item in items {
+    values.extend(item.values)
+    if items.get(i + 1) is some(next) and next.entry == item.entry { continue }
+    @add_irrelevant(item.entry - @size)
+    @add_alike(1, values)
+    values.clear()
+  }
+
+  @add_irrelevant(size - @size)
+}
+
+// Fails unless the item suits a call that adds the entries from `start` up to `end`. The number is
+// checked first, so that items with the same number can't be refused for different reasons.
+fn Item.check(self, start: Size, end: Int) fails ListError {
+  if @entry < 0 { fail :negative(@entry) }
+  if @entry < start { fail :already_added(@entry) }
+  if @entry >= end { fail :not_below_size(@entry) }
+  if @values.is_empty() { fail :no_values(@entry) }
 }
 
 // Adds entries that all accept these values, or are irrelevant if there are none.

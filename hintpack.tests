@@ -319,7 +319,7 @@ test "adding more than 2^56 entries stops the program" {
   packer.add_exact(7)
   expect packer.finish().get((1 << 56) - 1) == 7
 
-  call = each(0..4)
+  call = each(0..5)
   sim.allow_panics(1)
   expect tasks.isolated(() => {
     var full = copy packer
@@ -327,7 +327,8 @@ test "adding more than 2^56 entries stops the program" {
       0 => full.add_exact(7)
       1 => full.add_one_of([7, 8])
       2 => full.add_irrelevant(1 << 56)
-      else => full.add_stretch(1, [7])
+      3 => full.add_stretch(1, [7])
+      else => full.add_listed((1 << 56) + 1, [])
     }
   }) fails tasks.StopReport { .. }
 }
@@ -488,4 +489,128 @@ test "a forged vast table is either refused or answers every lookup" (
   }
 
   for entry in 0..hints.size by hints.size / 100 + 1 { expect hints.get(entry) is not none }
+}
+
+// ## Lists
+
+fn item(entry: Int, values: [u32]) -> Item { Item { entry, values } }
+
+fn pack_listed(size: Int, items: [Item]) -> Table {
+  var packer = Packer.new()
+  packer.add_listed(size, items)
+  packer.finish()
+}
+
+test "a list in any order gives the bytes of its entries in order" {
+  var items: List<Item> = [item(7, [2]), item(0, [5]), item(3, [5, 2])]
+  items.swap(0, each(0..3))
+  items.swap(1, each(1..3))
+  hints = pack_listed(10, items)
+  expect hints.size == 10 and hints.get(0) == 5 and hints.get(7) == 2
+  expect hints.get(3) is some(5 | 2)
+  expect hints.bytes == pack(plain.parse_block("5 . . 25 . . . 2 . .")[..10]).bytes
+}
+
+test "lists can come between and after other calls" {
+  var packer = Packer.new()
+  packer.add_exact(4)
+  packer.add_stretch(99, [6])
+  packer.add_listed(300, [item(299, [8]), item(100, [9])])
+  packer.add_exact(1)
+  packer.add_listed(400, [item(350, [3])])
+  values = answers(packer.finish())
+  expect values.size == 400
+  expect [0, 99, 100, 299, 300, 350].map(entry => values[entry]) == [4, 6, 9, 8, 1, 3]
+}
+
+test "an empty list adds irrelevant entries, and can't shrink the table" {
+  var packer = Packer.new()
+  packer.add_listed(1000, [])
+  packer.add_listed(1000, [])
+  expect packer.add_listed(each(999, -1), []) fails :size_too_small
+  expect packer.add_listed(999, [item(5, [])]) fails :size_too_small
+  expect packer.size == 1000
+  expect packer.finish().bytes == pack_stretches([Stretch { count: 1000, entry: none }]).bytes
+}
+
+test "a refused list names its lowest bad number, and changes nothing" {
+  var packer = Packer.new()
+  expect packer.add_listed(100, [item(5, [1]), item(70, []), item(40, [])]) fails :no_values(40)
+  expect packer.add_listed(100, [item(5, [1]), item(100, [2])]) fails :not_below_size(100)
+  expect packer.add_listed(100, [item(100, [2]), item(70, [])]) fails :no_values(70)
+  packer.add_exact(3)
+  hints = packer.finish()
+  expect hints.size == 1 and hints.bytes == pack([some([u32(3)])]).bytes
+}
+
+test "a number that's far out of range is refused, and doesn't stop the program" {
+  (lowest, highest) = (Int.min_value(), Int.max_value())
+  expect pack_listed(1 << 56, [item(highest, [1])]) fails e and e == :not_below_size(highest)
+  expect pack_listed(9, [item(highest, [1]), item(lowest, [1])]) fails e and e == :negative(lowest)
+}
+
+test "an entry that the table already has is refused, even if it was irrelevant" {
+  var packer = Packer.new()
+  packer.add_exact(4)
+  packer.add_irrelevant(99)
+  entry = each(0, 1, 99)
+  expect packer.add_listed(200, [item(150, []), item(entry, [4])]) fails e
+    and e == :already_added(entry)
+  expect packer.size == 100
+}
+
+test "an entry that's listed twice accepts the values of both items" {
+  shared_value: u32 = each(1, 2)
+  hints = pack_listed(2, [item(1, [1]), item(0, [shared_value]), item(1, [2])])
+  expect answers(hints) == [shared_value, shared_value]
+}
+
+test "items with the same number are refused the same way in either order" {
+  var values: List<List<u32>> = [[2], []]
+  values.swap(0, each(0, 1))
+  expect pack_listed(100, values.map(listed => item(5, listed))) fails :no_values(5)
+  expect pack_listed(5, values.map(listed => item(5, listed))) fails :not_below_size(5)
+}
+
+test "a list can reach both ends of the largest table" {
+  hints = pack_listed(1 << 56, [item((1 << 56) - 1, [2]), item(0, [1])])
+  expect hints.get(0) == 1 and hints.get((1 << 56) - 1) == 2
+  expect hints.bytes == largest_table()
+}
+
+test "a list's refusal says what's wrong" {
+  expect "{ListError.size_too_small}" == "the size is less than the table already has"
+  expect "{ListError.negative(-1)}" == "entry -1 has a negative number"
+  expect "{ListError.already_added(3)}" == "entry 3 has already been added"
+  expect "{ListError.not_below_size(100)}" == "entry 100 isn't below the size"
+  expect "{ListError.no_values(40)}" == "entry 40 has no acceptable value"
+}
+
+test "shuffled lists give the same bytes as their entries one at a time" (
+  sample: Sample,
+  patience: u8,
+  window: u8?,
+) {
+  entries = sample.entries(600)
+  var packer = Packer.new(window.map(blocks => Int(blocks)), patience)
+  var rng = random.new(sample.seed)
+  while packer.size < entries.size {
+    size = min(packer.size + rng.below(300), entries.size)
+    var items = List<Item>()
+    for at in packer.size..size {
+      values = entries[at] else continue
+
+      // Some entries have their values split between two items.
+      cut = rng.below(values.size)
+      items.push(item(at, values[cut..]))
+      if cut > 0 { items.push(item(at, values[..cut])) }
+    }
+
+    // A refusal comes first, and has to leave no trace.
+    rng.shuffle(edit items)
+    expect packer.add_listed(size, items + [item(size, [1])]) fails e and e == :not_below_size(size)
+    packer.add_listed(size, items)
+  }
+
+  expect packer.finish().bytes == pack(entries, patience, window.map(blocks => Int(blocks))).bytes
 }
