@@ -1,6 +1,6 @@
 // Packs tables in which nearly every entry is irrelevant or part of a long stretch. It checks their
 // sizes and answers once they've been saved and loaded, and that packing and lookups are quick.
-import hintpack { Packer, Table }
+import hintpack { Item, Packer, Table }
 import random
 
 // The entries from `start` up to `end` all accept these values.
@@ -21,6 +21,18 @@ fn Vast.pack(self, take packer: Packer) -> List<u8> {
   }
 
   packer.add_irrelevant(@size - packer.size)
+  packer.finish().bytes
+}
+
+fn Vast.of_items(name: Str, size: Size, items: [Item]) -> Vast {
+  var vast = Vast { name, size }
+  for item in items.sorted_by(item => item.entry) { vast.add(item.entry, 1, item.values) }
+  vast
+}
+
+fn pack_listed(size: Size, items: [Item]) -> List<u8> {
+  var packer = Packer.new()
+  packer.add_listed(size, items)
   packer.finish().bytes
 }
 
@@ -143,18 +155,22 @@ fn check_rush_hour(base: Int, start_entry: Int) -> Table {
   (cars, start) = read_grid()
   boards = distances(cars, [start]).keys()
   to_go = distances(cars, boards.filter(board => board[0] == 4))
-  var vast = Vast { name: "Rush Hour in base {base}", size: base.pow(cars.size) }
-  for board in boards.sorted_by(board => entry_of(board, base)) {
+  var items = List<Item>()  // These are in the order of the search.
+  for board in boards {
     best = steps(cars, board)
       .filter_map((step, next) => if to_go[next] < to_go[board] { step } else { none })
-    if board[0] != 4 { vast.add(entry_of(board, base), 1, best) }
+    if board[0] != 4 {
+      items.push(Item { entry: entry_of(board, base), values: best })
+    }
   }
 
+  vast = Vast.of_items("Rush Hour in base {base}", base.pow(cars.size), items)
   if (boards.size, vast.stretches.size, entry_of(start, base)) != (4780, 4581, start_entry) {
     panic("this isn't the puzzle that the limit is for")
   }
 
   hints = vast.check(max_bytes: 5000)
+  if pack_listed(vast.size, items) != hints.bytes { panic("{vast.name} differs as a list") }
   var board = start
   for _ in 0..81 {
     board = steps(cars, board)[answer(hints, entry_of(board, base))]
@@ -206,6 +222,29 @@ fn long_stretches() -> Vast {
   vast
 }
 
+fn check_million_listed() {
+  items = draws(1_000_000).map(x => Item { entry: x << 25, values: [u32(x % 16)] })
+  if items[items.size - 1] != (Item { entry: 42_399_588_212_015_104, values: [5] }) {
+    panic("this isn't the list that the size is for")
+  }
+
+  start = Clock.monotonic()
+  hints = Table.from_bytes(pack_listed(1 << 56, items))
+  took = Clock.monotonic() - start
+  Console.print("a list of a million: {hints.bytes.size} bytes in {took}")
+  for Item { entry, values } in items {
+    if answer(hints, entry) != values[0] { panic("a list of a million has a bad entry {entry}") }
+  }
+
+  in_order = Vast.of_items("a million in order", 1 << 56, items).pack(Packer.new())
+  if hints.bytes != in_order {
+    panic("a list of a million differs from its entries in order")
+  }
+
+  if hints.bytes.size != 853_640 { panic("a list of a million has a different size") }
+  if took >= 10s { panic("a list of a million is too slow") }
+}
+
 // Random entries that fill many windows, with a stretch now and then, added in pieces of a size.
 fn windowed(stretch: Size, piece: Size) -> List<u8> {
   var packer = Packer.new(window: 2048), rng = random.new(2)
@@ -230,9 +269,10 @@ fn check_windowed() {
 
 fn main() {
   check_windowed()
-  if check_rush_hour(5, start_entry: 281_728_633).stored_blocks != 48 {
-    panic("Rush Hour has different stored blocks")
-  }
+  check_million_listed()
+  rush_hour = check_rush_hour(5, start_entry: 281_728_633)
+  if rush_hour.stored_blocks != 48 { panic("Rush Hour has different stored blocks") }
+  if rush_hour.bytes.size != 2737 { panic("Rush Hour has a different size") }
 
   _ = check_rush_hour(8, start_entry: 72_496_547_851)
   _ = far_apart().check(max_bytes: 200_000)
