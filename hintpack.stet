@@ -155,12 +155,40 @@ pub fn Packer.add_stretch(edit self, count: Size, values: [u32]) fails NoAccepta
 // have its number, and the other new entries are irrelevant. The items may come in any order, but
 // can't name an entry that the table already has. A refused call changes nothing.
 pub fn Packer.add_listed(edit self, size: Int, take items: List<Item>) fails ListError {
+  spec start = old @size
+  spec given = old items
+  claim fails == (size < start or any item in given { not item.fits(start, size) })
+  claim if fails { identical(self, old self) } else { @size == size }
+  claim if fails e { is_right_refusal(e, start, size, given) }
+  claim @keeps(old self)
+  claim every entry in start..@size {
+    every value: u32 { @accepts(entry, value) == list_accepts(given, entry, value) }
+  }
+
   if size < @size { fail :size_too_small }
   items.sort_by_int(item => item.entry)
-  for item in items { item.check(@size, size) }
+  for i, item in items {
+    invariant every done in items[..i] { done.fits(start, size) }
+
+    item.check(@size, size)
+  }
 
   var values = List<u32>()
   for i, item in items {
+    invariant start <= @size <= size and @keeps(old self)
+    invariant every at in i..items.size { @size <= items[at].entry }
+    invariant every at in 0..i {
+      items[at].entry < @size or i < items.size and items[at].entry == items[i].entry
+    }
+
+    invariant every value: u32 {
+      values.has(value) == (i < items.size and lists(items[..i], items[i].entry, value))
+    }
+
+    invariant every entry in start..@size {
+      every value: u32 { @accepts(entry, value) == list_accepts(items, entry, value) }
+    }
+
     values.extend(item.values)
     if items.get(i + 1) is some(next) and next.entry == item.entry { continue }
     @add_irrelevant(item.entry - @size)
@@ -169,6 +197,39 @@ pub fn Packer.add_listed(edit self, size: Int, take items: List<Item>) fails Lis
   }
 
   @add_irrelevant(size - @size)
+}
+
+// Whether an item has this number and this value.
+pub spec fn lists(items: [Item], entry: Int, value: u32) -> Bool {
+  any item in items { item.entry == entry and item.values.has(value) }
+}
+
+// Whether an entry that's added from a list may be answered with a value.
+pub spec fn list_accepts(items: [Item], entry: Int, value: u32) -> Bool {
+  lists(items, entry, value) or every item in items { item.entry != entry }
+}
+
+// Whether an item suits a call that adds the entries from `start` up to `end`.
+pub spec fn Item.fits(self, start: Int, end: Int) -> Bool {
+  start <= @entry < end and not @values.is_empty()
+}
+
+// Whether a refusal is about the size if that's too small, and otherwise says what's wrong with the
+// lowest number that doesn't fit.
+pub spec fn is_right_refusal(error: ListError, start: Int, end: Int, items: [Item]) -> Bool {
+  match error {
+    :size_too_small => end < start
+    :negative(entry) => entry < 0 and is_lowest_refused(entry, start, end, items)
+    :already_added(entry) => 0 <= entry < start and is_lowest_refused(entry, start, end, items)
+    :not_below_size(entry) => entry >= end and is_lowest_refused(entry, start, end, items)
+    :no_values(entry) => start <= entry < end and is_lowest_refused(entry, start, end, items)
+  }
+}
+
+spec fn is_lowest_refused(entry: Int, start: Int, end: Int, items: [Item]) -> Bool {
+  start <= end
+    and (any item in items { item.entry == entry and not item.fits(start, end) })
+    and every item in items { item.entry >= entry or item.fits(start, end) }
 }
 
 // Fails unless the item suits a call that adds the entries from `start` up to `end`. The number is

@@ -1,5 +1,5 @@
 // The package's main promise, proved of the calls that a user makes.
-import ./hintpack { Packer, Table }
+import ./hintpack { Item, Packer, Table }
 
 pub type Entry = irrelevant | exact(u32) | one_of(List<u32>)
 
@@ -79,4 +79,39 @@ pub fn pack_stretches_and_load(stretches: [Stretch], window: Size?, patience: Si
   }
 
   Table.from_bytes(packer.finish().bytes)
+}
+
+// Whatever the table held before, a list that isn't refused loses no item: each one's number is
+// answered with a value that's listed with it. No earlier entry is spoiled, either.
+pub fn add_list_and_load(take packer: Packer, size: Int, items: [Item]) -> Table {
+  claim if succeeds {
+    result.size == size and every item in items {
+      result.get(item.entry) is some(value)
+        and any same in items { same.entry == item.entry and same.values.has(value) }
+    }
+  }
+
+  claim if succeeds {
+    every entry in 0..(old packer).size {
+      result.get(entry) is some(value) and (old packer).accepts(entry, value)
+    }
+  }
+
+  packer.add_listed(size, items)
+  Table.from_bytes(packer.finish().bytes)
+}
+
+// A list has only one right refusal, which is the same in any order.
+pub proof fn refusal_ignores_order(
+  start: Size,
+  size: Int,
+  items: [Item],
+  shuffled: [Item],
+  a: hintpack.ListError,
+  b: hintpack.ListError,
+) {
+  require is_permutation(items, shuffled)
+  require hintpack.is_right_refusal(a, start, size, items)
+  require hintpack.is_right_refusal(b, start, size, shuffled)
+  claim a == b
 }
