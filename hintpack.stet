@@ -176,7 +176,6 @@ pub fn Packer.add_listed(edit self, size: Int, take items: List<Item>) fails Lis
   var values = List<u32>()
   for i, item in items {
     invariant start <= @size <= size and @keeps(old self)
-    invariant every at in i..items.size { @size <= items[at].entry }
     invariant every at in 0..i {
       items[at].entry < @size or i < items.size and items[at].entry == items[i].entry
     }
