@@ -33,6 +33,7 @@ fn main() {
 | `add_exact(value)` | Adds an entry that has one right answer. |
 | `add_stretch(count, values)` | Adds entries that each accept any of these values, with the same bytes as if they were added one at a time. It fails if there are no values. |
 | `add_irrelevant(count)` | Adds entries that accept anything, or just one by default. |
+| `add_listed(size, items)` | Brings the table up to a size, from a list of entries' numbers and values in any order (see below). |
 | `finish()` | Returns the Table, which has a `size`, its `bytes` and a count of `stored_blocks`. |
 | `Table.from_bytes(bytes)` | Loads a table, and fails if it's damaged. |
 | `get(entry)` | Returns the entry's value, or none if the table has no such entry. |
@@ -42,6 +43,42 @@ A table doesn't record which entries were irrelevant, so looking one up gives an
 demo/main.stet packs every best move of the 8-puzzle, and solves the hardest board from the hints:
 
     stet build demo/main.stet -o tmp/demo && tmp/demo
+
+## Adding entries from a list
+If your solver ends with a list of boards and their hints, `add_listed` takes it in any order, and
+makes all the other new entries irrelevant.
+
+```stet
+import studio/hintpack { Item, Packer }
+
+fn main() {
+  var packer = Packer.new()
+  packer.add_listed(10, [
+    Item { entry: 7, values: [2] },
+    Item { entry: 0, values: [5] },
+    Item { entry: 3, values: [5, 2] },
+  ])
+
+  hints = packer.finish()  // It has 10 entries, and only 0, 3 and 7 matter.
+  hint = hints.get(7) else panic("there's an entry 7")
+  Console.print("{hint}")  // This prints 2.
+}
+```
+
+Numbers count from the start of the table, as they do in a lookup. The call can come before, between
+or after any others, and the next entry that's added has the size as its number. If several items
+have the same number, that entry accepts all of their values.
+
+A refused call changes nothing, and fails with a `ListError`. The size is checked first. Otherwise
+the error has the lowest number of a bad item, and the first of these that's wrong with it.
+
+| Refusal | Why |
+|-|-|
+| `:size_too_small` | The size is less than the table already has. |
+| `:negative(entry)` | The number is below 0. |
+| `:already_added(entry)` | The table had that entry before the call, even as an irrelevant one. |
+| `:not_below_size(entry)` | The number is the size or more. |
+| `:no_values(entry)` | An item with that number has no values. |
 
 ## How it packs
 - Dynamic programming gives each block the fewest runs that its entries allow. A block that would be
@@ -112,8 +149,12 @@ These are proved, for every input and with any options:
 - **Every lookup gives one of the values that you added for that entry,** so an entry with one value
   gets that value. That covers the whole way from the `add_` calls, through sharing, the index's
   layers and the saved bytes, to `get` on a table that's loaded again, for stretches of any length.
-  proved.stet states it. The bytes that are written always load, and only an entry or a stretch with
-  no values is refused.
+  proved.stet states it. The bytes that are written always load, and apart from a list, only an
+  entry or a stretch with no values is refused.
+- **A list adds just what it says.** Each listed entry accepts exactly the values that are listed
+  with its number, the other new entries are irrelevant, and earlier ones accept what they did. A
+  list is refused only as described above, and always then, with the same refusal in any order. A
+  refused call changes nothing.
 - **A stored block is plain or has the fewest runs** of any values that it still accepts. It's plain
   only if that takes less room than those runs, or they number 64. Its values are as narrow as that
   many runs allow. The saved block has just those runs and values.
@@ -133,6 +174,7 @@ These are only tested:
   time, as are the limits of 2^56 entries, nine layers and 2^32 stored blocks.
 - That a stretch gives the same bytes as its entries in any other pieces, and that it and scattered
   entries take little room and time.
+- That a list in any order gives the same bytes as its entries added one by one.
 - That loading takes time and memory in proportion to the bytes, even if they're forged.
 - That each block is offered once to each open shelf, oldest first, unless it's irrelevant or a
   repeat within a stretch. Finding a match however far back rests on that, and so does a stored
