@@ -147,27 +147,29 @@ into 2.7 KB.
 ## What's proved, and what's tested
 These are proved, for every input and with any options:
 - **Every lookup gives one of the values that you added for that entry,** so an entry with one value
-  gets that value. That covers the whole way from the `add_` calls, through sharing, the index's
-  layers and the saved bytes, to `get` on a table that's loaded again, for stretches of any length.
-  proved.stet states it. The bytes that are written always load, and apart from a list, only an
-  entry or a stretch with no values is refused.
+  gets that value. That holds for stretches of any length, and after the table is saved and loaded.
+  proved.stet states it.
+- **A table that you pack always loads.** Apart from a list, only an entry or a stretch with no
+  values is refused when you add it.
 - **A list adds just what it says.** Each listed entry accepts exactly the values that are listed
   with its number, the other new entries are irrelevant, and earlier ones accept what they did. A
-  list is refused only as described above, and always then, with the same refusal in any order. A
-  refused call changes nothing.
-- **A stored block is plain or has the fewest runs** of any values that it still accepts. It's plain
-  only if that takes less room than those runs, or they number 64. Its values are as narrow as that
-  many runs allow. The saved block has just those runs and values.
-- **Sharing spoils no answer.** A block that's shared is left with exactly the answers that the
-  newcomer and all of its earlier users accept, and no other stored block changes.
-- **A search of a shelf finds values that already suit.** A shelf is up to 1,024 stored blocks. If
-  the values of any of them suit a newcomer, it shares such a block and isn't stored again.
-- **No bytes can make loading panic or go on forever, or a lookup in a table that has loaded.** A
-  table loads only if its checksum is right, each layer's index names only blocks that are stored,
-  and each of those has a value for each of its runs.
+  list is refused exactly when the table of refusals above says, with the same refusal in any order.
+  A refused call changes nothing.
+- **Sharing spoils no answer.** Each time that a stored block is shared, it keeps exactly the values
+  that both it and its new user accept, and no other stored block changes.
+- **A block that's saved as runs has the fewest runs** that the values it has kept allow, and its
+  values are as narrow as that many runs allow. A block is saved with a value for each entry only if
+  that's smaller, or if it needs 64 runs anyway.
+- **A block isn't stored again if a search reaches one whose values already suit it,** whatever the
+  patience. Each search covers up to 1,024 stored blocks. That the searches together reach every
+  stored block, or all of your window, is only tested.
+- **Loading never panics or goes on forever, whatever the bytes.** Nor does a lookup in a table that
+  has loaded. A table loads only if its checksum is right, its index names only blocks that are
+  stored, and each of those has a value for each of its runs.
 
-Apart from the last, the proofs are about calls that return. They rely on the claims of Stet's own
-libraries, and on parallel loops giving a plain loop's result.
+Only the last of these rules out a panic or a hang. The others say what's true once a call returns.
+They all rely on the claims of Stet's own libraries, and on parallel loops giving a plain loop's
+result.
 
 These are only tested:
 - That packing finishes, and doesn't panic. Its remaining overflow and index checks are made at run
@@ -176,15 +178,15 @@ These are only tested:
   entries take little room and time.
 - That a list in any order gives the same bytes as its entries added one by one.
 - That loading takes time and memory in proportion to the bytes, even if they're forged.
-- That each block is offered once to each open shelf, oldest first, unless it's irrelevant or a
-  repeat within a stretch. Finding a match however far back rests on that, and so does a stored
-  block having no users but those in the index.
+- That a block tries the oldest stored blocks first, and shares at most one of them. If it shared
+  two, one of them would give up values for nothing, and might need more runs.
 - What `window` and `patience` do, and that a compatible block is narrowed and shared when no values
   suit already.
 - That the default patience packs sparse tables about as small as no limit does. That's tried on peg
   solitaire, on large drawn tables with up to 200 values, and on small ones with up to 256.
-- That a search compares few blocks that turn out to conflict, whatever the values. Packing's speed
-  rests on that.
+- That a search compares few blocks that turn out to conflict, which packing's speed rests on.
+  That's tried with up to 24 values for each entry. One stretch that accepts tens of thousands of
+  values can make packing take minutes in place of seconds (see REVIEWS.md).
 - That the bytes are the same on any number of cores, and follow the formats that were released.
 - That damage changes the checksum. The tests flip each bit of a table, and cut it at each byte. A
   checksum doesn't stop a forgery: a forged table may load, and give wrong answers.
