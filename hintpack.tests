@@ -559,10 +559,45 @@ test "an entry that the table already has is refused, even if it was irrelevant"
   expect packer.size == 100
 }
 
-test "an entry that's listed twice accepts the values of both items" {
-  shared_value: u32 = each(1, 2)
-  hints = pack_listed(2, [item(1, [1]), item(0, [shared_value]), item(1, [2])])
-  expect answers(hints) == [shared_value, shared_value]
+// A test that calls this is run with the items in every order.
+fn in_any_order(take items: List<Item>) -> List<Item> {
+  for i in 1..items.size { items.swap(i, each(0..=i)) }
+  items
+}
+
+test "an entry that's listed twice accepts only the values of both items" {
+  hints = pack_listed(10, in_any_order([item(4, [9]), item(5, [2]), item(5, [2, 9])]))
+  expect hints.get(4) == 9 and hints.get(5) == 2
+  expect hints.bytes == pack_listed(10, [item(4, [9]), item(5, [2])]).bytes
+}
+
+test "a value that one item rules out isn't used to make a run" {
+  items = in_any_order([item(4, [1]), item(5, [1, 2]), item(5, [2, 3])])
+  expect pack_listed(10, items).get(5) == 2
+}
+
+test "an item that's given twice counts once" {
+  expect pack_listed(10, [item(5, [2]), item(5, [2])]).bytes
+    == pack_listed(10, [item(5, [2])]).bytes
+}
+
+test "items that disagree are refused, after any other reason" {
+  clash: List<Item> = [item(5, [1]), item(5, [2])]
+  cases: List<(List<Item>, Text)> = [
+    (clash, "entry 5 has items that disagree"),
+    ([item(5, [1, 2]), item(5, [2, 3]), item(5, [1, 3])], "entry 5 has items that disagree"),
+    (clash + [item(7, [])], "entry 5 has items that disagree"),
+    (clash + [item(3, [])], "entry 3 has no acceptable value"),
+    (clash + [item(5, [])], "entry 5 has no acceptable value"),
+    ([item(10, [1]), item(10, [2])], "entry 10 isn't below the size"),
+  ]
+
+  var packer = Packer.new()
+  (items, refusal) = cases[each(0..cases.size)]
+  expect packer.add_listed(10, in_any_order(items)) fails e and "{e}" == refusal
+  packer.add_exact(3)
+  hints = packer.finish()
+  expect hints.size == 1 and hints.bytes == pack([some([u32(3)])]).bytes
 }
 
 test "items with the same number are refused the same way in either order" {
