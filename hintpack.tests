@@ -649,3 +649,22 @@ test "shuffled lists give the same bytes as their entries one at a time" (
 
   expect packer.finish().bytes == pack(entries, patience, window.map(blocks => Int(blocks))).bytes
 }
+
+// There are so few numbers and values that items often share them.
+data Clash { entry: Int where 0 <= it < 4, values: List<u8> where 1 <= it.size <= 6 }
+
+test "every item accepts its entry's answer, unless no value suits them all" (
+  clashes: List<Clash>,
+) {
+  items = clashes.first_items(8).map(c => item(c.entry, c.values.map(value => u32(value % 3))))
+  agreed = List.filled_by(4, entry => {
+    [u32(0), 1, 2].filter(value => items.all(i => i.entry != entry or i.values.has(value)))
+  })
+
+  if agreed.find_where(values => values.is_empty()) is some(entry) {
+    expect pack_listed(4, items) fails e and "{e}" == "entry {entry} has items that disagree"
+  } else {
+    values = answers(pack_listed(4, items))
+    expect every listed in items { listed.values.has(values[listed.entry]) }
+  }
+}

@@ -81,13 +81,12 @@ pub fn pack_stretches_and_load(stretches: [Stretch], window: Size?, patience: Si
   Table.from_bytes(packer.finish().bytes)
 }
 
-// Whatever the table held before, a list that isn't refused loses no item: each one's number is
-// answered with a value that's listed with it. No earlier entry is spoiled, either.
+// Whatever the table held before, a list that isn't refused overrules no item: each one's number is
+// answered with one of that item's own values. No earlier entry is spoiled, either.
 pub fn add_list_and_load(take packer: Packer, size: Int, items: [Item]) -> Table {
   claim if succeeds {
     result.size == size and every item in items {
-      result.get(item.entry) is some(value)
-        and any same in items { same.entry == item.entry and same.values.has(value) }
+      result.get(item.entry) is some(value) and item.values.has(value)
     }
   }
 
