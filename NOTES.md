@@ -1,17 +1,8 @@
 # Notes
 
-## Open questions
-The ticket for adding entries from a list doesn't settle these.
-- **What if an item names an entry that the table already has?** The call is refused, even if that
-  entry was irrelevant or has the same values. It may have been packed and shared by then, so it
-  can't be changed, and skipping the item would break rules 1 and 2.
-- **What if several items have the same number?** The entry accepts all of their values, as when a
-  solver finds a board again with another good hint. If the later item is meant to correct the
-  earlier one, that would go against rule 11, so the studio has to drop the earlier one itself.
-
 ## Rules that must always hold
 1. A lookup gives me one of the values that I said were acceptable for that entry, however many
-   blocks share one, and however far into the table it is.
+   blocks share one, and however far into the table it is. Every item for that entry accepts it.
 2. If I gave an entry just one value, I get exactly that value back.
 3. A block that's stored as runs has the fewest runs that its entries allow. A shared one has the
    fewest that suit all of its users together, though one of them alone might manage with fewer.

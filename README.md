@@ -66,8 +66,10 @@ fn main() {
 ```
 
 Numbers count from the start of the table, as they do in a lookup. The call can come before, between
-or after any others, and the next entry that's added has the size as its number. If several items
-have the same number, that entry accepts all of their values.
+or after any others, and the next entry that's added has the size as its number.
+
+An entry's equally good hints belong in one item. If several items have the same number, that entry
+accepts only the values that all of them accept.
 
 A refused call changes nothing, and fails with a `ListError`. The size is checked first. Otherwise
 the error has the lowest number of a bad item, and the first of these that's wrong with it.
@@ -79,6 +81,7 @@ the error has the lowest number of a bad item, and the first of these that's wro
 | `:already_added(entry)` | The table had that entry before the call, even as an irrelevant one. |
 | `:not_below_size(entry)` | The number is the size or more. |
 | `:no_values(entry)` | An item with that number has no values. |
+| `:items_disagree(entry)` | No value is in all of the items with that number. |
 
 ## How it packs
 - Dynamic programming gives each block the fewest runs that its entries allow. A block that would be
@@ -151,8 +154,8 @@ These are proved, for every input and with any options:
   proved.stet states it.
 - **A table that you pack always loads.** Apart from a list, only an entry or a stretch with no
   values is refused when you add it.
-- **A list adds just what it says.** Each listed entry accepts exactly the values that are listed
-  with its number, the other new entries are irrelevant, and earlier ones accept what they did. A
+- **A list adds just what it says.** Each listed entry accepts exactly the values that all of its
+  items accept, the other new entries are irrelevant, and earlier ones accept what they did. A
   list is refused exactly when the table of refusals above says, with the same refusal in any order.
   A refused call changes nothing.
 - **Sharing spoils no answer.** Each time that a stored block is shared, it keeps exactly the values

@@ -30,6 +30,7 @@ pub type ListError =
   | already_added(Int)
   | not_below_size(Int)
   | no_values(Int)
+  | items_disagree(Int)
 
 ListError is Shown {
   fn text(self) -> Text {
@@ -39,6 +40,7 @@ ListError is Shown {
       :already_added(entry) => "entry {entry} has already been added"
       :not_below_size(entry) => "entry {entry} isn't below the size"
       :no_values(entry) => "entry {entry} has no acceptable value"
+      :items_disagree(entry) => "entry {entry} has items that disagree"
     }
   }
 }
@@ -151,13 +153,13 @@ pub fn Packer.add_stretch(edit self, count: Size, values: [u32]) fails NoAccepta
   @add_alike(count, values)
 }
 
-// Brings the table up to `size` entries. A listed entry accepts the values of all the items that
-// have its number, and the other new entries are irrelevant. The items may come in any order, but
-// can't name an entry that the table already has. A refused call changes nothing.
+// Brings the table up to `size` entries. A listed entry accepts only the values that all of its
+// items do, and the other new entries are irrelevant. The items may come in any order, but can't
+// name an entry that the table already has. A refused call changes nothing.
 pub fn Packer.add_listed(edit self, size: Int, take items: List<Item>) fails ListError {
   spec start = old @size
   spec given = old items
-  claim fails == (size < start or any item in given { not item.fits(start, size) })
+  claim fails == (size < start or any item in given { item.is_refused(start, size, given) })
   claim if fails { identical(self, old self) } else { @size == size }
   claim if fails e { is_right_refusal(e, start, size, given) }
   claim @keeps(old self)
@@ -167,68 +169,155 @@ pub fn Packer.add_listed(edit self, size: Int, take items: List<Item>) fails Lis
 
   if size < @size { fail :size_too_small }
   items.sort_by_int(item => item.entry)
-  for i, item in items {
-    invariant every done in items[..i] { done.fits(start, size) }
-
-    item.check(@size, size)
+  prove every entry: Int { agree(items, entry) == agree(given, entry) } by {
+    agree_alike(items, given, entry)
   }
 
-  var values = List<u32>()
-  for i, item in items {
-    invariant start <= @size <= size and @keeps(old self)
-    invariant every at in 0..i {
-      items[at].entry < @size or i < items.size and items[at].entry == items[i].entry
-    }
-
-    invariant every value: u32 {
-      values.has(value) == (i < items.size and lists(items[..i], items[i].entry, value))
-    }
-
+  merged = merge(items, @size, size)
+  for i, item in merged {
+    invariant @size == (if i == 0 { start } else { merged[i - 1].entry + 1 }) and @keeps(old self)
     invariant every entry in start..@size {
-      every value: u32 { @accepts(entry, value) == list_accepts(items, entry, value) }
+      every value: u32 { @accepts(entry, value) == list_accepts(merged, entry, value) }
     }
 
-    values.extend(item.values)
-    if items.get(i + 1) is some(next) and next.entry == item.entry { continue }
     @add_irrelevant(item.entry - @size)
-    @add_alike(1, values)
-    values.clear()
+    @add_alike(1, item.values)
   }
 
   @add_irrelevant(size - @size)
 }
 
-// Whether an item has this number and this value.
-pub spec fn lists(items: [Item], entry: Int, value: u32) -> Bool {
-  any item in items { item.entry == entry and item.values.has(value) }
+// Returns one item for each number in a sorted list, with the values that all of its items accept.
+fn merge(take items: List<Item>, start: Size, end: Int) -> List<Item> fails ListError {
+  spec given = old items
+  proved require start <= end and every i, item in items {
+    every earlier in items[..i] { earlier.entry <= item.entry }
+  }
+
+  claim fails == any item in given { item.is_refused(start, end, given) }
+  claim if fails e { is_right_refusal(e, start, end, given) }
+  claim if succeeds {
+    every i, item in result {
+      item.fits(start, end) and every earlier in result[..i] { earlier.entry < item.entry }
+    }
+  }
+
+  claim if succeeds { accept_the_same(result, given) }
+
+  var merged = List<Item>()
+  for i, item in take items {
+    invariant accept_the_same(merged, given[..i])
+    invariant every done in given[..i] {
+      done.fits(start, end) and (done.entry == given[i - 1].entry or agree(given, done.entry))
+    }
+
+    invariant if merged.last() is some(last) { last.sums_up(given[..i]) }
+    invariant if i == 0 { merged.is_empty() } else { merged.last()?.entry == given[i - 1].entry }
+    invariant every j, done in merged {
+      start <= done.entry < end
+        and every earlier in merged[..j] { earlier.entry < done.entry and earlier.fits(start, end) }
+    }
+
+    if edit merged.last() is some(last) and last.entry == item.entry {
+      item.check(start, end)
+      so_far = Set.of(last.values)
+      last.values = item.values.filter(value => so_far.has(value))
+    } else {
+      proof if merged.last() is some(last) { agree_if_any_is_left(last, given, i) }
+      check_last_agrees(merged)
+      item.check(start, end)
+      merged.push(item)
+    }
+  }
+
+  proof if merged.last() is some(last) { agree_if_any_is_left(last, given, given.size) }
+  check_last_agrees(merged)
+  merged
+}
+
+// This waits until all of a number's items are in, since any other reason to refuse it comes first.
+fn check_last_agrees(merged: [Item]) fails ListError {
+  if merged.last() is some(last) and last.values.is_empty() { fail :items_disagree(last.entry) }
 }
 
 // Whether an entry that's added from a list may be answered with a value.
 pub spec fn list_accepts(items: [Item], entry: Int, value: u32) -> Bool {
-  lists(items, entry, value) or every item in items { item.entry != entry }
+  every item in items { item.entry != entry or item.values.has(value) }
 }
 
-// Whether an item suits a call that adds the entries from `start` up to `end`.
+spec fn accept_the_same(a: [Item], b: [Item]) -> Bool {
+  every entry: Int {
+    every value: u32 {
+      list_accepts(a, entry, value) == list_accepts(b, entry, value)
+    }
+  }
+}
+
+// Whether an item, by itself, suits a call that adds the entries from `start` up to `end`.
 pub spec fn Item.fits(self, start: Int, end: Int) -> Bool {
   start <= @entry < end and not @values.is_empty()
 }
 
-// Whether a refusal is about the size if that's too small, and otherwise says what's wrong with the
-// lowest number that doesn't fit.
+// Whether an item doesn't fit, or no value suits all of the items that have its number.
+pub spec fn Item.is_refused(self, start: Int, end: Int, items: [Item]) -> Bool {
+  not (@fits(start, end) and agree(items, @entry))
+}
+
+pub spec fn agree(items: [Item], entry: Int) -> Bool {
+  opaque
+  any value: u32 { list_accepts(items, entry, value) }
+}
+
+// Whether a list's items agree doesn't depend on their order, or on those with other numbers.
+pub proof fn agree_alike(a: [Item], b: [Item], entry: Int) {
+  require every value: u32 {
+    list_accepts(a, entry, value) == list_accepts(b, entry, value)
+  }
+
+  claim agree(a, entry) == agree(b, entry)
+}
+
+// Whether an item has just the values that all of a list's items for its entry accept.
+spec fn Item.sums_up(self, items: [Item]) -> Bool {
+  every value: u32 { @values.has(value) == list_accepts(items, @entry, value) }
+}
+
+proof fn agree_if_any_is_left(merged: Item, items: [Item], done: Int) {
+  require 0 <= done <= items.size, merged.sums_up(items[..done])
+  require every later in items[done..] { later.entry > merged.entry }
+  claim agree(items, merged.entry) == not merged.values.is_empty()
+
+  prove merged.sums_up(items)
+
+  if merged.values.size > 0 { prove list_accepts(items, merged.entry, merged.values[0]) }
+}
+
+// Whether a refusal is about the size if that's too small, and otherwise gives the first thing
+// that's wrong with the lowest number that's refused.
 pub spec fn is_right_refusal(error: ListError, start: Int, end: Int, items: [Item]) -> Bool {
   match error {
     :size_too_small => end < start
     :negative(entry) => entry < 0 and is_lowest_refused(entry, start, end, items)
     :already_added(entry) => 0 <= entry < start and is_lowest_refused(entry, start, end, items)
     :not_below_size(entry) => entry >= end and is_lowest_refused(entry, start, end, items)
-    :no_values(entry) => start <= entry < end and is_lowest_refused(entry, start, end, items)
+    :no_values(entry) => {
+      start <= entry < end
+        and (any item in items { item.entry == entry and item.values.is_empty() })
+        and is_lowest_refused(entry, start, end, items)
+    }
+    :items_disagree(entry) => {
+      (every item in items { item.entry != entry or item.fits(start, end) })
+        and is_lowest_refused(entry, start, end, items)
+    }
   }
 }
 
 spec fn is_lowest_refused(entry: Int, start: Int, end: Int, items: [Item]) -> Bool {
   start <= end
-    and (any item in items { item.entry == entry and not item.fits(start, end) })
-    and every item in items { item.entry >= entry or item.fits(start, end) }
+    and (any item in items { item.entry == entry and item.is_refused(start, end, items) })
+    and every item in items {
+      item.entry >= entry or not item.is_refused(start, end, items)
+    }
 }
 
 // Fails unless the item suits a call that adds the entries from `start` up to `end`. The number is

@@ -635,10 +635,12 @@ test "shuffled lists give the same bytes as their entries one at a time" (
     for at in packer.size..size {
       values = entries[at] else continue
 
-      // Some entries have their values split between two items.
-      cut = rng.below(values.size)
-      items.push(item(at, values[cut..]))
-      if cut > 0 { items.push(item(at, values[..cut])) }
+      // Some entries have two items, each with a value that the other rules out.
+      if rng.below(2) == 0 {
+        items.push(item(at, values))
+      } else {
+        items.extend([item(at, values + [6]), item(at, [u32(7)] + values)])
+      }
     }
 
     // A refusal comes first, and has to leave no trace.

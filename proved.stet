@@ -113,4 +113,10 @@ pub proof fn refusal_ignores_order(
   require hintpack.is_right_refusal(a, start, size, items)
   require hintpack.is_right_refusal(b, start, size, shuffled)
   claim a == b
+
+  prove every entry: Int {
+    hintpack.agree(items, entry) == hintpack.agree(shuffled, entry)
+  } by {
+    hintpack.agree_alike(items, shuffled, entry)
+  }
 }
