@@ -35,9 +35,11 @@
 - An item's number may be any Int. One that's negative is refused like any other bad item.
 - An item with no values is refused, even if another item gives that entry some.
 - If the lowest refused number is out of range and has no values too, the refusal is for its range.
-- A stretch, irrelevant or with values, costs next to nothing however long it is: in bytes, and in
+- A stretch, irrelevant or with values, costs next to nothing for its length: in bytes, and in
   the time and memory to pack and to load. That holds with any window or patience. A table that's
   otherwise dense may pay, just once, up to about 3 bytes for each 4,096 of its other entries.
+- An entry that accepts many values takes time and memory for those values, and doesn't slow the
+  rest of the table. That holds for any set of values, and not just for ranges.
 - Where most blocks hold nothing that matters, the table doesn't pay for each of them.
 - Blocks are shared across a stretch as they'd be between neighbors.
 - The window, the patience and the count of stored blocks are only about blocks of my values.

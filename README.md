@@ -93,6 +93,11 @@ the error has the lowest number of a bad item, and the first of these that's wro
   takes linear time.
 - Where a quick search can't tell values of 64 and up apart, packing changes to an exact one. If
   each entry accepts dozens of values out of millions, that takes about five times the memory.
+- An entry may accept a million values. If it accepts more than 256, its block is compared with
+  others by just the few values that could make a difference, so it doesn't slow them. Packing still
+  takes time and memory for each value that you list, whether for an entry or for a whole stretch:
+  usually about 0.1 µs and up to 70 bytes. If there are hundreds of different, scattered sets, it
+  can be 1 µs and 200 bytes. A window saves little of that memory.
 - A block tries the oldest compatible blocks first. After 320 of them have turned out too costly, it
   only looks for values that already suit it. `patience` changes that number.
 - An index says which stored block serves each 64 entries. If at least 64 blocks are irrelevant or
@@ -188,8 +193,9 @@ These are only tested:
 - That the default patience packs sparse tables about as small as no limit does. That's tried on peg
   solitaire, on large drawn tables with up to 200 values, and on small ones with up to 256.
 - That a search compares few blocks that turn out to conflict, which packing's speed rests on.
-  That's tried with up to 24 values for each entry. One stretch that accepts tens of thousands of
-  values can make packing take minutes in place of seconds (see REVIEWS.md).
+  That's tried with up to 24 values for each entry.
+- That entries with up to a million values pack in seconds, and that the quick comparison of their
+  blocks refuses just what a full one would. If it slipped, a table would be larger, but not wrong.
 - That the bytes are the same on any number of cores, and follow the formats that were released.
 - That damage changes the checksum. The tests flip each bit of a table, and cut it at each byte. A
   checksum doesn't stop a forgery: a forged table may load, and give wrong answers.

@@ -20,6 +20,14 @@ pub inline fn entries_from(first: Position, count: Size) -> Entries {
   (all_entries >> (block_size - count)) <<% first
 }
 
+pub inline fn each_position(entries: Entries, visit: fn(Position)) {
+  var left = entries
+  while left != 0 {
+    visit(left.trailing_zeros())
+    left &= left - 1
+  }
+}
+
 pub data Column { value: u32, entries: Entries }
 
 // An irrelevant entry accepts any value, and each other entry accepts the values of the columns
@@ -96,6 +104,30 @@ pub spec fn is_fillable(irrelevant: Entries, columns: [Column]) -> Bool {
 
 // Whether all of the entries accept the same values, as those of a stretch do.
 pub fn Block.is_uniform(self) -> Bool { @columns.all(column => column.entries == all_entries) }
+
+// Returns this block with some more of its entries made irrelevant.
+pub fn Block.without(self, ignored: Entries) -> Block {
+  claim @is_within(result)
+
+  var draft = Draft.new()
+  for i, column in @columns {
+    invariant every position in 0..block_size {
+      if has_bit(ignored | @irrelevant, position) { draft.is_blank(position) }
+    }
+
+    invariant every position in 0..block_size {
+      every value: u32 {
+        if is_listed(@columns[..i], position, value) and not has_bit(ignored, position) {
+          draft.lists(position, value)
+        }
+      }
+    }
+
+    if column.entries & ~ignored != 0 { draft.allow_all(column.entries & ~ignored, column.value) }
+  }
+
+  draft.take_block()
+}
 
 // Returns a block in which each entry accepts just the values that it does in both of these, or
 // none if that would leave some entry with no value.
@@ -200,7 +232,7 @@ pub spec fn Block.accepts_column(self, column: Column) -> Bool {
   }
 }
 
-inline fn Block.entries_accepting(self, value: u32) -> Entries {
+pub inline fn Block.entries_accepting(self, value: u32) -> Entries {
   claim every position in 0..block_size { has_bit(result, position) == @accepts(position, value) }
 
   at = @columns.partition_point(column => column.value < value)

@@ -4,7 +4,7 @@
 // and with many different values it's larger too.
 part catalog_proof
 
-import ./block { Block, Entries, Position, block_size }
+import ./block { Block, Entries, Position, all_entries, block_size }
 import ./sieve { Row, Slot, empty_row, has_slot, row_words }
 
 // ## A lane
@@ -133,19 +133,30 @@ pub fn Catalog.change(edit self, slot: Slot, before: Block, after: Block) {
 }
 
 // Returns the slots whose blocks are compatible, or none if there are none.
-pub simd fn Catalog.candidates(self, block: Block) -> Row? {
+pub inline fn Catalog.candidates(self, block: Block) -> Row? {
   claim every slot: Slot {
     if @passes(slot, block) { result is some(row) and has_slot(row, slot) }
   }
 
-  var left = @occupied
+  @strike_out(@occupied, block, all_entries)
+}
+
+// Returns those of a row's slots that are compatible with a block in these entries, if any are.
+pub simd fn Catalog.strike_out(self, slots: Row, block: Block, entries: Entries) -> Row? {
+  claim every slot: Slot {
+    if has_slot(slots, slot) and @passes(slot, block) {
+      result is some(row) and has_slot(row, slot)
+    }
+  }
+
+  var left = slots
   for step in 0..block_size {
     invariant every slot: Slot {
-      if @passes(slot, block) { has_slot(left, slot) }
+      if has_slot(slots, slot) and @passes(slot, block) { has_slot(left, slot) }
     }
 
     position = step * sieve.stride % block_size
-    if (block.irrelevant >> position) & 1 == 1 { continue }
+    if ((block.irrelevant | ~entries) >> position) & 1 == 1 { continue }
     keep_only(edit left, @accepting(block, position))
     if left == empty_row { return none }
   }

@@ -232,3 +232,33 @@ fn find_host(stored: [Host], block: [Entry], shelf_capacity: Size, patience: Siz
 
 // A sample in which so few entries matter that its blocks are often compatible.
 pub type SparseSample = Sample where it.irrelevant >= 60
+
+// A recipe for blocks that mix wide entries with narrow and irrelevant ones. Its wide sets overlap,
+// interleave or lie apart, and the narrow values are in some of them.
+pub data Mix { seed: u32, irrelevant: Percent, wide: Percent, longest: Int where 1 <= it <= 64 }
+
+pub fn Mix.blocks(self, count: Size) -> List<Block> {
+  var rng = random.new(@seed)
+  sets = List.filled_by(3, _ => {
+    (first, step) = (rng.below(1 << rng.below(12)), 1 + rng.below(3))
+    List.filled_by(255 + rng.below(50), i => u32(first + i * step))
+  })
+
+  narrow = [u32(rng.below(1 << rng.below(12))), sets[0][rng.below(255)], sets[1][rng.below(255)]]
+  List.filled_by(count, _ => {
+    var entries = List<Entry>()
+    while entries.size < 64 {
+      entry: Entry = if rng.below(100) < @irrelevant {
+        none
+      } else if rng.below(100) < @wide {
+        sets[rng.below(3)]
+      } else {
+        some([narrow[rng.below(3)], narrow[rng.below(3)]])
+      }
+
+      entries.grow_by(1 + rng.below(@longest), entry)
+    }
+
+    block_of(entries[..64])
+  })
+}

@@ -7,9 +7,10 @@ part shelf_proof
 import ./block { Block, block_size }
 import ./catalog { Catalog }
 import ./finder { Finder }
+import ./outline { Outline }
 import ./packed
 import ./shape
-import ./sieve { Query, Sieve, Slot }
+import ./sieve { Query, Row, Sieve, Slot, has_slot }
 import ./stored { Stored }
 
 // A block that's looking for a place. It has its own plan, in case it can't share.
@@ -17,12 +18,15 @@ import ./stored { Stored }
 // In a sparse table, most blocks can be compatible and yet too costly to share, which only planning
 // each pair would show. So `patience` is how many more of those it will try.
 pub type Newcomer { pub readonly alone: Stored, query: Query, patience: Size }
-  claim @query.is_for(@alone.block)
+  claim @query.is_for(@alone.sketch())
 
 pub fn Newcomer.new(take block: Block, patience: Size) -> Newcomer {
   claim result.alone.block == old block
 
-  Newcomer { query: Query.new(block), alone: Stored.new(block), patience }
+  // If the query is made from `alone`, the prover loses sight of the claims about its plan.
+  outline = Outline.of(block)
+  query = Query.new(if outline is some(known) { known.sketch } else { block })
+  Newcomer { query, alone: Stored.with_outline(outline, block), patience }
 }
 
 pub fn Newcomer.prefetch(self) { @query.prefetch() }
@@ -34,6 +38,13 @@ const tolerated_leads = 4
 // How far a shelf's false leads may run over that, before it gives up its sieves.
 const max_excess_leads = 256
 
+// A catalog can look up about this many values in the time that it takes to follow a false lead.
+const lookups_per_lead = 8
+
+// What a search wasted: its false leads, and the values that were tried for those with wide
+// entries.
+data Waste { leads: Size = 0, steps: Size = 0 }
+
 pub type Capacity = Int where 1 <= it <= sieve.capacity
 
 // A block's filling is the values that it would be written with now.
@@ -44,14 +55,22 @@ pub type Shelf {
   fillings: List<Block> = [],
   filling_finder: Finder,
   excess_leads: Size = 0,
+  // Listing a wide entry's values is slow, so the block finder has only sketches, until their false
+  // leads have taken more steps than the blocks have values.
+  has_whole_blocks: Bool = false,
+  wasted_steps: Size = 0,
 }
   claim @blocks.size <= @capacity and @fillings.size == @blocks.size <= sieve.capacity
   // The fillings and the finders are never out of date.
   claim every slot, stored in @blocks {
     is_fill_for(@fillings[slot], stored)
-      and @block_finder.covers(slot, stored.block)
+      and @block_finder.covers(slot, listed(stored, @has_whole_blocks))
       and @filling_finder.covers(slot, @fillings[slot])
   }
+
+fn listed(stored: Stored, is_whole: Bool) -> read Block {
+  if is_whole { stored.block } else { stored.sketch() }
+}
 
 pub fn Shelf.new(capacity: Capacity) -> Shelf {
   claim result.capacity == capacity and result.blocks == []
@@ -96,28 +115,33 @@ pub fn Shelf.place(edit self, edit newcomer: Newcomer) -> Slot? {
       and (old @blocks)[slot].suits(old newcomer.alone.block)
   }
 
-  var false_leads: Size = 0
-  host = @find_host(edit newcomer, edit false_leads)
-  @count_false_leads(false_leads)
-  if host is some((slot, narrowed)) {
-    @narrow(slot, narrowed)
+  var waste = Waste {}
+  host = @find_host(edit newcomer, edit waste)
+  @count_waste(waste)
+  if take host is some((slot, change)) {
+    if take change is some(narrowed) { @narrow(slot, narrowed) }
     return slot
   }
 
   slot = @blocks.size
   if slot == @capacity { return none }
   filling = shape.filling(newcomer.alone.block, newcomer.alone.plan)
-  @block_finder.add(slot, newcomer.alone.block)
+  @block_finder.add(slot, listed(newcomer.alone, @has_whole_blocks))
   @filling_finder.add(slot, filling)
   @blocks.push(newcomer.alone)
   @fillings.push(filling)
   slot
 }
 
-// Returns a slot that the newcomer can share, and what its block would become.
-fn Shelf.find_host(self, edit newcomer: Newcomer, edit false_leads: Size) -> (Slot, Stored)? {
+// Returns a slot that the newcomer can share, and what its block would become, unless it's known to
+// stay as it is.
+fn Shelf.find_host(self, edit newcomer: Newcomer, edit waste: Waste) -> (Slot, Stored?)? {
   claim newcomer.alone.block == old newcomer.alone.block
-  claim if result is some((slot, narrowed)) {
+  claim if result is some((slot, none)) {
+    slot < @blocks.size and @blocks[slot].block.is_within(newcomer.alone.block)
+  }
+
+  claim if result is some((slot, some(narrowed))) {
     slot < @blocks.size
       and narrowed.block.is_within(@blocks[slot].block)
       and narrowed.block.is_within(newcomer.alone.block)
@@ -137,12 +161,13 @@ fn Shelf.find_host(self, edit newcomer: Newcomer, edit false_leads: Size) -> (Sl
 
   // If nothing is compatible then no filling is either, so most shelves take just this one search.
   compatible = if newcomer.patience > 0 {
-    try @block_finder.candidates(newcomer.alone.block, newcomer.query)
+    try @search(@block_finder, newcomer)
   } else {
     sieve.empty_row
   }
 
-  if @find_filling(newcomer, edit false_leads) is some(slot) {
+  if @find_filling(newcomer, edit waste) is some(slot) {
+    if @blocks[slot].is_sketch_within(newcomer.alone) { return (slot, none) }
     narrowed = @blocks[slot].shared_with(newcomer.alone) catch _ {
       panic("a filling that suits is free")
     }
@@ -151,9 +176,16 @@ fn Shelf.find_host(self, edit newcomer: Newcomer, edit false_leads: Size) -> (Sl
   }
 
   for slot in sieve.slots(compatible) {
-    narrowed = @blocks[slot].shared_with(newcomer.alone) catch refusal {
+    var steps: Size = 0
+    narrowed = {
+      @blocks[slot].check_outlines(newcomer.alone, edit steps)
+      @blocks[slot].shared_with(newcomer.alone)
+    } catch refusal {
       match refusal {
-        :conflict => false_leads += 1
+        :conflict => {
+          waste.leads += 1
+          if @blocks[slot].outline is not none { waste.steps += steps }
+        }
         :too_costly => newcomer.patience -= 1
       }
 
@@ -167,7 +199,7 @@ fn Shelf.find_host(self, edit newcomer: Newcomer, edit false_leads: Size) -> (Sl
   none
 }
 
-fn Shelf.find_filling(self, newcomer: Newcomer, edit false_leads: Size) -> Slot? {
+fn Shelf.find_filling(self, newcomer: Newcomer, edit waste: Waste) -> Slot? {
   claim if result is some(slot) {
     slot < @blocks.size and @blocks[slot].suits(newcomer.alone.block)
   }
@@ -177,7 +209,7 @@ fn Shelf.find_filling(self, newcomer: Newcomer, edit false_leads: Size) -> Slot?
   }
 
   proof suitable_blocks_pass(self, newcomer)
-  for slot in sieve.slots(try @filling_finder.candidates(newcomer.alone.block, newcomer.query)) {
+  for slot in sieve.slots(try @search(@filling_finder, newcomer)) {
     invariant every other, stored in @blocks {
       if stored.suits(newcomer.alone.block) { _rest.has(other) }
     }
@@ -187,28 +219,59 @@ fn Shelf.find_filling(self, newcomer: Newcomer, edit false_leads: Size) -> Slot?
     }
 
     if newcomer.alone.block.allows(@fillings[slot]) { return slot }
-    false_leads += 1
+    waste.leads += 1
   }
 
   none
 }
 
-// Counts one search's false leads. Changing to catalogs saves time, and changes no block's place.
-inline fn Shelf.count_false_leads(edit self, false_leads: Size) {
-  @excess_leads = max(@excess_leads + false_leads - tolerated_leads, 0)
-  if @excess_leads > max_excess_leads { @use_catalogs() }
+// Returns the slots that may be compatible with a newcomer, or none if there are none. The values
+// of its wide entries are looked up only if that's likely to be quicker than following the leads.
+inline fn Shelf.search(self, finder: Finder, newcomer: Newcomer) -> Row? {
+  claim every slot: Slot {
+    if passes(finder, slot, newcomer) { result is some(row) and has_slot(row, slot) }
+  }
+
+  Stored { block, outline, .. } = newcomer.alone
+  left = try finder.candidates(newcomer.alone.sketch(), newcomer.query)
+  if outline is some(known) and finder is :exact(catalog) {
+    leads = left.sum(word => word.count_ones())
+    if @has_whole_blocks or block.columns.size <= leads * lookups_per_lead {
+      return catalog.strike_out(left, block, known.unlike)
+    }
+  }
+
+  left
 }
 
-fn Shelf.use_catalogs(edit self) {
-  @block_finder = :exact(Catalog.of(@blocks.map(stored => stored.block)))
-  @filling_finder = :exact(Catalog.of(@fillings))
+// Counts one search's waste. Changing the finders saves time, and changes no block's place.
+inline fn Shelf.count_waste(edit self, waste: Waste) {
+  @wasted_steps += waste.steps
+  @excess_leads = max(@excess_leads + waste.leads - tolerated_leads, 0)
+  if @excess_leads <= max_excess_leads { return }
+
   @excess_leads = 0
+  if @block_finder is :rough(_) {
+    @use_catalogs(of_whole_blocks: false)
+  } else if not @has_whole_blocks and @wasted_steps > @blocks.sum(each => each.block.columns.size) {
+    @use_catalogs(of_whole_blocks: true)
+  }
+}
+
+fn Shelf.use_catalogs(edit self, of_whole_blocks: Bool = false) {
+  @block_finder = :exact(Catalog.of(@blocks.map(stored => listed(stored, of_whole_blocks))))
+  @filling_finder = :exact(Catalog.of(@fillings))
+  @has_whole_blocks = of_whole_blocks
 }
 
 fn Shelf.narrow(edit self, slot: Slot, take narrowed: Stored) {
   if narrowed.block == @blocks[slot].block { return }
   filling = shape.filling(narrowed.block, narrowed.plan)
-  @block_finder.change(slot, @blocks[slot].block, narrowed.block)
+  @block_finder.change(
+    slot,
+    listed(@blocks[slot], @has_whole_blocks),
+    listed(narrowed, @has_whole_blocks),
+  )
   @filling_finder.change(slot, @fillings[slot], filling)
   @blocks[slot] = narrowed
   @fillings[slot] = filling

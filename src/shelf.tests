@@ -85,3 +85,55 @@ test "only blocks that are too costly to share can use up a newcomer's patience"
     if costly < patience { expect is_shared == refusals.has(none) }
   }
 }
+
+// Places a block by comparing the whole of it with each stored one in turn.
+fn place_plainly(edit hosts: List<Stored>, newcomer: Stored, patience: Size) -> Slot {
+  var host = hosts.find_where(each => newcomer.block.allows(shape.filling(each.block, each.plan)))
+  var too_costly = 0
+  for slot, each in hosts {
+    if host is not none or too_costly == patience { break }
+    match refusal(each, newcomer) {
+      none => host = slot
+      some(:too_costly) => too_costly += 1
+      some(:conflict) => {}
+    }
+  }
+
+  if host is some(slot) {
+    hosts[slot] = hosts[slot].shared_with(newcomer)
+    return slot
+  }
+
+  hosts.push(newcomer)
+  hosts.size - 1
+}
+
+test "outlines change no block's place or values, whatever the finders have" (
+  mix: plain.Mix,
+  patience: u8,
+  change_at: [u8; 2],
+) {
+  count = 8
+  var shelf = Shelf.new(count), hosts = List<Stored>()
+  for i, block in mix.blocks(count) {
+    if i == change_at[0] % 8 { shelf.use_catalogs() }
+    if i == change_at[1] % 12 { shelf.use_catalogs(of_whole_blocks: true) }
+    var newcomer = Newcomer.new(block, patience % 4)
+    expect shelf.place(edit newcomer) == place_plainly(edit hosts, Stored.new(block), patience % 4)
+  }
+
+  expect shelf.blocks.map(each => each.block) == hosts.map(each => each.block)
+}
+
+test "a shelf lists wide entries in full only once their false leads have cost as much" {
+  var shelf = Shelf.new(sieve.capacity)
+  for n in 0..400 {
+    var newcomer = Newcomer.new(block_of([some(List.filled_by(300, i => u32(300 * n + i)))]), 1)
+    expect shelf.place(edit newcomer) == n
+    if n == 100 {
+      expect shelf.block_finder is :exact(_) and not shelf.has_whole_blocks
+    }
+  }
+
+  expect shelf.has_whole_blocks
+}

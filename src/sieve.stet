@@ -8,7 +8,7 @@
 // struck out.
 part sieve_proof
 
-import ./block { Block, Column, Entries, Position, block_size }
+import ./block { Block, Column, Entries, Position, block_size, each_position }
 
 pub const row_words = 16
 pub const capacity = 64 * row_words
@@ -94,14 +94,6 @@ pub inline fn set_bit(edit row: Row, slot: Slot, is_set: Bool) {
 
   bit = u64(1) << (slot % 64)
   if is_set { row[slot / 64] |= bit } else { row[slot / 64] &= ~bit }
-}
-
-inline fn each_position(entries: Entries, visit: fn(Position)) {
-  var left = entries
-  while left != 0 {
-    visit(left.trailing_zeros())
-    left &= left - 1
-  }
 }
 
 // A block as the rows that a search for it reads, one entry after another. It suits any sieve.

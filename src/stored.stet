@@ -3,9 +3,15 @@
 // Its values aren't chosen until it's written. Till then it keeps the values that all of its users
 // accept, so a newcomer can use whatever freedom they've left, and can never overrule them.
 import ./block { Block, all_entries, block_size }
+import ./outline { Outline, Outlined }
 import ./shape { Plan }
 
-pub type Stored { pub readonly block: Block, pub readonly plan: Plan }
+pub type Stored {
+  pub readonly block: Block,
+  pub readonly plan: Plan,
+  pub readonly outline: Frozen<Outline>?,
+}
+  claim if @outline is some(outline) { outline.is_for(@block) }
   // However it has been narrowed, a block is plain or has the fewest runs that it can.
   claim @plan.starts == all_entries or shape.has_fewest_runs(@block, @plan)
   // Its plan can be carried out, and is plain only if that's smaller.
@@ -14,7 +20,21 @@ pub type Stored { pub readonly block: Block, pub readonly plan: Plan }
 pub fn Stored.new(take block: Block) -> Stored {
   claim result.block == old block
 
-  Stored { plan: shape.best_plan(block), block }
+  Stored.with_outline(Outline.of(block), block)
+}
+
+pub fn Stored.with_outline(take known: Frozen<Outline>?, take block: Block) -> Stored {
+  proved require if known is some(outline) { outline.is_for(block) }
+  claim result.block == old block and result.outline == old known
+
+  Stored { plan: shape.best_plan(block), outline: known, block }
+}
+
+// The block, with any wide entries made irrelevant.
+pub fn Stored.sketch(self) -> read Block {
+  claim @block.is_within(result)
+
+  if @outline is some(outline) { outline.sketch } else { @block }
 }
 
 fn Stored.bits(self) -> Int { @plan.shape().bits() }
@@ -48,11 +68,30 @@ pub fn Stored.shared_with(self, newcomer: Stored) -> Stored fails Refusal {
   proof shape.values_fit(@block, @plan)
   both = @block.intersection(newcomer.block) else fail :conflict
   proof block.intersection_is_below(both, @block, newcomer.block)
-  together = if both == @block { Stored { block: both, plan: @plan } } else { Stored.new(both) }
-  proof if @suits(newcomer.block) {
-    shape.kept_values_cost_no_more(@block, @plan, together.block, together.plan)
-  }
+  plan = if both == @block { @plan } else { shape.best_plan(both) }
+  proof if @suits(newcomer.block) { shape.kept_values_cost_no_more(@block, @plan, both, plan) }
+  @check_cost(newcomer, plan)
+  Stored { plan, outline: Outline.of(both), block: both }
+}
 
-  if together.bits() > @bits() + newcomer.bits() { fail :too_costly }
-  together
+fn Stored.check_cost(self, newcomer: Stored, together: Plan) fails Refusal {
+  if together.shape().bits() > @bits() + newcomer.bits() { fail :too_costly }
+}
+
+// If either block has wide entries, fails just as `shared_with` would, but far sooner. It adds the
+// number of values that it tried to `steps`.
+pub inline fn Stored.check_outlines(self, newcomer: Stored, edit steps: Size) fails Refusal {
+  if @outline is none and newcomer.outline is none { return }
+  both = outline.stand_in(@outlined(), newcomer.outlined(), edit steps) else fail :conflict
+  @check_cost(newcomer, shape.best_plan(both))
+}
+
+fn Stored.outlined(self) -> Outlined { Outlined { block: @block, outline: @outline } }
+
+// Whether this block has wide entries, and its sketch shows that a newcomer would leave it as it
+// is.
+pub fn Stored.is_sketch_within(self, newcomer: Stored) -> Bool {
+  claim if result { @block.is_within(newcomer.block) }
+
+  @outline is some(outline) and outline.sketch.intersection(newcomer.block) == outline.sketch
 }
