@@ -491,6 +491,42 @@ test "a forged vast table is either refused or answers every lookup" (
   for entry in 0..hints.size by hints.size / 100 + 1 { expect hints.get(entry) is not none }
 }
 
+// ## Dense tables
+
+// A recipe for exact entries whose blocks are of a few kinds, in an order that repeats.
+data Pattern {
+  seed: u32,
+  kinds: Int where 1 <= it <= 20,
+  period: Int where 1 <= it <= 128,
+  steady: plain.Percent,
+}
+
+fn Pattern.stretches(self, blocks: Size) -> List<Stretch> {
+  var rng = random.new(@seed)
+  kinds: List<List<Stretch>> = List.filled_by(@kinds, _ => {
+    cut = 1 + rng.below(63)
+    [cut, 64 - cut].map(count => Stretch { count, entry: [u32(rng.below(8))] })
+  })
+
+  var kind = 0
+  order = List.filled_by(@period, _ => {
+    if rng.below(100) >= @steady { kind = rng.below(@kinds) }
+    kind
+  })
+
+  List.filled_by(blocks, block => block).flat_map(block => kinds[order[block % @period]])
+}
+
+test "irrelevant entries at its end never make a table much smaller" (
+  pattern: Pattern,
+  blocks: u8,
+  gap: u16,
+) {
+  stretches = pattern.stretches(4 * Int(blocks))
+  expect pack_stretches(stretches).bytes.size
+    <= pack_stretches(stretches + [Stretch { count: gap, entry: none }]).bytes.size + 16
+}
+
 // ## Lists
 
 fn item(entry: Int, values: [u32]) -> Item { Item { entry, values } }
