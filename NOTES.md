@@ -40,6 +40,8 @@
   otherwise dense may pay, just once, up to about 3 bytes for each 4,096 of its other entries.
 - An entry that accepts many values takes time and memory for those values, and doesn't slow the
   rest of the table. That holds for any set of values, and not just for ranges.
+- A regular table is about as small without irrelevant entries at its end as with them. So any table
+  of more than 4,032 entries may have layers.
 - Where most blocks hold nothing that matters, the table doesn't pay for each of them.
 - Blocks are shared across a stretch as they'd be between neighbors.
 - The window, the patience and the count of stored blocks are only about blocks of my values.

@@ -100,9 +100,9 @@ the error has the lowest number of a bad item, and the first of these that's wro
   can be 1 µs and 200 bytes. A window saves little of that memory.
 - A block tries the oldest compatible blocks first. After 320 of them have turned out too costly, it
   only looks for values that already suit it. `patience` changes that number.
-- An index says which stored block serves each 64 entries. If at least 64 blocks are irrelevant or
-  repeats within a stretch, the index is packed as a table of its own, and kept that way if it's
-  smaller. So is that table's index, and a lookup reads one block from each of up to nine layers.
+- An index says which stored block serves each 64 entries. It's packed as a table of its own, and
+  kept that way if it's smaller, unless it has under 64 numbers or looks like shrinking by less than
+  3%. So is that table's index, and a lookup reads one block from each of up to nine layers.
   `window`, `patience` and `stored_blocks` are only about the blocks of your values.
 
 A stretch takes a few bytes in each layer, however long it is. In a table that's otherwise dense,

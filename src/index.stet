@@ -3,6 +3,7 @@
 // Each block that matters has a slot, which is where the number of its stored block is kept.
 // Irrelevant blocks have none, and the blocks of a stretch all have the same one.
 import ./block { block_size }
+import ./shape { Shape, Width }
 
 // The blocks from `start` up to `end` have the slots from `first` to `last` in turn, and any that
 // are left over have the last one too.
@@ -96,9 +97,29 @@ pub spec fn Index.is_below(self, limit: Int) -> Bool {
   every number in @numbers { number < limit }
 }
 
-// Whether enough blocks are irrelevant or repeats to try packing the index like a table. Other
-// tables keep a flat index, which is the quickest to write and to read.
-pub fn Index.is_worth_packing(self) -> Bool { @spans.size - @numbers.size >= block_size }
+// Whether to try packing the index like a table. One that would save less than a 32nd stays flat,
+// which is far quicker to write and to read.
+pub fn Index.is_worth_packing(self) -> Bool {
+  if @spans.size < block_size { return false }
+  if @spans.size - @numbers.size >= block_size { return true }
+
+  numbers = @flat()
+  32 * estimate_bits(numbers) <= 31 * numbers.size * width_of(numbers)
+}
+
+// Returns about the room that these numbers would take as the stored blocks of a layer.
+fn estimate_bits(numbers: [u32]) -> Int {
+  var seen = Set<[u32]>(), bits = 0
+  for chunk in numbers.chunks(block_size) {
+    if not seen.add(chunk) { continue }
+    (runs, width) = (chunk.chunks_by(number => number).size, width_of(chunk))
+    bits += min(Shape { runs, width }.bits(), chunk.size * width)
+  }
+
+  bits
+}
+
+fn width_of(numbers: [u32]) -> Width { (numbers.max() else 0).bit_width() }
 
 // Returns a number for every block. An irrelevant one gets 0.
 pub fn Index.flat(self) -> List<u32> {
