@@ -1,8 +1,9 @@
 // Packs large, regular tables in which nearly every entry is exact, and checks their sizes and
 // every answer. They store so few blocks that their size is mostly that of the index.
 import hintpack { Packer, Table }
+import random
 
-import ./trial { Draws }
+import ./trial { Draws, Stretch, exactly, irrelevant }
 
 fn check(name: Str, take packer: Packer, max_bytes: Size, value_of: fn(Int) -> Int?) -> Bool {
   hints = Table.from_bytes(packer.finish().bytes)
@@ -52,8 +53,52 @@ fn Dense.dense_value(self, offsets: [Int], entry: Int) -> Int {
   (offsets[entry / 64] + entry % 64) % @k
 }
 
+// ## Any stretch, in any dense table
+
+const drawn_blocks = 16_384
+
+// Draws blocks of a few kinds in no order, where the later ones may be of more kinds. Each is two
+// stretches.
+fn drawn_table(edit rng: random.Rng) -> List<Stretch> {
+  early_kinds = max((1 << rng.below(7)) - rng.below(2), 2)
+  kinds = List.filled_by(early_kinds + rng.below(2) * rng.below(300), _ => {
+    cut = 1 + rng.below(63)
+    [exactly(cut, rng.below(16)), exactly(64 - cut, rng.below(16))]
+  })
+
+  var stretches = List<Stretch>()
+  for block in 0..drawn_blocks {
+    stretches.extend(kinds[rng.below(if block < 15_000 { early_kinds } else { kinds.size })])
+  }
+
+  stretches
+}
+
+// The stretches are whole blocks long, but may begin inside a block. Each may take 100 bytes.
+fn drawn_fits(edit rng: random.Rng) -> Bool {
+  var stretches = drawn_table(edit rng)
+  (window, patience) = ([none, some(0)][rng.below(2)], [0, 320][rng.below(2)])
+  without = trial.pack("dense", stretches, Packer.new(window, patience)).hints.bytes.size
+  added = 1 + rng.below(3)
+  for _ in 0..added {
+    at = [0, 1, rng.below(stretches.size), stretches.size][rng.below(4)]
+    count = 64 * (1 + rng.below(1 << rng.below(13)))
+    stretches.insert(
+      at,
+      if rng.below(4) == 0 { irrelevant(count) } else { exactly(count, rng.below(32)) },
+    )
+  }
+
+  hints = trial.pack("with stretches", stretches, Packer.new(window, patience)).hints
+  hints.bytes.size <= without + 3 * drawn_blocks / 64 + 100 * added
+}
+
 fn main() {
-  var verdicts: List<Bool> = [nim_fits()]
+  var rng = random.new(1)
+  misfits = List.filled_by(200, _ => drawn_fits(edit rng)).count(fits => not fits)
+  Console.print("stretches cost too much in {misfits} of the drawn tables")
+
+  var verdicts: List<Bool> = [misfits == 0, nim_fits()]
   for (k, bytes_without) in [(2, 125_032), (4, 250_080), (16, 500_528)] {
     for count in [64, 6400] {
       for at in [0, 64 * blocks] {
