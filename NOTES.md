@@ -1,5 +1,11 @@
 # Notes
 
+## Open questions
+- **Does the promise about stretches cover one that moves a table's patterns off its blocks?** The
+  ticket says "however short", but also allows for kinds of table that can't keep it. A stretch of 1
+  at the start moves every entry within its block, and avoiding the cost of that would take a new
+  format. So README.md lists such tables as the exception, with what they pay.
+
 ## Rules that must always hold
 1. A lookup gives me one of the values that I said were acceptable for that entry, however many
    blocks share one, and however far into the table it is. Every item for that entry accepts it.
@@ -37,7 +43,8 @@
 - If the lowest refused number is out of range and has no values too, the refusal is for its range.
 - A stretch, irrelevant or with values, costs next to nothing for its length: in bytes, and in
   the time and memory to pack and to load. That holds with any window or patience. A table that's
-  otherwise dense may pay, just once, up to about 3 bytes for each 4,096 of its other entries.
+  otherwise dense may pay, just once, up to about 3 bytes for each 4,096 of its other entries,
+  wherever the stretch is and however short, unless it moves patterns that lined up with the blocks.
 - An entry that accepts many values takes time and memory for those values, and doesn't slow the
   rest of the table. That holds for any set of values, and not just for ranges.
 - A regular table is about as small without irrelevant entries at its end as with them. So any table

@@ -107,7 +107,17 @@ the error has the lowest number of a bad item, and the first of these that's wro
 
 A stretch takes a few bytes in each layer, however long it is. In a table that's otherwise dense,
 the layers themselves can take up to about 3 bytes for each 4,096 of the other entries. That's paid
-only once, however many stretches there are.
+only once, however many stretches there are and wherever they are. To keep it so, stored blocks are
+numbered with the most used first if that packs smaller.
+
+One kind of table can pay more: one that's small because its patterns line up with the blocks. A
+stretch moves every later entry, and the table then takes what the moved entries would by
+themselves. To avoid that, pad the stretch with irrelevant entries.
+
+| The table | Pad to a multiple of | What it pays otherwise |
+|-|-:|-|
+| Blocks repeat every 64 entries | 64 | Each pair of neighboring blocks can make a new one, and a block's number can be twice as wide. With two patterns in 64 million entries, a stretch of 1 at the start turns 125 KB into 276 KB. |
+| The index repeats too, as Nim's does | 4,096 | Up to what a flat index takes, which is a number for each 64 entries. With three heaps below 256, Nim's 35 KB becomes 102 KB after a stretch of 64, and 300 KB after a stretch of 1. |
 
 The saved format is described at the top of src/packed.stet and src/shape.stet. A table with one
 layer is saved as it always was, and tables from earlier releases still load. Those releases refuse
@@ -184,6 +194,8 @@ These are only tested:
   time, as are the limits of 2^56 entries, nine layers and 2^32 stored blocks.
 - That a stretch gives the same bytes as its entries in any other pieces, and that it and scattered
   entries take little room and time.
+- That stretches of whole blocks cost a dense table no more than is promised above, and that a
+  regular table is small. The first is tried on exact entries, with blocks in no pattern.
 - That a list in any order gives the same bytes as its entries added one by one.
 - That loading takes time and memory in proportion to the bytes, even if they're forged.
 - That a block tries the oldest stored blocks first, and shares at most one of them. If it shared

@@ -8,7 +8,7 @@ pub module
 import ./src/block { Draft, block_size, entries_from }
 import ./src/index { Index }
 import ./src/indexer { Indexer }
-import ./src/packed { SavedLayer }
+import ./src/packed { SavedLayer, Writer }
 
 pub type Table = packed.Table
 pub type LoadError = packed.LoadError
@@ -411,7 +411,7 @@ pub fn Packer.finish(take self) -> Table {
   // The table is just what loading its bytes gives.
   claim Table.from_bytes(result.bytes) == result
 
-  saved = @into_layers()
+  saved = @into_layers(is_index: false)
   Table.from_bytes(packed.save(saved)) catch e { panic("a new table didn't load: {e}") }
 }
 
@@ -425,7 +425,7 @@ spec fn Packer.is_answered_by(self, layers: [SavedLayer], entry: Int) -> Bool {
 // An index is itself a table, whose entries are exact or irrelevant. So wherever it takes less room
 // that way, it's packed as one, and so is that one's index in turn.
 // allow(may-not-terminate): each index has a 64th of the entries, and one under 64 isn't packed.
-fn Packer.into_layers(take self) -> List<SavedLayer> {
+fn Packer.into_layers(take self, is_index: Bool) -> List<SavedLayer> {
   claim packed.are_stacked(result) and result[result.size - 1].head.size == old @size
   claim every entry in 0..old @size { (old self).is_answered_by(result, entry) }
   claim every limit: Int {
@@ -443,21 +443,61 @@ fn Packer.into_layers(take self) -> List<SavedLayer> {
   }
 
   (writer, index) = @blocks.finish()
+
+  // An index's own blocks are left in order, or each layer would double the time.
+  by_use = if is_index { none } else { writer.in_order_of_use(index) }
+  var layers = stack(writer, index, @size, proof_only(blocks))
+  if take by_use is some((reordered, renumbered)) {
+    other = stack(reordered, renumbered, @size, proof_only(blocks))
+    if room(other) < room(layers) { layers = other }
+  }
+
+  layers
+}
+
+// Returns a layer of `size` entries that has these stored blocks, after any that have its index.
+// allow(may-not-terminate): as for `into_layers`.
+fn stack(
+  take writer: Writer,
+  take index: Index,
+  size: Size,
+  blocks: ProofOnly<Indexer>,
+) -> List<SavedLayer> {
+  proved require blocks.size() == size.ceil_div(block_size) and blocks.is_served(writer, index)
+  claim packed.are_stacked(result) and result[result.size - 1].head.size == size
+  claim every entry in 0..size {
+    if blocks.given(entry / block_size) is some(given) {
+      any value: u32 {
+        packed.has_value(result, entry, value) and given.accepts(entry % block_size, value)
+      }
+    }
+  }
+
+  claim every limit: Int {
+    if limit > 0 and (old writer).is_below(limit) { result[result.size - 1].is_below(limit) }
+  }
+
   var layers = List<SavedLayer>()
   if index.is_worth_packing() {
     packer = index_packer(index)
     spec numbers = packer
-    layers = packer.into_layers()
+    layers = packer.into_layers(is_index: true)
     proof has_numbers(layers, numbers, index)
-    if layers.sum(layer => layer.bytes.size) >= writer.index_size(@size) { layers.clear() }
+    if room(layers) >= writer.index_size(size) { layers.clear() }
   }
 
   spec above = layers
   spec stored = writer
   spec numbered = index
-  layers.push(writer.finish(@size, if layers.is_empty() { index } else { none }))
+  layers.push(writer.finish(size, if layers.is_empty() { index } else { none }))
   proof packed.one_more_layer(layers, above, numbered)
-  prove every entry in 0..old @size { (old self).is_answered_by(layers, entry) } by {
+  prove every entry in 0..size {
+    if blocks.given(entry / block_size) is some(given) {
+      any value: u32 {
+        packed.has_value(layers, entry, value) and given.accepts(entry % block_size, value)
+      }
+    }
+  } by {
     if blocks.given(entry / block_size) is some(given)
         and numbered.number(entry / block_size) is some(number) {
       packed.served_entry_is_accepted(layers, stored, number, given, entry)
@@ -466,6 +506,8 @@ fn Packer.into_layers(take self) -> List<SavedLayer> {
 
   layers
 }
+
+fn room(layers: [SavedLayer]) -> Int { layers.sum(layer => layer.bytes.size) }
 
 // Whether each entry so far accepts only its block's number, if that has one.
 spec fn Packer.follows(self, index: Index) -> Bool {

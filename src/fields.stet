@@ -40,6 +40,20 @@ pub inline fn put_all(edit out: Writer, numbers: [u32], width: Int) {
   }
 }
 
+// Appends the `size` bits that some bytes have from bit `from` on.
+pub fn put_copy(edit out: Writer, bytes: [u8], from: Size, size: Size) {
+  spec at = (old out).position()
+  claim out.position() == at + size and follows(out, old out)
+  claim is_copy(written(out), at, bytes, from, size)
+
+  for i in 0..size {
+    invariant out.position() == at + i and follows(out, old out)
+    invariant is_copy(written(out), at, bytes, from, i)
+
+    put(edit out, (bytes[(from + i) / 8] >> ((from + i) % 8)) & 1, 1)
+  }
+}
+
 // Returns what has been written, padded to a whole byte.
 pub fn finish(take out: Writer) -> List<u8> {
   claim result.starts_with(old out.out) and result.size == (old out).position().ceil_div(8)

@@ -107,6 +107,41 @@ pub fn Index.is_worth_packing(self) -> Bool {
   32 * estimate_bits(numbers) <= 31 * numbers.size * width_of(numbers)
 }
 
+// `order` has the stored blocks' numbers, and `ranks` has each slot's place in that.
+pub data Ranking { order: List<u32>, ranks: List<u32> }
+
+// Puts the stored blocks in order of use, with the most used first. Returns none unless numbering
+// them that way would save a packed index half a byte for each 64 numbers.
+pub fn Index.ranking(self, stored_blocks: Size) -> Ranking? {
+  proved require @is_below(stored_blocks)
+  claim if result is some(Ranking { order, ranks }) {
+    order.size == stored_blocks
+      and (every number in order { number < stored_blocks })
+      and ranks.size == @numbers.size > 0
+      and every slot, rank in ranks { rank < order.size and order[rank] == @numbers[slot] }
+  }
+
+  if @numbers.size < block_size { return none }
+  var uses = List.filled(stored_blocks, 0)
+  for number in @numbers { uses[number] += 1 }
+
+  var order = List.filled_by(stored_blocks, number => u32(number))
+  prove every number in 0..stored_blocks { order[number] == number }
+  order.sort_by_int(number => -uses[number])
+  prove every number in 0..stored_blocks { order.has(u32(number)) }
+
+  var rank_of = List.filled(stored_blocks, u32(0))
+  for rank, number in order {
+    invariant every done in order[..rank] { rank_of[done] < rank and order[rank_of[done]] == done }
+
+    rank_of[number] = u32(rank)
+  }
+
+  ranks = @numbers.map(number => rank_of[number])
+  if estimate_bits(@numbers) - estimate_bits(ranks) < @numbers.size / 16 { return none }
+  Ranking { order, ranks }
+}
+
 // Returns about the room that these numbers would take as the stored blocks of a layer.
 fn estimate_bits(numbers: [u32]) -> Int {
   var seen = Set<[u32]>(), bits = 0

@@ -71,19 +71,23 @@ pub fn Indexer.add(edit self, take block: Block, count: Size) {
   }
 }
 
+// Whether an index has only stored blocks' numbers, and leads each block to one that serves it.
+pub spec fn Indexer.is_served(self, writer: Writer, index: Index) -> Bool {
+  index.spans.size == @size()
+    and index.is_below(writer.stored_blocks())
+    and (@size() == 0 or writer.stored_blocks() > 0)
+    and every at in 0..@size() {
+      if @given(at) is some(block) {
+        index.number(at) is some(number) and writer.serves(number, block)
+      }
+    }
+}
+
 // Returns the stored blocks, and the index that leads to them.
 pub fn Indexer.finish(take self) -> (Writer, Index) {
-  claim result.1.spans.size == (old self).size()
+  claim (old self).is_served(result.0, result.1)
   claim every limit: Int {
     if (old self).is_below(limit) { result.0.is_below(limit) }
-  }
-
-  claim result.1.is_below(result.0.stored_blocks())
-  claim (old self).size() == 0 or result.0.stored_blocks() > 0
-  claim every at in 0..(old self).size() {
-    if (old self).given(at) is some(block) {
-      result.1.number(at) is some(number) and result.0.serves(number, block)
-    }
   }
 
   (writer, numbers) = @store.finish()

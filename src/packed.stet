@@ -25,7 +25,7 @@ import cursor/low_bits { number_at }
 import ./block { Block, Position, block_size }
 import ./fields { written }
 import ./header { Header }
-import ./index { Index }
+import ./index { Index, Ranking }
 import ./shape { Shape, Width }
 import ./stored { Stored }
 

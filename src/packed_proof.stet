@@ -341,6 +341,19 @@ pub spec fn Writer.serves(self, saved: Int, block: Block) -> Bool {
   }
 }
 
+// Whether this block was added, and no other is saved with this number.
+spec fn Writer.has_only(self, saved: Int, stored: Stored) -> Bool {
+  @added.has(stored) and every number, other in @added {
+    if @saved_number(number) == saved { other == stored }
+  }
+}
+
+proof fn is_only_one(writer: Writer, head: Header, id: Int, saved: Int) {
+  require describes(head, writer.groups), 0 <= id < head.groups.size
+  require 0 <= saved - head.groups[id].first < head.groups[id].count
+  claim writer.has_only(saved, writer.groups[id].members[saved - head.groups[id].first])
+}
+
 // Whether a layer has each block that was added, under its saved number.
 pub spec fn Writer.is_saved_as(self, saved: SavedLayer) -> Bool {
   saved.head.stored_blocks == @stored_blocks()

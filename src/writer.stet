@@ -49,12 +49,36 @@ pub fn Writer.new() -> Writer {
 pub fn Writer.add(edit self, stored: Stored) {
   claim @added == old @added + [stored]
 
-  group_shape = stored.plan.shape()
-  group_id = @group_ids.get_or_insert(group_shape, u16(@groups.size))
-  if group_id == @groups.size { @groups.push(GroupWriter.new(group_shape)) }
+  group_id = @group_for(stored.plan.shape())
   @places.push(Place { group_id, in_group: u32(@groups[group_id].count) })
   @groups[group_id].add(stored)
   @added = proof_only(@added + [stored])
+}
+
+// Adds a block that another writer has written, from bit `at` on.
+fn Writer.add_copy(
+  edit self,
+  group_shape: Shape,
+  bytes: [u8],
+  at: Size,
+  stored: ProofOnly<Stored>,
+) {
+  proved require stored.plan.shape() == group_shape
+  proved require shape.is_written(bytes, at, stored.block, stored.plan)
+  claim @added == old @added + [stored]
+
+  group_id = @group_for(group_shape)
+  @places.push(Place { group_id, in_group: u32(@groups[group_id].count) })
+  @groups[group_id].add_copy(bytes, at, stored)
+  @added = proof_only(@added + [stored])
+}
+
+inline fn Writer.group_for(edit self, group_shape: Shape) -> u16 {
+  claim result < @groups.size and @groups[result].shape == group_shape and @added == old @added
+
+  group_id = @group_ids.get_or_insert(group_shape, u16(@groups.size))
+  if group_id == @groups.size { @groups.push(GroupWriter.new(group_shape)) }
+  group_id
 }
 
 fn GroupWriter.new(group_shape: Shape) -> GroupWriter {
@@ -69,6 +93,31 @@ fn GroupWriter.add(edit self, stored: Stored) {
 
   shape.write(stored.block, stored.plan, edit @bits)
   proof copies_are_written(written(@bits), 0, written(old @bits), @shape, @members)
+  @count += 1
+  @members = proof_only(@members + [stored])
+}
+
+fn GroupWriter.add_copy(edit self, bytes: [u8], at: Size, stored: ProofOnly<Stored>) {
+  proved require stored.plan.shape() == @shape
+  proved require shape.is_written(bytes, at, stored.block, stored.plan)
+  claim @shape == old @shape and @members == old @members + [stored]
+
+  spec to = @bits.position()
+  fields.put_copy(edit @bits, bytes, at, @shape.bits())
+  proof {
+    shape.copy_is_written(
+      written(@bits),
+      to,
+      bytes,
+      at,
+      @shape.bits(),
+      at,
+      stored.block,
+      stored.plan,
+    )
+    copies_are_written(written(@bits), 0, written(old @bits), @shape, @members)
+  }
+
   @count += 1
   @members = proof_only(@members + [stored])
 }
@@ -88,6 +137,70 @@ pub fn Writer.renumber(self, take numbers: List<u32>) -> List<u32> {
   }
 
   numbers
+}
+
+// In a packed index, 64 numbers are each as wide as their largest. So if a block that's seldom
+// used, such as a stretch's, has a low number, it can cost every other block a bit. This returns
+// the same blocks with the most used first, and their index, or none if that would save little.
+pub fn Writer.in_order_of_use(self, index: Index) -> (Writer, Index)? {
+  proved require index.is_below(@stored_blocks())
+  claim if result is some((writer, renumbered)) {
+    renumbered.spans == index.spans
+      and renumbered.is_below(writer.stored_blocks())
+      and writer.stored_blocks() > 0
+  }
+
+  claim if result is some((writer, renumbered)) {
+    every slot, number in index.numbers {
+      every block: Block {
+        if @serves(number, block) { writer.serves(renumbered.numbers[slot], block) }
+      }
+    }
+  }
+
+  claim every limit: Int {
+    if result is some((writer, _)) and @is_below(limit) { writer.is_below(limit) }
+  }
+
+  Ranking { order, ranks } = try index.ranking(@header(0, has_index: false).stored_blocks)
+  writer = @copy_in_order(order)
+  numbers = writer.renumber(ranks)
+  prove numbers[0] < writer.stored_blocks()
+  (writer, Index { spans: index.spans, numbers })
+}
+
+// Returns a writer that has been given the blocks with these saved numbers. Each gets a saved
+// number that's as wide as its place in the order.
+fn Writer.copy_in_order(self, order: [u32]) -> Writer {
+  proved require every saved in order { saved < @stored_blocks() }
+  claim result.added.size == order.size
+  claim every rank, stored in result.added { @has_only(order[rank], stored) }
+
+  head = @header(0, has_index: false)
+  sources = @groups.map(group => fields.finish(copy group.bits))
+  var writer = Writer.new()
+  for rank, saved in order {
+    invariant writer.added.size == rank
+    invariant every done, stored in writer.added { @has_only(order[done], stored) }
+
+    // Numbers count through the groups, so wider ones need groups of their own.
+    if rank.count_ones() == 1 { writer.group_ids.clear() }
+    id = head.groups.partition_point(group => group.first <= saved) - 1
+    header.Group { shape: group_shape, first, .. } = head.groups[id]
+    spec stored = @groups[id].members[saved - first]
+    proof is_only_one(self, head, id, saved)
+    proof copies_are_written(
+      sources[id],
+      0,
+      written(@groups[id].bits),
+      group_shape,
+      @groups[id].members,
+    )
+    at = (saved - first) * group_shape.bits()
+    writer.add_copy(group_shape, sources[id], at, proof_only(stored))
+  }
+
+  writer
 }
 
 // Returns the bytes that the index of a layer of `size` entries would take if it were written out.
