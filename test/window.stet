@@ -1,0 +1,39 @@
+// Packs tables of stretches with a window and with none. A window mustn't take much longer, and has
+// to save memory.
+import cores
+import hintpack { Packer }
+
+import ./trial { Draws, Stretch, exactly }
+
+fn long_stretches() -> List<Stretch> {
+  var draws = Draws {}
+  List.filled_by(150_000, _ => {
+    count = 100_000 + draws.next() % 100_000
+    exactly(count, draws.next() % 256)
+  })
+}
+
+// The machine is shared, so a pair that's too far apart is tried again.
+fn keeps_up(name: Str, stretches: [Stretch], window: Size) -> Bool {
+  for _ in 0..3 {
+    windowed = trial.pack("{name}, with a window of {window}", stretches, Packer.new(window))
+    whole = trial.pack(name, stretches)
+    if windowed.processor_time * 2 <= whole.processor_time * 3 { return true }
+  }
+
+  false
+}
+
+fn main() {
+  // Idle cores spin for a while, which would count as processor time.
+  cores.at_most(1)
+
+  stretches = long_stretches()
+  hints = trial.pack("long stretches", stretches, Packer.new(window: 65_536)).hints
+  if hints.size != 22_495_124_371 { panic("this isn't the table that the limit is for") }
+  if hints.bytes.size > 2_830_000 { panic("the table with a window is too large") }
+
+  windowed_memory = trial.usage().peak_memory
+  if not keeps_up("long stretches", stretches, 65_536) { panic("a window is too slow") }
+  if windowed_memory > trial.usage().peak_memory * 9 / 10 { panic("a window saves no memory") }
+}
