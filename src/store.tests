@@ -124,3 +124,20 @@ test "repeats give the same table whether they're noted together or one by one" 
 
   expect finish(together, 30 * 64) == finish(apart, 30 * 64)
 }
+
+// Each batch takes every shelf through the cache, so a search is only quick if many blocks share
+// one.
+test "whatever the stretches, a window makes at most twice as many batches as none" (
+  repeats: List<u16>,
+  window: Few,
+  batch_size: Distinct,
+) {
+  var store = Store.new(window, 0, Tuning { batch_size, shelf_capacity: 4 }), batches = 0
+  for n, count in repeats {
+    store.add(block_of([some([u32(n)])]))
+    store.note_repeats(count)
+    if store.arrivals.is_empty() { batches += 1 }
+  }
+
+  expect batches <= 2 * repeats.size / batch_size + 1
+}
