@@ -85,6 +85,18 @@ pub fn Spans.repeat(edit self, count: Size) {
   @size += count
 }
 
+// Whether each 64 blocks that have any slots have at least 16, on average.
+fn Spans.is_dense(self) -> Bool {
+  var parts = 0, last_part = -1
+  for span in @list {
+    first_part = max(span.start / block_size, last_part + 1)
+    last_part = (span.start + span.last - span.first) / block_size
+    parts += last_part + 1 - first_part
+  }
+
+  @slot_count >= 16 * parts
+}
+
 // `numbers` has a stored block's number for each slot.
 pub data Index { spans: Spans, numbers: List<u32> } where numbers.size == spans.slot_count
 
@@ -110,8 +122,8 @@ pub fn Index.is_worth_packing(self) -> Bool {
 // `order` has the stored blocks' numbers, and `ranks` has each slot's place in that.
 pub data Ranking { order: List<u32>, ranks: List<u32> }
 
-// Puts the stored blocks in order of use, with the most used first. Returns none unless numbering
-// them that way would save a packed index half a byte for each 64 numbers.
+// Puts the stored blocks in order of use, with the most used first. Returns none unless the index
+// is dense, and numbering them that way would save it half a byte for each 64 numbers.
 pub fn Index.ranking(self, stored_blocks: Size) -> Ranking? {
   proved require @is_below(stored_blocks)
   claim if result is some(Ranking { order, ranks }) {
@@ -121,7 +133,7 @@ pub fn Index.ranking(self, stored_blocks: Size) -> Ranking? {
       and every slot, rank in ranks { rank < order.size and order[rank] == @numbers[slot] }
   }
 
-  if @numbers.size < block_size { return none }
+  if @numbers.size < block_size or not @spans.is_dense() { return none }
   var uses = List.filled(stored_blocks, 0)
   for number in @numbers { uses[number] += 1 }
 

@@ -25,6 +25,17 @@ test "an index has each block's number, however the blocks were added" (steps: L
   expect Index { spans, numbers }.flat() == expected
 }
 
+test "an index is dense if its slots lie close together, whatever long gaps it has" {
+  var spans = Spans.new()
+  gap = each(0, 2, 4, 1000)
+  for i in 0..1000 {
+    spans.push()
+    spans.skip(if i == 500 { 1 << 40 } else { gap })
+  }
+
+  expect spans.is_dense() == (gap <= 2)
+}
+
 test "blocks that follow one another take one span, and so do their repeats" {
   var spans = Spans.new()
   spans.skip(5)
