@@ -40,6 +40,8 @@ pub type Store {
   // How full the next batch is, and how many times the last block has been counted again.
   batched: Size = 0,
   repeats: Size = 0,
+  // How many repeats of all the blocks have been counted.
+  all_repeats: Size = 0,
   stages: List<Stage> = [],
   next_first: Size = 0,
   // The shelves that have been closed.
@@ -73,14 +75,17 @@ pub fn Store.add(edit self, take block: Block) {
 
 // Notes that the last block came `count` more times, which needn't be placed. A window closes its
 // shelves between batches, so they still take their room in one, or a short stretch would change
-// what other blocks can share. A long stretch takes the room of just one batch.
+// what other blocks can share. A long stretch takes the room of just one batch. Nearly empty
+// batches are slow, so after the first, repeats never take more room than the blocks have.
 pub fn Store.note_repeats(edit self, count: Size) {
   proved require @is_valid()
   claim @is_valid() and @given == old @given and @stays_below(old self)
 
   if @window is none { return }
-  counted = min(count, @tuning.batch_size - @repeats)
+  spare = @tuning.batch_size + @index.size - @all_repeats
+  counted = min(min(count, @tuning.batch_size - @repeats), spare)
   @repeats += counted
+  @all_repeats += counted
   @fill_batch(counted)
 }
 
