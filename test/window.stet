@@ -24,6 +24,19 @@ fn keeps_up(name: Str, stretches: [Stretch], window: Size) -> Bool {
   false
 }
 
+// Stretches of a few common values, whose blocks are on the first shelf. The early ones have blocks
+// between them that are all different, and that fill a window.
+fn mostly_common(window: Size, longest: Size) -> List<Stretch> {
+  var draws = Draws {}, stretches = List<Stretch>()
+  for n in 0..600_000 {
+    stretches.push(exactly(64 * (1 + draws.next() % longest), draws.next() % 16))
+    if n > window * 9 / 8 { continue }
+    for digit in 0..4 { stretches.push(exactly(16, (n >> (5 * digit)) % 32)) }
+  }
+
+  stretches
+}
+
 fn main() {
   // Idle cores spin for a while, which would count as processor time.
   cores.at_most(1)
@@ -36,4 +49,11 @@ fn main() {
   windowed_memory = trial.usage().peak_memory
   if not keeps_up("long stretches", stretches, 65_536) { panic("a window is too slow") }
   if windowed_memory > trial.usage().peak_memory * 9 / 10 { panic("a window saves no memory") }
+
+  for longest in [1, 30] {
+    name = "common stretches of up to {longest} blocks"
+    if not keeps_up(name, mostly_common(131_072, longest), 131_072) {
+      panic("a window is too slow")
+    }
+  }
 }
