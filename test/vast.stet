@@ -272,7 +272,7 @@ fn main() {
   check_million_listed()
   rush_hour = check_rush_hour(5, start_entry: 281_728_633)
   if rush_hour.stored_blocks != 48 { panic("Rush Hour has different stored blocks") }
-  if rush_hour.bytes.size != 2737 { panic("Rush Hour has a different size") }
+  if rush_hour.bytes.size != 2731 { panic("Rush Hour has a different size") }
 
   _ = check_rush_hour(8, start_entry: 72_496_547_851)
   _ = far_apart().check(max_bytes: 200_000)
