@@ -55,5 +55,7 @@
 - A table with nothing to gain from stretches is at most 16 bytes larger than it used to be.
 - What an irrelevant entry gives may change when I pack again with a later release.
 - A window is the least that's searched, and some older blocks may be found too.
+- A window never takes much longer than none, however long the stretches are, and saves memory once
+  the table stores more blocks than it holds.
 - A table can store 2^32 different blocks of my values. That's far beyond memory, and one more is a
   panic.

@@ -90,7 +90,8 @@ the error has the lowest number of a bad item, and the first of these that's wro
   costing more than it saves. A shared block keeps just the values that all of its users accept.
 - The search covers every stored block, on all cores. If few can be shared, its time grows with the
   square of the table's size. `window: 65_536` searches only about that many of the newest, which
-  takes linear time.
+  takes linear time. It also keeps searching up to 16,384 older ones that were shared often, so that
+  a table's commonest blocks stay quick to find.
 - Where a quick search can't tell values of 64 and up apart, packing changes to an exact one. If
   each entry accepts dozens of values out of millions, that takes about five times the memory.
 - An entry may accept a million values. If it accepts more than 256, its block is compared with
@@ -202,6 +203,8 @@ These are only tested:
   two, one of them would give up values for nothing, and might need more runs.
 - What `window` and `patience` do, and that a compatible block is narrowed and shared when no values
   suit already.
+- That a window takes at most half as long again as none, and saves memory. That's tried on tables
+  of stretches.
 - That the default patience packs sparse tables about as small as no limit does. That's tried on peg
   solitaire, on large drawn tables with up to 200 values, and on small ones with up to 256.
 - That a search compares few blocks that turn out to conflict, which packing's speed rests on.

@@ -167,10 +167,9 @@ fn Shelf.find_host(self, edit newcomer: Newcomer, edit waste: Waste) -> (Slot, S
   }
 
   if @find_filling(newcomer, edit waste) is some(slot) {
-    if @blocks[slot].is_sketch_within(newcomer.alone) { return (slot, none) }
-    narrowed = @blocks[slot].shared_with(newcomer.alone) catch _ {
-      panic("a filling that suits is free")
-    }
+    host = @blocks[slot]
+    if host.outline is not none and host.is_sketch_within(newcomer.alone) { return (slot, none) }
+    narrowed = host.shared_with(newcomer.alone) catch _ { panic("a filling that suits is free") }
 
     return (slot, narrowed)
   }
@@ -197,6 +196,17 @@ fn Shelf.find_host(self, edit newcomer: Newcomer, edit waste: Waste) -> (Slot, S
   }
 
   none
+}
+
+// Returns a slot that serves the newcomer with no narrowing, if the first that suits it does.
+pub fn Shelf.find_ready(self, newcomer: Newcomer) -> Slot? {
+  claim if result is some(slot) {
+    slot < @blocks.size and @blocks[slot].block.is_within(newcomer.alone.block)
+  }
+
+  var waste = Waste {}
+  slot = try @find_filling(newcomer, edit waste)
+  if @blocks[slot].is_sketch_within(newcomer.alone) { slot } else { none }
 }
 
 fn Shelf.find_filling(self, newcomer: Newcomer, edit waste: Waste) -> Slot? {

@@ -17,6 +17,12 @@ import ./stored { Stored }
 
 const prefetch_distance = 4
 
+// A table's commonest blocks are on its first shelves. If a window dropped those, they'd be stored
+// again on the newest, and every use would search the whole window. So a closed shelf is kept for
+// searching if it has served a 16th of the blocks, and several times as many as it has.
+const max_kept = 16
+const busy_uses = 4
+
 type BatchSize = Size where it > 0
 
 // Tests make these small, to fill many shelves with few blocks.
@@ -27,8 +33,14 @@ type Arrival { at: Size, block: Block }
 type Waiting { at: Size, newcomer: Newcomer }
 type Placed { at: Size, number: u32 }
 
-// `first` is the number of the shelf's first block.
-type Stage { shelf: Shelf, first: Size, waiting: List<Waiting> = [], placed: List<Placed> = [] }
+// `first` is the number of the shelf's first block, and `served` counts all that it has placed.
+type Stage {
+  shelf: Shelf,
+  first: Size,
+  waiting: List<Waiting> = [],
+  placed: List<Placed> = [],
+  served: Size = 0,
+}
 
 pub type Store {
   // How many of the newest stored blocks have to stay open for sharing, or none for all of them.
@@ -46,6 +58,7 @@ pub type Store {
   next_first: Size = 0,
   // The shelves that have been closed.
   writer: packed.Writer,
+  kept: List<Stage> = [],
   // The table's blocks, as they were added.
   pub readonly given: ProofOnly<List<Block>> = proof_only([]),
 }
@@ -102,7 +115,7 @@ fn Store.run_round(edit self) {
   claim @is_valid() and @given == old @given and @stays_below(old self)
 
   // A round does just one of these, or two batches would merge and load the cores unevenly.
-  @pass_on(if @is_past_window() { @close_oldest_shelf() } else { @admit_arrivals() })
+  @pass_on(if @is_past_window() { @close_oldest_shelf() } else { @try_kept(@admit_arrivals()) })
   @place_waiting()
   @record_placed()
 }
@@ -163,7 +176,10 @@ fn Store.record_placed(edit self) {
     }
   }
 
-  for edit stage in @stages { stage.placed.clear() }
+  for edit stage in @stages {
+    stage.served += stage.placed.size
+    stage.placed.clear()
+  }
 }
 
 // Whether the window would be full without the oldest shelf. The newest may be nearly empty, so it
@@ -182,9 +198,49 @@ fn Store.close_oldest_shelf(edit self) -> List<Waiting> {
     if (old self).is_below(limit) { @is_below(limit) and are_below(result, limit) }
   }
 
-  oldest = @stages.remove(0)
+  var oldest = @stages.remove(0)
   oldest.shelf.write(edit @writer)
-  oldest.waiting
+  unplaced = replace(edit oldest.waiting, [])
+  is_busy = oldest.served >= max(@index.size / max_kept, busy_uses * oldest.shelf.capacity)
+  if is_busy and @kept.size < max_kept { @kept.push(oldest) }
+  unplaced
+}
+
+// Places the blocks that a kept shelf serves as it was written, and returns the others.
+fn Store.try_kept(edit self, take batch: List<Waiting>) -> List<Waiting> {
+  proved require @is_consistent(batch) and @is_at_rest()
+  claim @is_consistent(result) and @is_at_rest() and @given == old @given and @stays_below(old self)
+  claim every limit: Int {
+    if are_below(old batch, limit) { are_below(result, limit) }
+  }
+
+  if @kept.is_empty() { return batch }
+  numbers = parallel.map(batch, each => find_kept(@kept, each.newcomer))
+  var unplaced = List<Waiting>()
+  for i, each in take batch {
+    invariant @index.size == old @index.size and every left in unplaced { (old batch).has(left) }
+    invariant every at in 0..@index.size {
+      @is_served(at)
+        or not (old self).is_served(at)
+          and (is_waiting(unplaced, at) or not is_waiting((old batch)[..i], at))
+    }
+
+    if numbers[i] is some(number) { @index[each.at] = number } else { unplaced.push(each) }
+  }
+
+  unplaced
+}
+
+fn find_kept(kept: [Stage], newcomer: Newcomer) -> u32? {
+  claim if result is some(number) {
+    any stage in kept { stage.serves(number, newcomer.alone.block) }
+  }
+
+  for stage in kept {
+    if stage.shelf.find_ready(newcomer) is some(slot) { return u32(stage.first + slot) }
+  }
+
+  none
 }
 
 fn Store.admit_arrivals(edit self) -> List<Waiting> {

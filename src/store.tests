@@ -77,6 +77,18 @@ test "a block in the window is found, and one far outside it isn't" {
   }
 }
 
+test "a closed shelf is still searched if it was busy, but never narrowed" {
+  var store = Store.new(6, 0, Tuning { batch_size: each(1, 5), shelf_capacity: 3 })
+  either = block_of([some([u32(1000), 1001])])
+  for _ in 0..20 { store.add(either) }
+  for n in 0..100 { store.add(block_of([some([u32(n)])])) }
+  store.add(either)
+  store.add(block_of([some([u32(1001)])]))
+
+  hints = packed.Table.from_bytes(finish(store, 64 * 122))
+  expect hints.stored_blocks == 102 and hints.get(64 * 121) == 1001
+}
+
 type Window = Int where 1 <= it <= 12
 type Distinct = Int where 12 <= it <= 60
 

@@ -74,6 +74,7 @@ spec fn Store.is_at_rest(self) -> Bool {
 spec fn Store.is_consistent(self, batch: [Waiting]) -> Bool {
   @index.size == @given.size
     and @is_numbered()
+    and (every stage in @kept { stage.is_in(@writer.added) })
     and are_given(batch, @given)
     and (every each in @arrivals { each.at < @given.size and each.block == @given[each.at] })
     and (every stage in @stages { stage.is_right(@given) })
@@ -176,7 +177,10 @@ proof fn nothing_is_dropped(after: Store, before: Store, batch: [Waiting]) {
 }
 
 spec fn Store.has_lists_of(self, other: Store) -> Bool {
-  @given == other.given and @arrivals == other.arrivals and @writer.added == other.writer.added
+  @given == other.given
+    and @kept == other.kept
+    and @arrivals == other.arrivals
+    and @writer.added == other.writer.added
 }
 
 proof fn placing_keeps_track(after: Store, before: Store) {

@@ -88,10 +88,9 @@ pub inline fn Stored.check_outlines(self, newcomer: Stored, edit steps: Size) fa
 
 fn Stored.outlined(self) -> Outlined { Outlined { block: @block, outline: @outline } }
 
-// Whether this block has wide entries, and its sketch shows that a newcomer would leave it as it
-// is.
+// Whether this block's sketch shows that a newcomer would leave it as it is.
 pub fn Stored.is_sketch_within(self, newcomer: Stored) -> Bool {
   claim if result { @block.is_within(newcomer.block) }
 
-  @outline is some(outline) and outline.sketch.intersection(newcomer.block) == outline.sketch
+  @sketch().intersection(newcomer.block) == @sketch()
 }

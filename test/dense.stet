@@ -1,5 +1,6 @@
 // Packs large, regular tables in which nearly every entry is exact, and checks their sizes and
 // answers. They store so few blocks that their size is mostly that of the index.
+import cores
 import hintpack { Packer, Table }
 import random
 
@@ -94,6 +95,9 @@ fn drawn_fits(edit rng: random.Rng) -> Bool {
 }
 
 fn main() {
+  // These tables have one shelf, so more cores would only wait for those that other scripts have.
+  cores.at_most(1)
+
   var rng = random.new(1)
   misfits = List.filled_by(200, _ => drawn_fits(edit rng)).count(fits => not fits)
   Console.print("stretches cost too much in {misfits} of the drawn tables")
