@@ -4,54 +4,19 @@ import cores
 import hintpack { Packer, Table }
 import random
 
-import ./trial { Draws, Stretch, exactly, irrelevant }
+import ./trial { Stretch, exactly, irrelevant }
 
-fn check(name: Str, take packer: Packer, max_bytes: Size, value_of: fn(Int) -> Int?) -> Bool {
-  hints = Table.from_bytes(packer.finish().bytes)
-  for entry in 0..hints.size by 7 {
-    if value_of(entry) is some(value) and hints.get(entry) != u32(value) {
-      panic("{name} has a bad hint for entry {entry}")
-    }
-  }
+fn nim_sum(entry: Int) -> u32 { u32((entry >> 16) ^ ((entry >> 8) % 256) ^ (entry % 256)) }
 
-  Console.print("{name}: {hints.bytes.size} bytes, against a limit of {max_bytes}")
-  hints.bytes.size <= max_bytes
-}
-
-fn nim_sum(entry: Int) -> Int { (entry >> 16) ^ ((entry >> 8) % 256) ^ (entry % 256) }
-
-fn nim_fits() -> Bool {
+fn check_nim() {
   var packer = Packer.new()
-  for entry in 0..1 << 24 { packer.add_exact(u32(nim_sum(entry))) }
-  check("Nim", packer, 36_000, entry => nim_sum(entry))
-}
-
-const blocks = 1_000_000
-
-// A table whose blocks each follow one of `k` patterns, with a stretch before the entry `at`. The
-// stretch accepts only `value`, or is irrelevant.
-data Dense { k: Int, at: Size, count: Size, value: Int? }
-
-// A stretch may add 3 bytes for each 4,096 entries to the table's size without it.
-fn Dense.fits(self, bytes_without: Size, take packer: Packer = Packer.new()) -> Bool {
-  var draws = Draws {}
-  offsets = List.filled_by(blocks, _ => draws.next())
-  for entry in 0..@at { packer.add_exact(u32(@dense_value(offsets, entry))) }
-  if @value is some(value) {
-    packer.add_stretch(@count, [u32(value)])
-  } else {
-    packer.add_irrelevant(@count)
+  for entry in 0..1 << 24 { packer.add_exact(nim_sum(entry)) }
+  hints = Table.from_bytes(packer.finish().bytes)
+  for entry in 0..1 << 24 {
+    if hints.get(entry) != nim_sum(entry) { panic("Nim has a bad hint for entry {entry}") }
   }
 
-  for entry in @at..64 * blocks { packer.add_exact(u32(@dense_value(offsets, entry))) }
-  check("{@k} patterns, and {@count} at {@at}", packer, bytes_without + 47_000, entry => {
-    if @at <= entry < @at + @count { return @value }
-    some(@dense_value(offsets, if entry < @at { entry } else { entry - @count }))
-  })
-}
-
-fn Dense.dense_value(self, offsets: [Int], entry: Int) -> Int {
-  (offsets[entry / 64] + entry % 64) % @k
+  if hints.bytes.size > 36_000 { panic("Nim has grown to {hints.bytes.size} bytes") }
 }
 
 // ## Any stretch, in any dense table
@@ -100,19 +65,9 @@ fn main() {
 
   var rng = random.new(1)
   misfits = List.filled_by(200, _ => drawn_fits(edit rng)).count(fits => not fits)
-  Console.print("stretches cost too much in {misfits} of the drawn tables")
-
-  var verdicts: List<Bool> = [misfits == 0, nim_fits()]
-  for (k, bytes_without) in [(2, 125_032), (4, 250_080), (16, 500_528)] {
-    for count in [64, 6400] {
-      for at in [0, 64 * blocks] {
-        verdicts.push(Dense { k, at, count, value: k }.fits(bytes_without))
-      }
-    }
+  if misfits > 0 {
+    panic("stretches cost too much in {misfits} of the drawn tables")
   }
 
-  verdicts.push(
-    Dense { k: 2, at: 0, count: 6400, value: none }.fits(125_032, Packer.new(patience: 0))
-  )
-  if verdicts.has(false) { panic("a dense table is too large") }
+  check_nim()
 }

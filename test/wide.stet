@@ -88,21 +88,21 @@ fn drawn(kind: Kind, edit rng: random.Rng) -> List<Stretch> {
 
 // A value that's listed costs a little time once, and not for each block that it's compared with.
 // So the table has to keep up with one whose wide entries have only their first values.
-fn keeps_up(name: Str, stretches: [Stretch]) -> Bool {
+fn keeps_up(name: Str, stretches: [Stretch], second: Duration) -> Bool {
   narrow = stretches.map(each => {
     Stretch { count: each.count, values: Frozen.of(copy each.values.first_items(1)) }
   })
 
   usual = trial.pack("{name}, narrowed", narrow).processor_time
   listed = stretches.sum(each => each.values.size)
-  trial.pack(name, stretches).processor_time <= usual * 4 + 500ms + 2us * listed
+  trial.pack(name, stretches).processor_time <= usual * 4 + second / 2 + second * listed / 500_000
 }
 
-fn check_drawn() {
+fn check_drawn(second: Duration) {
   var rng = random.new(1), slow = 0
   for kind in Kind.all {
     for _ in 0..6 {
-      if not keeps_up(kind.title, drawn(kind, edit rng)) { slow += 1 }
+      if not keeps_up(kind.title, drawn(kind, edit rng), second) { slow += 1 }
     }
   }
 
@@ -114,13 +114,17 @@ fn check_drawn() {
 fn main() {
   // Idle cores spin for a while, which would count as processor time.
   cores.at_most(1)
-  check_drawn()
+
+  // The limits are for a build that packs these exact entries in half a second on one core. Scripts
+  // aren't optimized, and the machine may be slow.
+  second = trial.pack("exact entries", dense()).processor_time * 2
+  check_drawn(second)
 
   unsolved = Stretch { count: 64, values: any_of(1000, 999_999) }
-  check("a wide stretch first", [unsolved] + dense(), 10_000_064, 495_261, 5s)
-  check("a wide stretch last", dense() + [unsolved], 10_000_064, 495_261, 5s)
+  check("a wide stretch first", [unsolved] + dense(), 10_000_064, 495_261, second * 5)
+  check("a wide stretch last", dense() + [unsolved], 10_000_064, 495_261, second * 5)
 
   anything = Stretch { count: 1, values: any_of(0, 999_999) }
-  check("a wide entry in a sparse table", [anything] + sparse(), 2_000_001, 63_268, 5s)
-  check("300 wide stretches", many_stretches(any_of(1000, 65_535)), 479_092, 40_490, 10s)
+  check("a wide entry in a sparse table", [anything] + sparse(), 2_000_001, 63_268, second * 5)
+  check("300 wide stretches", many_stretches(any_of(1000, 65_535)), 479_092, 40_490, second * 10)
 }

@@ -3,7 +3,7 @@
 import cores
 import hintpack { Packer }
 
-import ./trial { Draws, Stretch, exactly }
+import ./trial { Draws, Stretch, Trial, exactly }
 
 fn long_stretches() -> List<Stretch> {
   var draws = Draws {}
@@ -13,12 +13,16 @@ fn long_stretches() -> List<Stretch> {
   })
 }
 
+fn is_close(windowed: Trial, whole: Trial) -> Bool {
+  windowed.processor_time * 2 <= whole.processor_time * 3
+}
+
 // The machine is shared, so a pair that's too far apart is tried again.
 fn keeps_up(name: Str, stretches: [Stretch], window: Size) -> Bool {
   for _ in 0..3 {
     windowed = trial.pack("{name}, with a window of {window}", stretches, Packer.new(window))
     whole = trial.pack(name, stretches)
-    if windowed.processor_time * 2 <= whole.processor_time * 3 { return true }
+    if is_close(windowed, whole) { return true }
   }
 
   false
@@ -42,13 +46,17 @@ fn main() {
   cores.at_most(1)
 
   stretches = long_stretches()
-  hints = trial.pack("long stretches", stretches, Packer.new(window: 65_536)).hints
+  windowed = trial.pack("long stretches, with a window", stretches, Packer.new(window: 65_536))
+  hints = windowed.hints
   if hints.size != 22_495_124_371 { panic("this isn't the table that the limit is for") }
   if hints.bytes.size > 2_830_000 { panic("the table with a window is too large") }
 
   windowed_memory = trial.usage().peak_memory
-  if not keeps_up("long stretches", stretches, 65_536) { panic("a window is too slow") }
+  whole = trial.pack("long stretches", stretches)
   if windowed_memory > trial.usage().peak_memory * 9 / 10 { panic("a window saves no memory") }
+  if not (is_close(windowed, whole) or keeps_up("long stretches", stretches, 65_536)) {
+    panic("a window is too slow")
+  }
 
   for longest in [1, 30] {
     name = "common stretches of up to {longest} blocks"
