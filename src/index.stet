@@ -85,7 +85,7 @@ pub fn Spans.repeat(edit self, count: Size) {
   @size += count
 }
 
-// Whether each 64 blocks that have any slots have at least 16, on average.
+// Whether each 64 blocks that have any slots have at least 32, on average.
 fn Spans.is_dense(self) -> Bool {
   var parts = 0, last_part = -1
   for span in @list {
@@ -94,7 +94,7 @@ fn Spans.is_dense(self) -> Bool {
     parts += last_part + 1 - first_part
   }
 
-  @slot_count >= 16 * parts
+  @slot_count >= 32 * parts
 }
 
 // `numbers` has a stored block's number for each slot.
@@ -123,7 +123,7 @@ pub fn Index.is_worth_packing(self) -> Bool {
 pub data Ranking { order: List<u32>, ranks: List<u32> }
 
 // Puts the stored blocks in order of use, with the most used first. Returns none unless the index
-// is dense, and numbering them that way would save it half a byte for each 64 numbers.
+// is dense, and numbering them that way would save enough to matter.
 pub fn Index.ranking(self, stored_blocks: Size) -> Ranking? {
   proved require @is_below(stored_blocks)
   claim if result is some(Ranking { order, ranks }) {
@@ -150,7 +150,12 @@ pub fn Index.ranking(self, stored_blocks: Size) -> Ranking? {
   }
 
   ranks = @numbers.map(number => rank_of[number])
-  if estimate_bits(@numbers) - estimate_bits(ranks) < @numbers.size / 16 { return none }
+  bits = estimate_bits(@numbers)
+
+  // A stretch may cost 24 bits for each 64 numbers. If the index could be flat without the stretch,
+  // the layer above it takes most of those.
+  spare_bits = if bits >= @numbers.size * (width_of(@numbers) - 2) { 4 } else { 22 }
+  if (bits - estimate_bits(ranks)) * block_size < spare_bits * @numbers.size { return none }
   Ranking { order, ranks }
 }
 

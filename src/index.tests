@@ -27,9 +27,9 @@ test "an index has each block's number, however the blocks were added" (steps: L
 
 test "an index is dense if its slots lie close together, whatever long gaps it has" {
   var spans = Spans.new()
-  gap = each(0, 2, 4, 1000)
+  gap = each(0, 2, 8, 1000)
   for i in 0..1000 {
-    spans.push()
+    for _ in 0..4 { spans.push() }
     spans.skip(if i == 500 { 1 << 40 } else { gap })
   }
 
