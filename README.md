@@ -101,15 +101,16 @@ the error has the lowest number of a bad item, and the first of these that's wro
   can be 1 µs and 200 bytes. A window saves little of that memory.
 - A block tries the oldest compatible blocks first. After 320 of them have turned out too costly, it
   only looks for values that already suit it. `patience` changes that number.
-- An index says which stored block serves each 64 entries. It's packed as a table of its own, and
-  kept that way if it's smaller, unless it has under 64 numbers or looks like shrinking by less than
-  3%. So is that table's index, and a lookup reads one block from each of up to nine layers.
+- An index says which stored block serves each 64 entries. If it has at least 64 numbers and looks
+  like shrinking by 3%, it's packed as a table of its own, and kept that way if it's smaller. So is
+  that table's index, and a lookup reads one block from each of up to nine layers.
   `window`, `patience` and `stored_blocks` are only about the blocks of your values.
 
 A stretch takes a few bytes in each layer, however long it is. In a table that's otherwise dense,
 the layers themselves can take up to about 3 bytes for each 4,096 of the other entries. That's paid
 only once, however many stretches there are and wherever they are. To keep it so, stored blocks are
-numbered with the most used first if that packs smaller.
+numbered with the most used first where that matters. Each stretch there also widens the 64 numbers
+around it, at 8 bytes for each bit. A table is dense if at least half of its blocks matter.
 
 One kind of table can pay more: one that's small because its patterns line up with the blocks. A
 stretch moves every later entry, and the table then takes what the moved entries would by
@@ -147,7 +148,7 @@ lookup took 15 to 200 ns.
 
 | Table | Entries | Plain bits each | Packed bits each | Time to pack |
 |-|-:|-:|-:|-:|
-| Lights Out | 34 million | 5 | 0.11 | 1 s |
+| Lights Out | 34 million | 5 | 0.10 | 1 s |
 | The 3 by 4 sliding puzzle | 479 million | 2 | 0.71 | 65 s |
 | The same, with a window of 65,536 | 479 million | 2 | 0.73 | 17 s |
 | Made-up regions, mostly impossible | 1 billion | 3 | 0.09 | 14 s |
@@ -196,7 +197,8 @@ These are only tested:
 - That a stretch gives the same bytes as its entries in any other pieces, and that it and scattered
   entries take little room and time.
 - That stretches of whole blocks cost a dense table no more than is promised above, and that a
-  regular table is small. The first is tried on exact entries, with blocks in no pattern.
+  regular table is small. The first is tried on exact entries, with blocks in no pattern, and at full
+  size by slow/dense.stet, which has to be run by hand.
 - That a list in any order gives the same bytes as its entries added one by one.
 - That loading takes time and memory in proportion to the bytes, even if they're forged.
 - That a block tries the oldest stored blocks first, and shares at most one of them. If it shared
