@@ -269,7 +269,7 @@ pub spec fn agree(items: [Item], entry: Int) -> Bool {
 }
 
 // Whether a list's items agree doesn't depend on their order, or on those with other numbers.
-pub proof fn agree_alike(a: [Item], b: [Item], entry: Int) {
+proof fn agree_alike(a: [Item], b: [Item], entry: Int) {
   require every value: u32 {
     list_accepts(a, entry, value) == list_accepts(b, entry, value)
   }
@@ -286,10 +286,6 @@ proof fn agree_if_any_is_left(merged: Item, items: [Item], done: Int) {
   require 0 <= done <= items.size, merged.sums_up(items[..done])
   require every later in items[done..] { later.entry > merged.entry }
   claim agree(items, merged.entry) == not merged.values.is_empty()
-
-  prove merged.sums_up(items)
-
-  if merged.values.size > 0 { prove list_accepts(items, merged.entry, merged.values[0]) }
 }
 
 // Whether a refusal is about the size if that's too small, and otherwise gives the first thing
@@ -490,6 +486,8 @@ fn stack(
   spec stored = writer
   spec numbered = index
   layers.push(writer.finish(size, if layers.is_empty() { index } else { none }))
+
+  // The new layer has each block's number, in its own index or in the layers above.
   proof packed.one_more_layer(layers, above, numbered)
   prove every entry in 0..size {
     if blocks.given(entry / block_size) is some(given) {

@@ -116,7 +116,5 @@ pub proof fn refusal_ignores_order(
 
   prove every entry: Int {
     hintpack.agree(items, entry) == hintpack.agree(shuffled, entry)
-  } by {
-    hintpack.agree_alike(items, shuffled, entry)
   }
 }

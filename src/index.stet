@@ -138,7 +138,6 @@ pub fn Index.ranking(self, stored_blocks: Size) -> Ranking? {
   for number in @numbers { uses[number] += 1 }
 
   var order = List.filled_by(stored_blocks, number => u32(number))
-  prove every number in 0..stored_blocks { order[number] == number }
   order.sort_by_int(number => -uses[number])
   prove every number in 0..stored_blocks { order.has(u32(number)) }
 

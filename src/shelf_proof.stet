@@ -45,9 +45,6 @@ proof fn suitable_blocks_pass(shelf: Shelf, newcomer: Newcomer) {
   } by {
     filling = shelf.fillings[slot]
     shape.values_fit(stored.block, stored.plan)
-    prove every position in 0..block_size {
-      filling.accepts(position, stored.plan.value(stored.block, position))
-    }
 
     values = stored.plan.values(stored.block)
     known = listed(stored, shelf.has_whole_blocks)

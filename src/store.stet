@@ -218,7 +218,6 @@ fn Store.try_kept(edit self, take batch: List<Waiting>) -> List<Waiting> {
   numbers = parallel.map(batch, each => find_kept(@kept, each.newcomer))
   var unplaced = List<Waiting>()
   for i, each in take batch {
-    invariant @index.size == old @index.size and every left in unplaced { (old batch).has(left) }
     invariant every at in 0..@index.size {
       @is_served(at)
         or not (old self).is_served(at)

@@ -181,6 +181,8 @@ fn Writer.copy_in_order(self, order: [u32]) -> Writer {
   var writer = Writer.new()
   for rank, saved in order {
     invariant writer.added.size == rank
+
+    // Each copy is of the one block that had its saved number.
     invariant every done, stored in writer.added { @has_only(order[done], stored) }
 
     // Numbers count through the groups, so wider ones need groups of their own.
