@@ -119,7 +119,7 @@ themselves. To avoid that, pad the stretch with irrelevant entries.
 | The table | Pad to a multiple of | What it pays otherwise |
 |-|-:|-|
 | Blocks repeat every 64 entries | 64 | Each pair of neighboring blocks can make a new one, and a block's number can be twice as wide. With two patterns in 64 million entries, a stretch of 1 at the start turns 125 KB into 276 KB. |
-| The index repeats too, as Nim's does | 4,096 | Up to what a flat index takes, which is a number for each 64 entries. With three heaps below 256, Nim's 35 KB becomes 102 KB after a stretch of 64, and 300 KB after a stretch of 1. |
+| The index repeats too, as Nim's does | 4,096 | Up to what a flat index takes, which is a number for each 64 entries. With three heaps below 256, Nim's 35 KB becomes 105 KB after a stretch of 64, and 300 KB after a stretch of 1. |
 
 The saved format is described at the top of src/packed.stet and src/shape.stet. A table with one
 layer is saved as it always was, and tables from earlier releases still load. Those releases refuse
