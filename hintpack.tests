@@ -4,7 +4,11 @@ import random
 import sim
 import tasks
 
+import ./src/helpers
 import ./src/plain { Entry, Sample, is_acceptable }
+import ./test/tables {
+  Stretch, answer, check_answers, exactly, irrelevant, one_of, pack_listed, pack_stretches,
+}
 
 fn pack(entries: [Entry], patience: Size = default_patience, window: Size? = none) -> Table {
   var packer = Packer.new(window, patience)
@@ -19,9 +23,7 @@ fn pack(entries: [Entry], patience: Size = default_patience, window: Size? = non
   packer.finish()
 }
 
-fn answers(hints: Table) -> List<u32> {
-  List.filled_by(hints.size, entry => hints.get(entry) else panic("entry {entry} is missing"))
-}
+fn answers(hints: Table) -> List<u32> { List.filled_by(hints.size, entry => answer(hints, entry)) }
 
 fn is_faithful(hints: Table, entries: [Entry]) -> Bool {
   values = answers(hints)
@@ -243,23 +245,17 @@ test "a refusal says what's wrong" {
 
 // ## Stretches
 
-data Stretch { count: Size, entry: Entry }
+fn stretch_of(count: Size, entry: Entry) -> Stretch {
+  if entry is some(values) { one_of(count, values) } else { irrelevant(count) }
+}
 
-fn pack_stretches(
-  stretches: [Stretch],
-  patience: Size = default_patience,
-  window: Size? = none,
-) -> Table {
-  var packer = Packer.new(window, patience)
-  for Stretch { count, entry } in stretches {
-    if entry is some(values) {
-      packer.add_stretch(count, values)
-    } else {
-      packer.add_irrelevant(count)
-    }
-  }
+fn entries_in(stretches: [Stretch]) -> List<Entry> {
+  stretches.flat_map(each => List.filled(each.count, each.values.map(listed => copy listed[..])))
+}
 
-  packer.finish()
+// A window is drawn as a byte, so that it's small.
+fn packer_with(window: u8?, patience: Size) -> Packer {
+  Packer.new(window.map(blocks => Int(blocks)), patience)
 }
 
 test "a stretch with no values is refused, and one of no entries adds nothing" {
@@ -273,11 +269,7 @@ test "a stretch with no values is refused, and one of no entries adds nothing" {
 
   expect hints.bytes == pack([some([u32(4)])] + List.filled(100_000, some([u32(6), 4]))).bytes
   expect hints.bytes
-    == pack_stretches([
-      Stretch { count: 1, entry: [4] },
-      Stretch { count: 63, entry: [4, 6, 4] },
-      Stretch { count: 99_937, entry: [4, 6, 4] },
-    ]).bytes
+    == pack_stretches([exactly(1, 4), one_of(63, [4, 6, 4]), one_of(99_937, [4, 6, 4])]).bytes
 }
 
 // Returns a stretch for each of a sample's entries. Their lengths are of every size up to 2^bits,
@@ -286,7 +278,7 @@ fn stretches_of(sample: Sample, count: Size, bits: Size) -> List<Stretch> {
   var rng = random.new(sample.seed)
   sample.entries(count).map(entry => {
     length = rng.below(1 << rng.below(bits + 1))
-    Stretch { count: if rng.below(3) == 0 { length - length % 64 } else { length }, entry }
+    stretch_of(if rng.below(3) == 0 { length - length % 64 } else { length }, entry)
   })
 }
 
@@ -296,15 +288,15 @@ test "stretches give the same bytes as their entries one at a time" (
   window: u8?,
 ) {
   stretches = stretches_of(sample, 12, bits: 12)
-  entries = stretches.flat_map(stretch => List.filled(stretch.count, stretch.entry))
-  hints = pack_stretches(stretches, patience, window.map(blocks => Int(blocks)))
+  entries = entries_in(stretches)
+  hints = pack_stretches(stretches, packer_with(window, patience))
   expect is_faithful(hints, entries)
   expect hints.bytes == pack(entries, patience, window.map(blocks => Int(blocks))).bytes
 }
 
 test "the blocks of stretches are shared as the plain version shares them" (sample: Sample) {
   stretches = stretches_of(sample, 10, bits: 9)
-  entries = stretches.flat_map(stretch => List.filled(stretch.count, stretch.entry))
+  entries = entries_in(stretches)
   expected = plain.share(entries, 1024, default_patience)
   hints = pack_stretches(stretches)
   expect hints.stored_blocks == expected.stored.size
@@ -350,22 +342,13 @@ test "the largest table is small, and has both of its ends" {
 }
 
 test "the largest table is refused if it's cut short or has any bit flipped" {
-  bytes = largest_table()
-  for at in 0..bytes.size {
-    expected: LoadError = if at < 4 { :not_a_table } else { :bad_checksum }
-    expect Table.from_bytes(copy bytes[..at]) fails e and e == expected
-    for bit in 0..8 {
-      var damaged = copy bytes
-      damaged[at] ^= u8(1) << bit
-      expect Table.from_bytes(damaged) fails e and e == expected
-    }
-  }
+  helpers.expect_any_damage_is_refused(largest_table())
 }
 
 // Earlier releases refuse any table that doesn't begin with HPK1.
 test "only a table that gains by layers has the new format" {
   expect largest_table().starts_with("HPK2")
-  expect pack_stretches([Stretch { count: 1 << 56, entry: [7] }]).bytes.starts_with("HPK1")
+  expect pack_stretches([exactly(1 << 56, 7)]).bytes.starts_with("HPK1")
   expect pack(List.filled_by(70 * 64, entry => some([u32(entry / 3)]))).bytes.starts_with("HPK1")
 }
 
@@ -379,51 +362,29 @@ const first_layered_table = [
 test "a layered table that has been saved is still read, and written, the same way" {
   saved = codec.from_hex(first_layered_table.join("")) else panic("it's hex")
   stretches = [
-    Stretch { count: 1, entry: [1] },
-    Stretch { count: 1_000_000, entry: [300] },
-    Stretch { count: 1 << 40, entry: none },
-    Stretch { count: 5000, entry: [2] },
-    Stretch { count: 1, entry: [3] },
+    exactly(1, 1),
+    exactly(1_000_000, 300),
+    irrelevant(1 << 40),
+    exactly(5000, 2),
+    exactly(1, 3),
   ]
 
-  expect_answers(Table.from_bytes(saved), stretches)
+  check_answers(Table.from_bytes(saved), stretches)
   expect pack_stretches(stretches).bytes == saved
-}
-
-// Checks both ends of each stretch, each side of the edges of every layer's blocks that are nearest
-// to them, and some entries between.
-fn expect_answers(hints: Table, stretches: [Stretch]) {
-  var rng = random.new(1), start = 0
-  for Stretch { count, entry } in stretches {
-    end = start + count
-    var samples = List<Int>()
-    for bits in 0..56 by 6 {
-      (first, last) = (start.round_up(1 << bits), end - end % (1 << bits))
-      samples.extend([first - 1, first, last - 1, last, start + rng.below(count + 1)])
-    }
-
-    for at in samples.filter(at => start <= at < end) {
-      expect hints.get(at) is some(value) and is_acceptable(entry, value)
-    }
-
-    start = end
-  }
-
-  expect hints.size == start and hints.get(start) is none
 }
 
 test "the blocks at the ends of vast stretches have the fewest runs" {
   trillion = 1_000_000_000_000
   stretches = [
-    Stretch { count: 100, entry: [3, 5] },
-    Stretch { count: trillion, entry: [5, 8] },
-    Stretch { count: 1, entry: [8] },
-    Stretch { count: 1000 * trillion, entry: none },
-    Stretch { count: trillion, entry: [7] },
+    one_of(100, [3, 5]),
+    one_of(trillion, [5, 8]),
+    exactly(1, 8),
+    irrelevant(1000 * trillion),
+    exactly(trillion, 7),
   ]
 
   hints = Table.from_bytes(pack_stretches(stretches).bytes)
-  expect_answers(hints, stretches)
+  check_answers(hints, stretches)
   expect hints.size == 1_002_000_000_000_101 and hints.get(hints.size - 1) == 7
   expect hints.stored_blocks == 3 and hints.bytes.size <= 1000
   for entry in 64..128 { expect hints.get(entry) == 5 }
@@ -436,21 +397,18 @@ test "vast stretches are right, small, and the same in any pieces" (
   window: u8?,
 ) {
   stretches = stretches_of(sample, 16, bits: 52)
-  hints = pack_stretches(stretches, patience, window.map(blocks => Int(blocks)))
-  expect_answers(Table.from_bytes(hints.bytes), stretches)
+  hints = pack_stretches(stretches, packer_with(window, patience))
+  check_answers(Table.from_bytes(hints.bytes), stretches)
   expect hints.bytes.size <= 1000
 
   var rng = random.new(sample.seed), pieces = List<Stretch>()
-  for Stretch { count, entry } in stretches {
+  for Stretch { count, values } in stretches {
     first = rng.below(count + 1)
-    pieces.push(Stretch { count: first, entry })
-    pieces.push(Stretch {
-      count: count - first,
-      entry: entry.map(values => values.reversed() + values),
-    })
+    pieces.push(Stretch { count: first, values })
+    pieces.push(stretch_of(count - first, values.map(listed => listed.reversed() + listed[..])))
   }
 
-  expect pack_stretches(pieces, patience, window.map(blocks => Int(blocks))).bytes == hints.bytes
+  expect pack_stretches(pieces, packer_with(window, patience)).bytes == hints.bytes
 }
 
 test "blocks are shared across a stretch as they are between neighbors" (
@@ -458,17 +416,11 @@ test "blocks are shared across a stretch as they are between neighbors" (
   patience: u8,
 ) {
   entries = sample.entries(8 * 64)
-  halves = [entries[..4 * 64], entries[4 * 64..]].map(half => {
-    half.map(entry => Stretch { count: 1, entry })
-  })
-
+  var stretches = entries.map(entry => stretch_of(1, entry))
   gap = 1 << 50
+  stretches.insert(4 * 64, irrelevant(gap))
   near = pack(entries, patience, window: 1)
-  far = pack_stretches(
-    halves[0] + [Stretch { count: gap, entry: none }] + halves[1],
-    patience,
-    window: 1,
-  )
+  far = pack_stretches(stretches, packer_with(1, patience))
   expect far.stored_blocks == near.stored_blocks
   for i, entry in entries {
     expect entry is none or far.get(if i < 4 * 64 { i } else { i + gap }) == near.get(i)
@@ -505,7 +457,7 @@ fn Pattern.stretches(self, blocks: Size) -> List<Stretch> {
   var rng = random.new(@seed)
   kinds: List<List<Stretch>> = List.filled_by(@kinds, _ => {
     cut = 1 + rng.below(63)
-    [cut, 64 - cut].map(count => Stretch { count, entry: [u32(rng.below(8))] })
+    [cut, 64 - cut].map(count => exactly(count, rng.below(8)))
   })
 
   var kind = 0
@@ -524,18 +476,12 @@ test "irrelevant entries at its end never make a table much smaller" (
 ) {
   stretches = pattern.stretches(4 * Int(blocks))
   expect pack_stretches(stretches).bytes.size
-    <= pack_stretches(stretches + [Stretch { count: gap, entry: none }]).bytes.size + 16
+    <= pack_stretches(stretches + [irrelevant(gap)]).bytes.size + 16
 }
 
 // ## Lists
 
 fn item(entry: Int, values: [u32]) -> Item { Item { entry, values } }
-
-fn pack_listed(size: Int, items: [Item]) -> Table {
-  var packer = Packer.new()
-  packer.add_listed(size, items)
-  packer.finish()
-}
 
 test "a list in any order gives the bytes of its entries in order" {
   var items: List<Item> = [item(7, [2]), item(0, [5]), item(3, [5, 2])]
@@ -566,7 +512,7 @@ test "an empty list adds irrelevant entries, and can't shrink the table" {
   expect packer.add_listed(each(999, -1), []) fails :size_too_small
   expect packer.add_listed(999, [item(5, [])]) fails :size_too_small
   expect packer.size == 1000
-  expect packer.finish().bytes == pack_stretches([Stretch { count: 1000, entry: none }]).bytes
+  expect packer.finish().bytes == pack_stretches([irrelevant(1000)]).bytes
 }
 
 test "a refused list names its lowest bad number, and changes nothing" {
@@ -663,7 +609,7 @@ test "shuffled lists give the same bytes as their entries one at a time" (
   window: u8?,
 ) {
   entries = sample.entries(600)
-  var packer = Packer.new(window.map(blocks => Int(blocks)), patience)
+  var packer = packer_with(window, patience)
   var rng = random.new(sample.seed)
   while packer.size < entries.size {
     size = min(packer.size + rng.below(300), entries.size)

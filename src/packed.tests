@@ -2,6 +2,7 @@ import leb128
 import random
 
 import ./block { Block }
+import ./helpers
 import ./index { Spans }
 import ./plain { Sample, block_of, is_acceptable, parse_block }
 
@@ -72,15 +73,7 @@ test "there's nothing before the first entry or after the last" {
 test "a table that's cut short, extended or has any bit flipped is refused" {
   bytes = varied_table()
   expect Table.from_bytes(bytes + [0]) fails :bad_checksum
-  for at in 0..bytes.size {
-    expected: LoadError = if at < 4 { :not_a_table } else { :bad_checksum }
-    expect Table.from_bytes(copy bytes[..at]) fails e and e == expected
-    for bit in 0..8 {
-      var damaged = copy bytes
-      damaged[at] ^= u8(1) << bit
-      expect Table.from_bytes(damaged) fails e and e == expected
-    }
-  }
+  helpers.expect_any_damage_is_refused(bytes)
 }
 
 test "parts that don't fit together are refused, even with the right checksum" {
