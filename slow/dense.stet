@@ -4,7 +4,7 @@
 //   stet build slow/dense.stet -o tmp/dense && tmp/dense
 import hintpack { Packer, Table }
 
-import ../test/trial { Draws }
+import ../test/tables { Draws }
 
 const blocks = 1_000_000
 

@@ -4,7 +4,8 @@ import cores
 import hintpack { Packer, Table }
 import random
 
-import ./trial { Stretch, exactly, irrelevant }
+import ./tables { Stretch, exactly, irrelevant }
+import ./trial
 
 fn nim_sum(entry: Int) -> u32 { u32((entry >> 16) ^ ((entry >> 8) % 256) ^ (entry % 256)) }
 

@@ -1,35 +1,21 @@
 // Packs tables in which few entries matter and there are many hints, and checks their sizes and
 // every answer. Most of their blocks are compatible with many others that are too costly to share.
 import cores
-import hintpack { Packer, Table }
+import hintpack { Item, Packer, Table }
 
-// The values of the entries that matter, in order of entry.
-data Sparse { name: Text, size: Size, acceptable: Map<Int, List<u32>> = Map() }
+import ./tables
+import ./trial
+
+// Only the entries that have items matter.
+data Sparse { name: Text, size: Size, items: List<Item> }
 
 fn Sparse.pack(self, take packer: Packer) -> Table {
-  for entry, values in @acceptable {
-    packer.add_irrelevant(entry - packer.size)
-    packer.add_one_of(values)
-  }
-
-  packer.add_irrelevant(@size - packer.size)
-  hints = packer.finish()
-  for entry, values in @acceptable {
-    hint = hints.get(entry) else panic("{@name} lacks entry {entry}")
-    if not values.has(hint) { panic("{@name} has a bad hint for entry {entry}") }
-  }
-
-  hints
+  trial.pack(@name, tables.from_items(@size, @items), packer).hints
 }
 
 fn drawn(size: Size, one_in: Size, values: Size) -> Sparse {
-  var sparse = Sparse { name: "one in {one_in} of {size}, with {values} values", size }, x = 1
-  for entry in 0..size {
-    x = x * 48_271 % 2_147_483_647
-    if x % one_in == 0 { sparse.acceptable[entry] = [u32(x / one_in % values)] }
-  }
-
-  sparse
+  name = "one in {one_in} of {size}, with {values} values"
+  Sparse { name, size, items: tables.drawn_items(size, one_in, values) }
 }
 
 // ## Peg solitaire
@@ -79,12 +65,9 @@ fn can_win(board: Int, jumps: [Jump], edit winning: Map<Int, List<u32>>) -> Bool
 fn peg_solitaire() -> Sparse {
   var winning = Map<Int, List<u32>>()
   _ = can_win((board_count - 1) ^ hole(0, 0), all_jumps(), edit winning)
-  var sparse = Sparse { name: "peg solitaire", size: board_count }
-  for board in winning.keys().sorted() {
-    if not winning[board].is_empty() { sparse.acceptable[board] = winning[board] }
-  }
-
-  sparse
+  winning.retain((_, jumps) => not jumps.is_empty())
+  items = winning.map((board, jumps) => Item { entry: board, values: jumps })
+  Sparse { name: "peg solitaire", size: board_count, items }
 }
 
 // ## The checks
@@ -100,7 +83,7 @@ fn main() {
   pegs = peg_solitaire()
   many_values = drawn(2_000_000, one_in: 50, values: 200)
   few_entries = drawn(2_000_000, one_in: 200, values: 64)
-  counts = [pegs.acceptable.size, many_values.acceptable.size, few_entries.acceptable.size]
+  counts = [pegs.items.size, many_values.items.size, few_entries.items.size]
   if counts != [194_459, 40_016, 9896] { panic("these aren't the tables that the limits are for") }
 
   verdicts = [

@@ -1,6 +1,14 @@
-// How tests describe a table, pack it and check its answers.
+// How the tests and the scripts describe a table, pack it and check its answers.
 import hintpack { Item, Packer, Table }
 import random
+
+// Numbers that look random, and that are simple to draw again in any other language.
+pub data Draws { x: Int = 1 }
+
+pub fn Draws.next(edit self) -> Int {
+  @x = @x * 48_271 % 2_147_483_647
+  @x
+}
 
 // Many stretches can have the same million values, so they aren't copied.
 pub type Values = Frozen<List<u32>>
@@ -14,6 +22,31 @@ pub fn one_of(count: Size, values: [u32]) -> Stretch {
 
 pub fn exactly(count: Size, value: Int) -> Stretch { one_of(count, [u32(value)]) }
 pub fn irrelevant(count: Size) -> Stretch { Stretch { count, values: none } }
+
+// Returns a table in which only these items' entries matter. No two may have the same number.
+pub fn from_items(size: Size, items: [Item]) -> List<Stretch> {
+  var stretches = List<Stretch>(), end = 0
+  for Item { entry, values } in items.sorted_by(item => item.entry) {
+    stretches.extend([irrelevant(entry - end), one_of(1, values)])
+    end = entry + 1
+  }
+
+  stretches.push(irrelevant(size - end))
+  stretches
+}
+
+// Draws the entries that matter in a sparse table. Each is exact, and has one of so many values.
+pub fn drawn_items(size: Size, one_in: Size, values: Size) -> List<Item> {
+  var draws = Draws {}, items = List<Item>()
+  for entry in 0..size {
+    x = draws.next()
+    if x % one_in == 0 {
+      items.push(Item { entry, values: [u32(x / one_in % values)] })
+    }
+  }
+
+  items
+}
 
 pub fn pack_stretches(stretches: [Stretch], take packer: Packer = Packer.new()) -> Table {
   for Stretch { count, values } in stretches {

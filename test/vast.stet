@@ -3,67 +3,20 @@
 import hintpack { Item, Packer, Table }
 import random
 
-// The entries from `start` up to `end` all accept these values.
-data Stretch { start: Size, end: Size, values: List<u32> }
+import ./tables { Draws, Stretch, answer, exactly, pack_listed }
+import ./trial { Trial }
 
-// The stretches are in order, and all other entries are irrelevant.
-data Vast { name: Text, size: Size = 0, stretches: List<Stretch> = [] }
-
-fn Vast.add(edit self, start: Size, count: Size, values: [u32]) {
-  @stretches.push(Stretch { start, end: start + count, values })
-  @size = max(@size, start + count)
-}
-
-fn Vast.pack(self, take packer: Packer) -> List<u8> {
-  for Stretch { start, end, values } in @stretches {
-    packer.add_irrelevant(start - packer.size)
-    packer.add_stretch(end - start, values)
-  }
-
-  packer.add_irrelevant(@size - packer.size)
-  packer.finish().bytes
-}
-
-fn Vast.of_items(name: Str, size: Size, items: [Item]) -> Vast {
-  var vast = Vast { name, size }
-  for item in items.sorted_by(item => item.entry) { vast.add(item.entry, 1, item.values) }
-  vast
-}
-
-fn pack_listed(size: Size, items: [Item]) -> List<u8> {
-  var packer = Packer.new()
-  packer.add_listed(size, items)
-  packer.finish().bytes
-}
-
-// Returns both ends, each side of the first and last edge of a block, and some entries between.
-fn Stretch.samples(self, edit rng: random.Rng) -> List<Int> {
-  (first_edge, last_edge) = (@start.round_up(64), @end - @end % 64)
-  var entries: List<Int> = [@start, @end - 1, first_edge - 1, first_edge, last_edge - 1, last_edge]
-  for _ in 0..min(@end - @start - 1, 8) { entries.push(@start + rng.below(@end - @start)) }
-  entries.filter(entry => @start <= entry < @end)
-}
-
-fn answer(hints: Table, entry: Int) -> u32 {
-  hints.get(entry) else panic("entry {entry} is missing")
-}
-
-fn Vast.check(self, max_bytes: Size, take packer: Packer = Packer.new()) -> Table {
-  start = Clock.monotonic()
-  hints = Table.from_bytes(@pack(packer))
-  took = Clock.monotonic() - start
-  var rng = random.new(1)
-  for stretch in @stretches {
-    for entry in stretch.samples(edit rng) {
-      if not stretch.values.has(answer(hints, entry)) { panic("{@name} has a bad entry {entry}") }
-    }
-  }
-
+fn check(
+  name: Str,
+  stretches: [Stretch],
+  max_bytes: Size,
+  take packer: Packer = Packer.new(),
+) -> Table {
+  Trial { hints, clock_time, .. } = trial.pack(name, stretches, packer, drawn: 8)
   lookup = time_lookup(hints)
-  Console.print("{@name}: {hints.bytes.size} bytes in {took}, and {lookup} ns for a lookup")
-  if hints.size != @size or hints.get(@size) is not none { panic("{@name} has the wrong size") }
-  if hints.bytes.size > max_bytes { panic("{@name} takes more than {max_bytes} bytes") }
-  if took >= 5s or lookup >= 2000 { panic("{@name} is too slow") }
+  Console.print("{name}: {clock_time} on the clock, and {lookup} ns for a lookup")
+  if hints.bytes.size > max_bytes { panic("{name} takes more than {max_bytes} bytes") }
+  if clock_time >= 5s or lookup >= 2000 { panic("{name} is too slow") }
   hints
 }
 
@@ -164,13 +117,14 @@ fn check_rush_hour(base: Int, start_entry: Int) -> Table {
     }
   }
 
-  vast = Vast.of_items("Rush Hour in base {base}", base.pow(cars.size), items)
-  if (boards.size, vast.stretches.size, entry_of(start, base)) != (4780, 4581, start_entry) {
+  if (boards.size, items.size, entry_of(start, base)) != (4780, 4581, start_entry) {
     panic("this isn't the puzzle that the limit is for")
   }
 
-  hints = vast.check(max_bytes: 5000)
-  if pack_listed(vast.size, items) != hints.bytes { panic("{vast.name} differs as a list") }
+  name = "Rush Hour in base {base}"
+  size = base.pow(cars.size)
+  hints = check(name, tables.from_items(size, items), max_bytes: 5000)
+  if pack_listed(size, items).bytes != hints.bytes { panic("{name} differs as a list") }
   var board = start
   for _ in 0..81 {
     board = steps(cars, board)[answer(hints, entry_of(board, base))]
@@ -185,59 +139,55 @@ fn check_rush_hour(base: Int, start_entry: Int) -> Table {
 
 // ## Drawn tables
 
-fn draws(count: Size) -> List<Int> {
-  var x = 1, all = List<Int>()
-  for _ in 0..count {
-    x = x * 48_271 % 2_147_483_647
-    all.push(x)
-  }
-
-  all
-}
-
-fn far_apart() -> Vast {
-  var vast = Vast { name: "entries that are far apart", size: 1 << 48 }, entry = 0
-  for x in draws(100_000) {
+fn far_apart() -> List<Stretch> {
+  var draws = Draws {}, entry = 0
+  items = List.filled_by(100_000, _ => {
+    x = draws.next()
     entry += x
-    vast.add(entry, 1, [u32(x % 16)])
-  }
+    Item { entry, values: [u32(x % 16)] }
+  })
 
   if entry != 107_208_507_058_350 { panic("this isn't the table that the limit is for") }
-  vast
+  tables.from_items(1 << 48, items)
 }
 
-fn one_in_200() -> Vast {
-  var vast = Vast { name: "one entry in 200", size: 20_000_000 }
-  for entry, x in draws(vast.size) {
-    if x % 200 == 0 { vast.add(entry, 1, [u32(x / 200 % 200)]) }
+fn one_in_200() -> List<Stretch> {
+  size = 20_000_000
+  tables.from_items(size, tables.drawn_items(size, one_in: 200, values: 200))
+}
+
+fn long_stretches() -> List<Stretch> {
+  var draws = Draws {}
+  stretches = List.filled_by(10_000, _ => {
+    x = draws.next()
+    exactly(x, x % 16)
+  })
+
+  if stretches.sum(stretch => stretch.count) != 10_732_550_104_125 {
+    panic("this isn't the table that the limit is for")
   }
 
-  vast
-}
-
-fn long_stretches() -> Vast {
-  var vast = Vast { name: "long stretches" }
-  for x in draws(10_000) { vast.add(vast.size, x, [u32(x % 16)]) }
-  if vast.size != 10_732_550_104_125 { panic("this isn't the table that the limit is for") }
-  vast
+  stretches
 }
 
 fn check_million_listed() {
-  items = draws(1_000_000).map(x => Item { entry: x << 25, values: [u32(x % 16)] })
+  var draws = Draws {}
+  items = List.filled_by(1_000_000, _ => {
+    x = draws.next()
+    Item { entry: x << 25, values: [u32(x % 16)] }
+  })
+
   if items[items.size - 1] != (Item { entry: 42_399_588_212_015_104, values: [5] }) {
     panic("this isn't the list that the size is for")
   }
 
   start = Clock.monotonic()
-  hints = Table.from_bytes(pack_listed(1 << 56, items))
+  hints = Table.from_bytes(pack_listed(1 << 56, items).bytes)
   took = Clock.monotonic() - start
   Console.print("a list of a million: {hints.bytes.size} bytes in {took}")
-  for Item { entry, values } in items {
-    if answer(hints, entry) != values[0] { panic("a list of a million has a bad entry {entry}") }
-  }
-
-  in_order = Vast.of_items("a million in order", 1 << 56, items).pack(Packer.new())
-  if hints.bytes != in_order {
+  in_order = tables.from_items(1 << 56, items)
+  tables.check_answers(hints, in_order, drawn: 0)
+  if hints.bytes != tables.pack_stretches(in_order).bytes {
     panic("a list of a million differs from its entries in order")
   }
 
@@ -260,7 +210,8 @@ fn windowed(stretch: Size, piece: Size) -> List<u8> {
 }
 
 fn check_windowed() {
-  // Stretches this short have nothing to gain, and it took 299,565 bytes before there were any.
+  // Stretches this short have nothing to gain, but skipping their repeated blocks mustn't cost more
+  // than 16 bytes. The table takes 299,565 if each repeat is placed like any other block.
   if windowed(200, piece: 200).size > 299_565 + 16 { panic("a table with a window has grown") }
   if windowed(100_000, piece: 100_000) != windowed(100_000, piece: 1) {
     panic("with a window, a stretch differs from its entries")
@@ -275,13 +226,13 @@ fn main() {
   if rush_hour.bytes.size != 2731 { panic("Rush Hour has a different size") }
 
   _ = check_rush_hour(8, start_entry: 72_496_547_851)
-  _ = far_apart().check(max_bytes: 200_000)
-  _ = one_in_200().check(max_bytes: 220_000)
-  _ = long_stretches().check(max_bytes: 400_000)
+  _ = check("entries that are far apart", far_apart(), max_bytes: 200_000)
+  _ = check("one entry in 200", one_in_200(), max_bytes: 220_000)
+  _ = check("long stretches", long_stretches(), max_bytes: 400_000)
 
   // It needs no option, and no option spoils it.
   for (window, patience) in [(some(0), 0), (none, 1_000_000)] {
-    _ = far_apart().check(200_000, Packer.new(window, patience))
-    _ = long_stretches().check(400_000, Packer.new(window, patience))
+    _ = check("entries that are far apart", far_apart(), 200_000, Packer.new(window, patience))
+    _ = check("long stretches", long_stretches(), 400_000, Packer.new(window, patience))
   }
 }

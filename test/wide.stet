@@ -3,9 +3,8 @@
 import cores
 import random
 
-import ./trial { Draws, Stretch, exactly, irrelevant }
-
-type Values = Frozen<List<u32>>
+import ./tables { Draws, Stretch, Values, exactly, irrelevant, one_of }
+import ./trial
 
 fn any_of(first: Int, last: Int) -> Values {
   Frozen.of(List.filled_by(last + 1 - first, i => u32(first + i)))
@@ -90,11 +89,11 @@ fn drawn(kind: Kind, edit rng: random.Rng) -> List<Stretch> {
 // So the table has to keep up with one whose wide entries have only their first values.
 fn keeps_up(name: Str, stretches: [Stretch], second: Duration) -> Bool {
   narrow = stretches.map(each => {
-    Stretch { count: each.count, values: Frozen.of(copy each.values.first_items(1)) }
+    if each.values is some(values) { one_of(each.count, values[..1]) } else { each }
   })
 
   usual = trial.pack("{name}, narrowed", narrow).processor_time
-  listed = stretches.sum(each => each.values.size)
+  listed = stretches.sum(each => each.values?.size else 0)
   trial.pack(name, stretches).processor_time <= usual * 4 + second / 2 + second * listed / 500_000
 }
 

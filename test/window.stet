@@ -3,7 +3,8 @@
 import cores
 import hintpack { Packer }
 
-import ./trial { Draws, Stretch, Trial, exactly }
+import ./tables { Draws, Stretch, exactly }
+import ./trial { Trial }
 
 fn long_stretches() -> List<Stretch> {
   var draws = Draws {}
@@ -13,19 +14,20 @@ fn long_stretches() -> List<Stretch> {
   })
 }
 
-fn is_close(windowed: Trial, whole: Trial) -> Bool {
-  windowed.processor_time * 2 <= whole.processor_time * 3
-}
+data Pair { windowed: Trial, whole: Trial }
 
-// The machine is shared, so a pair that's too far apart is tried again.
-fn keeps_up(name: Str, stretches: [Stretch], window: Size) -> Bool {
+// Panics if a window takes more than half as long again as none. The machine is shared, so a pair
+// that's too far apart is tried again. Returns the first pair, since peak memory never comes down.
+fn check_speed(name: Str, stretches: [Stretch], window: Size) -> Pair {
+  var pairs = List<Pair>()
   for _ in 0..3 {
     windowed = trial.pack("{name}, with a window of {window}", stretches, Packer.new(window))
     whole = trial.pack(name, stretches)
-    if is_close(windowed, whole) { return true }
+    pairs.push(Pair { windowed, whole })
+    if windowed.processor_time * 2 <= whole.processor_time * 3 { return pairs[0] }
   }
 
-  false
+  panic("a window is too slow for {name}")
 }
 
 // Stretches of a few common values, whose blocks are on the first shelf. The early ones have blocks
@@ -45,23 +47,13 @@ fn main() {
   // Idle cores spin for a while, which would count as processor time.
   cores.at_most(1)
 
-  stretches = long_stretches()
-  windowed = trial.pack("long stretches, with a window", stretches, Packer.new(window: 65_536))
-  hints = windowed.hints
-  if hints.size != 22_495_124_371 { panic("this isn't the table that the limit is for") }
-  if hints.bytes.size > 2_830_000 { panic("the table with a window is too large") }
-
-  windowed_memory = trial.usage().peak_memory
-  whole = trial.pack("long stretches", stretches)
-  if windowed_memory > trial.usage().peak_memory * 9 / 10 { panic("a window saves no memory") }
-  if not (is_close(windowed, whole) or keeps_up("long stretches", stretches, 65_536)) {
-    panic("a window is too slow")
-  }
+  Pair { windowed, whole } = check_speed("long stretches", long_stretches(), 65_536)
+  if windowed.hints.size != 22_495_124_371 { panic("this isn't the table that the limit is for") }
+  if windowed.hints.bytes.size > 2_830_000 { panic("the table with a window is too large") }
+  if windowed.peak_memory > whole.peak_memory * 9 / 10 { panic("a window saves no memory") }
 
   for longest in [1, 30] {
     name = "common stretches of up to {longest} blocks"
-    if not keeps_up(name, mostly_common(131_072, longest), 131_072) {
-      panic("a window is too slow")
-    }
+    _ = check_speed(name, mostly_common(131_072, longest), 131_072)
   }
 }
