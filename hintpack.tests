@@ -7,7 +7,7 @@ import tasks
 import ./src/helpers
 import ./src/plain { Entry, Sample, is_acceptable }
 import ./test/tables {
-  Stretch, answer, check_answers, exactly, irrelevant, one_of, pack_listed, pack_stretches,
+  Stretch, answer, any_of, check_answers, exactly, irrelevant, one_of, pack_listed, pack_stretches,
 }
 
 fn pack(entries: [Entry], patience: Size = default_patience, window: Size? = none) -> Table {
@@ -163,6 +163,36 @@ test "a compatible block is shared, however many conflicting ones come before it
   entries.extend(varied_block(1000 * u32(count) + 100))
   hints = pack(entries)
   expect hints.stored_blocks == count and is_faithful(hints, entries)
+}
+
+test "an entry with hundreds of values shares a block only if one of them suits" {
+  (last, stored_blocks, first_answer) = each((1255, 2, 1000), (1256, 1, 1256))
+  var packer = Packer.new()
+  packer.add_one_of(any_of(1000, last))
+  packer.add_irrelevant(63)
+  packer.add_exact(1256)
+  hints = packer.finish()
+  expect hints.stored_blocks == stored_blocks
+  expect hints.get(0) == u32(first_answer) and hints.get(64) == 1256
+}
+
+// Counts the stored blocks when a common block comes back, as `last`, after 9,000 different ones.
+// In each block, only the first entry matters.
+fn stored_after_return(last: [u32], window: Size?) -> Size {
+  var firsts = List.filled(5000, one_of(1, [10_000, 10_001]))
+  for value in 0..9000 { firsts.push(exactly(1, value)) }
+  firsts.push(one_of(1, last))
+  stretches = firsts.flat_map(first => [first, irrelevant(63)])
+  hints = pack_stretches(stretches, Packer.new(window))
+  check_answers(hints, stretches, drawn: 0)
+  expect hints.get(0) == 10_000 and hints.get(896_000) == 10_000
+  hints.stored_blocks
+}
+
+test "a common block from before the window is shared only if it needs no narrowing" {
+  expect stored_after_return([10_000, 10_001], window: 1024) == 9001
+  expect stored_after_return([10_000], window: 1024) == 9002
+  expect stored_after_return([10_000], window: none) == 9001
 }
 
 // A recipe for a sparse table whose hints each fit in a byte.
@@ -352,6 +382,15 @@ test "only a table that gains by layers has the new format" {
   expect pack(List.filled_by(70 * 64, entry => some([u32(entry / 3)]))).bytes.starts_with("HPK1")
 }
 
+test "a table can have layers once it has more than 63 blocks" {
+  (size, byte_count, magic) = each((4032, 27, "HPK1"), (4033, 25, "HPK2"))
+  entries: List<Entry> =
+    List.filled_by(size, entry => some([u32(if entry < 2048 { 1 } else { 2 })]))
+  hints = pack(entries)
+  expect hints.bytes.size == byte_count and hints.bytes.starts_with(magic)
+  expect is_faithful(hints, entries)
+}
+
 // As with the first release's table, this stops the writer and the reader from changing together.
 const first_layered_table = [
   "48504b3281080201000101010100000101818004020100010101010184808002020201010102",
@@ -479,6 +518,19 @@ test "irrelevant entries at its end never make a table much smaller" (
     <= pack_stretches(stretches + [irrelevant(gap)]).bytes.size + 16
 }
 
+// Its last layer has two groups that each have one block of two runs and a width of 1.
+const table_numbered_by_use = [
+  "48504b32c10102400201400102a452000000104450015104140411410404ca5375",
+  "f60c2c906ecf1fdf1398a400d1c0600302010102010101020160a002fa1721f5",
+]
+
+test "a table that's numbered by use is still read, and written, the same way" {
+  saved = codec.from_hex(table_numbered_by_use.join("")) else panic("it's hex")
+  stretches = [exactly(64, 2)] + tables.drawn_halves(192)
+  expect is_faithful(Table.from_bytes(saved), entries_in(stretches))
+  expect pack_stretches(stretches).bytes == saved
+}
+
 // ## Lists
 
 fn item(entry: Int, values: [u32]) -> Item { Item { entry, values } }
@@ -556,6 +608,17 @@ test "an entry that's listed twice accepts only the values of both items" {
 test "a value that one item rules out isn't used to make a run" {
   items = in_any_order([item(4, [1]), item(5, [1, 2]), item(5, [2, 3])])
   expect pack_listed(10, items).get(5) == 2
+}
+
+test "items with a million values each come to the one value that they have in common" {
+  low = item(5, any_of(0, 999_999))
+  hints = pack_listed(10, in_any_order([low, item(5, any_of(999_999, 1_999_999))]))
+  expect hints.get(5) == 999_999 and hints.bytes == pack_listed(10, [item(5, [999_999])]).bytes
+}
+
+test "items with a million values each are refused if they have none in common" {
+  items = in_any_order([item(5, any_of(0, 999_999)), item(5, any_of(1_000_000, 1_999_999))])
+  expect pack_listed(10, items) fails :items_disagree(5)
 }
 
 test "an item that's given twice counts once" {

@@ -1,5 +1,6 @@
 // Packs large, regular tables in which nearly every entry is exact, and checks their sizes and
 // answers. They store so few blocks that their size is mostly that of the index.
+import codec
 import cores
 import hintpack { Packer, Table }
 import random
@@ -18,6 +19,26 @@ fn check_nim() {
   }
 
   if hints.bytes.size > 36_000 { panic("Nim has grown to {hints.bytes.size} bytes") }
+}
+
+// ## Tables whose bytes are known
+
+fn check_known(name: Str, stretches: [Stretch], size: Size, stored_blocks: Size, checksum: Str) {
+  hints = trial.pack(name, stretches, drawn: 32).hints
+  found = (hints.bytes.size, hints.stored_blocks, codec.hex(hints.bytes.last_items(4)))
+  if found != (size, stored_blocks, checksum) { panic("the table of {name} has changed: {found}") }
+}
+
+fn check_halves() {
+  halves = tables.drawn_halves(100_000)
+  check_known("halves", halves, 12_518, 2, "cd765ab1")
+
+  between = [exactly(6400, 2)] + halves + [exactly(1_000_000_000_000, 3)]
+  check_known("halves between stretches", between, 14_601, 4, "2f76ee0d")
+  check_known("halves moved by 1", [exactly(1, 2)] + halves, 27_045, 5, "ac597b4c")
+
+  padded = [exactly(1, 2), irrelevant(63)] + halves
+  check_known("halves moved by 64", padded, 14_500, 3, "f350fbc7")
 }
 
 // ## Any stretch, in any dense table
@@ -71,4 +92,5 @@ fn main() {
   }
 
   check_nim()
+  check_halves()
 }

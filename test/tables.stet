@@ -13,6 +13,10 @@ pub fn Draws.next(edit self) -> Int {
 // Many stretches can have the same million values, so they aren't copied.
 pub type Values = Frozen<List<u32>>
 
+pub fn any_of(first: Int, last: Int) -> Values {
+  Frozen.of(List.filled_by(last + 1 - first, i => u32(first + i)))
+}
+
 // Entries that all accept the same values, or that are irrelevant if `values` is none.
 pub data Stretch { count: Size, values: Values? }
 
@@ -46,6 +50,17 @@ pub fn drawn_items(size: Size, one_in: Size, values: Size) -> List<Item> {
   }
 
   items
+}
+
+// Draws blocks of two kinds, in no order: 32 zeros and then 32 ones, or the other way around.
+pub fn drawn_halves(blocks: Size) -> List<Stretch> {
+  var draws = Draws {}, stretches = List<Stretch>()
+  for _ in 0..blocks {
+    first = draws.next() % 2
+    stretches.extend([exactly(32, first), exactly(32, 1 - first)])
+  }
+
+  stretches
 }
 
 pub fn pack_stretches(stretches: [Stretch], take packer: Packer = Packer.new()) -> Table {

@@ -3,12 +3,8 @@
 import cores
 import random
 
-import ./tables { Draws, Stretch, Values, exactly, irrelevant, one_of }
+import ./tables { Draws, Stretch, Values, any_of, exactly, irrelevant, one_of }
 import ./trial
-
-fn any_of(first: Int, last: Int) -> Values {
-  Frozen.of(List.filled_by(last + 1 - first, i => u32(first + i)))
-}
 
 fn dense() -> List<Stretch> {
   var draws = Draws {}
