@@ -1,5 +1,9 @@
-// Checks that several files of tests make.
+// Helpers that several files of tests use.
+import ./block { Block }
 import ./packed { LoadError, Table }
+import ./stored { Outline, Stored }
+
+pub fn stored_of(block: Block) -> Stored { Stored.new(Outline.of(block), block) }
 
 // Cuts a saved table at each byte, and flips each of its bits.
 pub fn expect_any_damage_is_refused(bytes: [u8]) {

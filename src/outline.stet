@@ -1,12 +1,12 @@
 // Lets a block that has very many values be compared with another, without going through them all.
-import ./block { Block, Column, Draft, Entries, all_entries, block_size, each_position }
+part of stored
 
 // An entry is wide if it accepts more values than this.
 const max_narrow = 256
 
 // What searches and comparisons use in place of a block that has wide entries.
 pub type Outline {
-  pub readonly wide: Entries,
+  wide: Entries,
   // The wide entries whose values differ from those of the entry before.
   pub readonly unlike: Entries,
   // The block, with its wide entries made irrelevant.
@@ -65,27 +65,19 @@ fn samples_of(block: Block, wide: Entries) -> List<Column> {
   samples
 }
 
-// A block, with its outline if it has one.
-pub data Outlined { block: read Block, outline: Frozen<Outline>? }
+fn Stored.wide(self) -> Entries { @outline?.wide else 0 }
 
-fn Outlined.wide(self) -> Entries { @outline?.wide else 0 }
-
-fn Outlined.samples(self) -> [Column] {
+fn Stored.samples(self) -> [Column] {
   if @outline is some(outline) { outline.samples } else { @block.columns }
 }
 
 // Returns a small block that takes the same room as the intersection of two, or none if they
 // conflict. It adds the number of values that it tried to `steps`.
-pub fn stand_in(a: Outlined, b: Outlined, edit steps: Size) -> Block? {
+fn stand_in(a: Stored, b: Stored, edit steps: Size) -> Block? {
   irrelevant = a.block.irrelevant & b.block.irrelevant
   var columns = List<Column>()
-  for (one, other) in [(a, b), (b, a)] {
-    steps += one.samples().size
-    for Column { value, entries } in one.samples() {
-      common = (entries | one.block.irrelevant) & other.block.entries_accepting(value) & ~irrelevant
-      if common != 0 { columns.push(Column { value, entries: common }) }
-    }
-  }
+  add_samples(a, b, edit columns, edit steps)
+  add_samples(b, a, edit columns, edit steps)
 
   // The samples miss only the values that wide entries of both blocks have.
   if served(columns) | irrelevant | (a.wide() & b.wide()) != all_entries { return none }
@@ -97,6 +89,16 @@ pub fn stand_in(a: Outlined, b: Outlined, edit steps: Size) -> Block? {
   draft.take_block()
 }
 
+// Adds each of one block's samples, for the entries in which the other accepts it too.
+fn add_samples(one: Stored, other: Stored, edit columns: List<Column>, edit steps: Size) {
+  irrelevant = one.block.irrelevant & other.block.irrelevant
+  steps += one.samples().size
+  for Column { value, entries } in one.samples() {
+    common = (entries | one.block.irrelevant) & other.block.entries_accepting(value) & ~irrelevant
+    if common != 0 { columns.push(Column { value, entries: common }) }
+  }
+}
+
 fn served(columns: [Column]) -> Entries {
   var entries: Entries = 0
   for column in columns { entries |= column.entries }
@@ -106,7 +108,7 @@ fn served(columns: [Column]) -> Entries {
 // Adds the values that both blocks list, in rising order, until one suits all of their wide
 // entries. No later one could do better. It's usually the first, and ranges that don't meet are
 // leapt over.
-fn add_common_values(a: Outlined, b: Outlined, edit columns: List<Column>, edit steps: Size) {
+fn add_common_values(a: Stored, b: Stored, edit columns: List<Column>, edit steps: Size) {
   irrelevant = a.block.irrelevant & b.block.irrelevant
   open = (a.wide() | a.block.irrelevant) & (b.wide() | b.block.irrelevant) & ~irrelevant
   var in_a = a.block.columns[..], in_b = b.block.columns[..]

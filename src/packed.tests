@@ -2,13 +2,13 @@ import leb128
 import random
 
 import ./block { Block }
-import ./helpers
+import ./helpers { stored_of }
 import ./index { Spans }
 import ./plain { Sample, block_of, is_acceptable, parse_block }
 
 fn write_table(blocks: [Block], size: Size, index: [u32]) -> List<u8> {
   var writer = Writer.new()
-  for block in blocks { writer.add(Stored.new(block)) }
+  for block in blocks { writer.add(stored_of(block)) }
   plain.flat_table(writer, size, writer.renumber(index))
 }
 
@@ -49,7 +49,7 @@ test "blocks that are put in order of use keep their values, and the most used c
   samples: [Sample; 5],
 ) {
   var writer = Writer.new(), spans = Spans.new()
-  for sample in samples { writer.add(Stored.new(block_of(sample.entries(64)))) }
+  for sample in samples { writer.add(stored_of(block_of(sample.entries(64)))) }
 
   // Saved numbers 3 and 4 are used in no pattern, and the others once each.
   var rng = random.new(1)

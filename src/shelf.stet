@@ -7,11 +7,10 @@ part shelf_proof
 import ./block { Block, block_size }
 import ./catalog { Catalog }
 import ./finder { Finder }
-import ./outline { Outline }
 import ./packed
 import ./shape
 import ./sieve { Query, Row, Sieve, Slot, has_slot }
-import ./stored { Stored }
+import ./stored { Outline, Stored }
 
 // A block that's looking for a place. It has its own plan, in case it can't share.
 //
@@ -26,7 +25,7 @@ pub fn Newcomer.new(take block: Block, patience: Size) -> Newcomer {
   // If the query is made from `alone`, the prover loses sight of the claims about its plan.
   outline = Outline.of(block)
   query = Query.new(if outline is some(known) { known.sketch } else { block })
-  Newcomer { query, alone: Stored.with_outline(outline, block), patience }
+  Newcomer { query, alone: Stored.new(outline, block), patience }
 }
 
 pub fn Newcomer.prefetch(self) { @query.prefetch() }
@@ -176,10 +175,7 @@ fn Shelf.find_host(self, edit newcomer: Newcomer, edit waste: Waste) -> (Slot, S
 
   for slot in sieve.slots(compatible) {
     var steps: Size = 0
-    narrowed = {
-      @blocks[slot].check_outlines(newcomer.alone, edit steps)
-      @blocks[slot].shared_with(newcomer.alone)
-    } catch refusal {
+    narrowed = @blocks[slot].quickly_shared_with(newcomer.alone, edit steps) catch refusal {
       match refusal {
         :conflict => {
           waste.leads += 1

@@ -1,5 +1,6 @@
 import random
 
+import ./helpers { stored_of }
 import ./plain { Entry, Percent, block_of }
 
 // A recipe for blocks whose values are anywhere in a u32. A sieve can't tell many of those apart.
@@ -119,7 +120,7 @@ test "outlines change no block's place or values, whatever the finders have" (
     if i == change_at[0] % 8 { shelf.use_catalogs() }
     if i == change_at[1] % 12 { shelf.use_catalogs(of_whole_blocks: true) }
     var newcomer = Newcomer.new(block, patience % 4)
-    expect shelf.place(edit newcomer) == place_plainly(edit hosts, Stored.new(block), patience % 4)
+    expect shelf.place(edit newcomer) == place_plainly(edit hosts, stored_of(block), patience % 4)
   }
 
   expect shelf.blocks.map(each => each.block) == hosts.map(each => each.block)

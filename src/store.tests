@@ -1,5 +1,5 @@
+import ./helpers { stored_of }
 import ./plain { Entry, SparseSample, block_of }
-import ./stored { Stored }
 
 type Few = Int where 1 <= it <= 5
 type Patience = Int where 0 <= it <= 20
@@ -24,7 +24,7 @@ test "the pipeline gives the plain version's table, whatever its batches" (
   entries = sample.entries(20 * 64)
   expected = plain.share(entries, shelf_capacity, patience)
   var writer = packed.Writer.new()
-  for block in expected.stored.map(host => block_of(host.users)) { writer.add(Stored.new(block)) }
+  for block in expected.stored.map(host => block_of(host.users)) { writer.add(stored_of(block)) }
 
   expect pack(entries, none, patience, Tuning { batch_size, shelf_capacity })
     == plain.flat_table(writer, entries.size, writer.renumber(expected.index.map(n => u32(n))))

@@ -2,13 +2,15 @@
 //
 // Its values aren't chosen until it's written. Till then it keeps the values that all of its users
 // accept, so a newcomer can use whatever freedom they've left, and can never overrule them.
-import ./block { Block, all_entries, block_size }
-import ./outline { Outline, Outlined }
+part outline
+
+import ./block { Block, Column, Draft, Entries, all_entries, block_size, each_position }
 import ./shape { Plan }
 
 pub type Stored {
   pub readonly block: Block,
   pub readonly plan: Plan,
+  // Only a block that has wide entries has an outline.
   pub readonly outline: Frozen<Outline>?,
 }
   claim if @outline is some(outline) { outline.is_for(@block) }
@@ -17,13 +19,7 @@ pub type Stored {
   // Its plan can be carried out, and is plain only if that's smaller.
   claim @plan.fits(@block) and shape.is_smallest(@block, @plan)
 
-pub fn Stored.new(take block: Block) -> Stored {
-  claim result.block == old block
-
-  Stored.with_outline(Outline.of(block), block)
-}
-
-pub fn Stored.with_outline(take known: Frozen<Outline>?, take block: Block) -> Stored {
+pub fn Stored.new(take known: Frozen<Outline>?, take block: Block) -> Stored {
   proved require if known is some(outline) { outline.is_for(block) }
   claim result.block == old block and result.outline == old known
 
@@ -74,19 +70,21 @@ pub fn Stored.shared_with(self, newcomer: Stored) -> Stored fails Refusal {
   Stored { plan, outline: Outline.of(both), block: both }
 }
 
+// Gives the same answer as `shared_with`. But if either block has wide entries, their outlines are
+// compared first, so that a refusal is quick. It adds the number of values that took to `steps`.
+pub inline fn Stored.quickly_shared_with(self, newcomer: Stored, edit steps: Size) -> Stored
+    fails Refusal {
+  if @outline is not none or newcomer.outline is not none {
+    both = stand_in(self, newcomer, edit steps) else fail :conflict
+    @check_cost(newcomer, shape.best_plan(both))
+  }
+
+  @shared_with(newcomer)
+}
+
 fn Stored.check_cost(self, newcomer: Stored, together: Plan) fails Refusal {
   if together.shape().bits() > @bits() + newcomer.bits() { fail :too_costly }
 }
-
-// If either block has wide entries, fails just as `shared_with` would, but far sooner. It adds the
-// number of values that it tried to `steps`.
-pub inline fn Stored.check_outlines(self, newcomer: Stored, edit steps: Size) fails Refusal {
-  if @outline is none and newcomer.outline is none { return }
-  both = outline.stand_in(@outlined(), newcomer.outlined(), edit steps) else fail :conflict
-  @check_cost(newcomer, shape.best_plan(both))
-}
-
-fn Stored.outlined(self) -> Outlined { Outlined { block: @block, outline: @outline } }
 
 // Whether this block's sketch shows that a newcomer would leave it as it is.
 pub fn Stored.is_sketch_within(self, newcomer: Stored) -> Bool {
