@@ -6,7 +6,7 @@ part shelf_proof
 
 import ./block { Block, block_size }
 import ./catalog { Catalog }
-import ./finder { Finder }
+import ./finder { Detail, Finder }
 import ./packed
 import ./shape
 import ./sieve { Query, Row, Sieve, Slot, has_slot }
@@ -37,9 +37,6 @@ const tolerated_leads = 4
 // How far a shelf's false leads may run over that, before it gives up its sieves.
 const max_excess_leads = 256
 
-// A catalog can look up about this many values in the time that it takes to follow a false lead.
-const lookups_per_lead = 8
-
 // What a search wasted: its false leads, and the values that were tried for those with wide
 // entries.
 data Waste { leads: Size = 0, steps: Size = 0 }
@@ -54,22 +51,15 @@ pub type Shelf {
   fillings: List<Block> = [],
   filling_finder: Finder,
   excess_leads: Size = 0,
-  // Listing a wide entry's values is slow, so the block finder has only sketches, until their false
-  // leads have taken more steps than the blocks have values.
-  has_whole_blocks: Bool = false,
   wasted_steps: Size = 0,
 }
   claim @blocks.size <= @capacity and @fillings.size == @blocks.size <= sieve.capacity
   // The fillings and the finders are never out of date.
   claim every slot, stored in @blocks {
     is_fill_for(@fillings[slot], stored)
-      and @block_finder.covers(slot, listed(stored, @has_whole_blocks))
+      and @block_finder.covers_stored(slot, stored)
       and @filling_finder.covers(slot, @fillings[slot])
   }
-
-fn listed(stored: Stored, is_whole: Bool) -> read Block {
-  if is_whole { stored.block } else { stored.sketch() }
-}
 
 pub fn Shelf.new(capacity: Capacity) -> Shelf {
   claim result.capacity == capacity and result.blocks == []
@@ -125,7 +115,7 @@ pub fn Shelf.place(edit self, edit newcomer: Newcomer) -> Slot? {
   slot = @blocks.size
   if slot == @capacity { return none }
   filling = shape.filling(newcomer.alone.block, newcomer.alone.plan)
-  @block_finder.add(slot, listed(newcomer.alone, @has_whole_blocks))
+  @block_finder.add_stored(slot, newcomer.alone)
   @filling_finder.add(slot, filling)
   @blocks.push(newcomer.alone)
   @fillings.push(filling)
@@ -160,7 +150,7 @@ fn Shelf.find_host(self, edit newcomer: Newcomer, edit waste: Waste) -> (Slot, S
 
   // If nothing is compatible then no filling is either, so most shelves take just this one search.
   compatible = if newcomer.patience > 0 {
-    try @search(@block_finder, newcomer)
+    try @block_finder.candidates(newcomer.alone, newcomer.query)
   } else {
     sieve.empty_row
   }
@@ -215,7 +205,7 @@ fn Shelf.find_filling(self, newcomer: Newcomer, edit waste: Waste) -> Slot? {
   }
 
   proof suitable_blocks_pass(self, newcomer)
-  for slot in sieve.slots(try @search(@filling_finder, newcomer)) {
+  for slot in sieve.slots(try @filling_finder.candidates(newcomer.alone, newcomer.query)) {
     invariant every other, stored in @blocks {
       if stored.suits(newcomer.alone.block) { _rest.has(other) }
     }
@@ -231,25 +221,6 @@ fn Shelf.find_filling(self, newcomer: Newcomer, edit waste: Waste) -> Slot? {
   none
 }
 
-// Returns the slots that may be compatible with a newcomer, or none if there are none. The values
-// of its wide entries are looked up only if that's likely to be quicker than following the leads.
-inline fn Shelf.search(self, finder: Finder, newcomer: Newcomer) -> Row? {
-  claim every slot: Slot {
-    if passes(finder, slot, newcomer) { result is some(row) and has_slot(row, slot) }
-  }
-
-  Stored { block, outline, .. } = newcomer.alone
-  left = try finder.candidates(newcomer.alone.sketch(), newcomer.query)
-  if outline is some(known) and finder is :exact(catalog) {
-    leads = left.sum(word => word.count_ones())
-    if @has_whole_blocks or block.columns.size <= leads * lookups_per_lead {
-      return catalog.strike_out(left, block, known.unlike)
-    }
-  }
-
-  left
-}
-
 // Counts one search's waste. Changing the finders saves time, and changes no block's place.
 inline fn Shelf.count_waste(edit self, waste: Waste) {
   @wasted_steps += waste.steps
@@ -257,27 +228,26 @@ inline fn Shelf.count_waste(edit self, waste: Waste) {
   if @excess_leads <= max_excess_leads { return }
 
   @excess_leads = 0
-  if @block_finder is :rough(_) {
-    @use_catalogs(of_whole_blocks: false)
-  } else if not @has_whole_blocks and @wasted_steps > @blocks.sum(each => each.block.columns.size) {
-    @use_catalogs(of_whole_blocks: true)
+  match @block_finder {
+    :rough(_) => @use_catalogs(:sketches)
+    :exact(_, :sketches) => {
+      // Listing wide entries takes a step for each value, so it waits until more have been wasted.
+      values = @blocks.sum(stored => stored.block.columns.size)
+      if @wasted_steps > values { @use_catalogs(:whole_blocks) }
+    }
+    :exact(_, :whole_blocks) => {}
   }
 }
 
-fn Shelf.use_catalogs(edit self, of_whole_blocks: Bool = false) {
-  @block_finder = :exact(Catalog.of(@blocks.map(stored => listed(stored, of_whole_blocks))))
-  @filling_finder = :exact(Catalog.of(@fillings))
-  @has_whole_blocks = of_whole_blocks
+fn Shelf.use_catalogs(edit self, detail: Detail) {
+  @block_finder = :exact(Catalog.of(@blocks.map(stored => detail.of(stored))), detail)
+  @filling_finder = :exact(Catalog.of(@fillings), detail)
 }
 
 fn Shelf.narrow(edit self, slot: Slot, take narrowed: Stored) {
   if narrowed.block == @blocks[slot].block { return }
   filling = shape.filling(narrowed.block, narrowed.plan)
-  @block_finder.change(
-    slot,
-    listed(@blocks[slot], @has_whole_blocks),
-    listed(narrowed, @has_whole_blocks),
-  )
+  @block_finder.change_stored(slot, @blocks[slot], narrowed)
   @filling_finder.change(slot, @fillings[slot], filling)
   @blocks[slot] = narrowed
   @fillings[slot] = filling

@@ -28,10 +28,10 @@ fn Crowd.blocks(self, count: Size) -> List<Block> {
 fn false_leads(shelf: Shelf, newcomer: Newcomer) -> Int {
   wanted = newcomer.alone.block
   if newcomer.patience == 0 {
-    row = shelf.filling_finder.candidates(wanted, newcomer.query) else return 0
+    row = shelf.filling_finder.candidates(newcomer.alone, newcomer.query) else return 0
     sieve.slots(row).filter(slot => shelf.fillings[slot].intersection(wanted) is none).size
   } else {
-    row = shelf.block_finder.candidates(wanted, newcomer.query) else return 0
+    row = shelf.block_finder.candidates(newcomer.alone, newcomer.query) else return 0
     sieve.slots(row).filter(slot => shelf.blocks[slot].block.intersection(wanted) is none).size
   }
 }
@@ -62,7 +62,7 @@ test "blocks are placed as the plain version places them, whenever catalogs take
   expected = plain.share(entries, count, patience % 4)
   var shelf = Shelf.new(count)
   for i, chunk in entries.chunks(64).list() {
-    if i == change_at % 12 { shelf.use_catalogs() }
+    if i == change_at % 12 { shelf.use_catalogs(:sketches) }
     var newcomer = Newcomer.new(block_of(chunk), patience % 4)
     expect shelf.place(edit newcomer) == expected.index[i]
   }
@@ -117,8 +117,8 @@ test "outlines change no block's place or values, whatever the finders have" (
   count = 8
   var shelf = Shelf.new(count), hosts = List<Stored>()
   for i, block in mix.blocks(count) {
-    if i == change_at[0] % 8 { shelf.use_catalogs() }
-    if i == change_at[1] % 12 { shelf.use_catalogs(of_whole_blocks: true) }
+    if i == change_at[0] % 8 { shelf.use_catalogs(:sketches) }
+    if i == change_at[1] % 12 { shelf.use_catalogs(:whole_blocks) }
     var newcomer = Newcomer.new(block, patience % 4)
     expect shelf.place(edit newcomer) == place_plainly(edit hosts, stored_of(block), patience % 4)
   }
@@ -131,10 +131,8 @@ test "a shelf lists wide entries in full only once their false leads have cost a
   for n in 0..400 {
     var newcomer = Newcomer.new(block_of([some(List.filled_by(300, i => u32(300 * n + i)))]), 1)
     expect shelf.place(edit newcomer) == n
-    if n == 100 {
-      expect shelf.block_finder is :exact(_) and not shelf.has_whole_blocks
-    }
+    if n == 100 { expect shelf.block_finder is :exact(_, :sketches) }
   }
 
-  expect shelf.has_whole_blocks
+  expect shelf.block_finder is :exact(_, :whole_blocks)
 }
