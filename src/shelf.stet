@@ -41,6 +41,16 @@ const max_excess_leads = 256
 // entries.
 data Waste { leads: Size = 0, steps: Size = 0 }
 
+// The steps count only if the host has wide entries, since listing those is what would save them.
+fn Waste.add_conflict(edit self, host: Stored, steps: Size) {
+  @leads += 1
+  if host.outline is not none { @steps += steps }
+}
+
+// A slot that a newcomer can share, and what that does to its block.
+data Host { slot: Slot, change: Change }
+type Change = unchanged | becomes(Stored)
+
 pub type Capacity = Int where 1 <= it <= sieve.capacity
 
 // A block's filling is the values that it would be written with now.
@@ -107,8 +117,8 @@ pub fn Shelf.place(edit self, edit newcomer: Newcomer) -> Slot? {
   var waste = Waste {}
   host = @find_host(edit newcomer, edit waste)
   @count_waste(waste)
-  if take host is some((slot, change)) {
-    if take change is some(narrowed) { @narrow(slot, narrowed) }
+  if take host is some(Host { slot, change }) {
+    if take change is :becomes(narrowed) { @narrow(slot, narrowed) }
     return slot
   }
 
@@ -122,15 +132,14 @@ pub fn Shelf.place(edit self, edit newcomer: Newcomer) -> Slot? {
   slot
 }
 
-// Returns a slot that the newcomer can share, and what its block would become, unless it's known to
-// stay as it is.
-fn Shelf.find_host(self, edit newcomer: Newcomer, edit waste: Waste) -> (Slot, Stored?)? {
+// Looks for a block whose filling suits the newcomer, and then for one to narrow.
+fn Shelf.find_host(self, edit newcomer: Newcomer, edit waste: Waste) -> Host? {
   claim newcomer.alone.block == old newcomer.alone.block
-  claim if result is some((slot, none)) {
+  claim if result is some(Host { slot, change: :unchanged }) {
     slot < @blocks.size and @blocks[slot].block.is_within(newcomer.alone.block)
   }
 
-  claim if result is some((slot, some(narrowed))) {
+  claim if result is some(Host { slot, change: :becomes(narrowed) }) {
     slot < @blocks.size
       and narrowed.block.is_within(@blocks[slot].block)
       and narrowed.block.is_within(newcomer.alone.block)
@@ -143,7 +152,7 @@ fn Shelf.find_host(self, edit newcomer: Newcomer, edit waste: Waste) -> (Slot, S
   }
 
   claim if any stored in @blocks { stored.suits(old newcomer.alone.block) } {
-    result is some((slot, _)) and @blocks[slot].suits(old newcomer.alone.block)
+    result is some(Host { slot, .. }) and @blocks[slot].suits(old newcomer.alone.block)
   }
 
   proof suitable_blocks_pass(self, newcomer)
@@ -156,21 +165,26 @@ fn Shelf.find_host(self, edit newcomer: Newcomer, edit waste: Waste) -> (Slot, S
   }
 
   if @find_filling(newcomer, edit waste) is some(slot) {
-    host = @blocks[slot]
-    if host.outline is not none and host.is_sketch_within(newcomer.alone) { return (slot, none) }
-    narrowed = host.shared_with(newcomer.alone) catch _ { panic("a filling that suits is free") }
-
-    return (slot, narrowed)
+    return Host { slot, change: change_to_share(@blocks[slot], newcomer.alone) }
   }
 
-  for slot in sieve.slots(compatible) {
+  @find_narrowable(compatible, edit newcomer, edit waste)
+}
+
+// Returns what sharing does to a block whose filling suits a newcomer. Going through a wide entry's
+// values is slow, so that's skipped where its sketch shows that it would keep them all.
+fn change_to_share(host: Stored, newcomer: Stored) -> Change {
+  if host.outline is not none and host.is_sketch_within(newcomer) { return :unchanged }
+  :becomes(host.shared_with(newcomer) catch _ { panic("a filling that suits is free") })
+}
+
+// Returns the first of these slots that's worth narrowing, unless the newcomer's patience runs out.
+fn Shelf.find_narrowable(self, slots: Row, edit newcomer: Newcomer, edit waste: Waste) -> Host? {
+  for slot in sieve.slots(slots) {
     var steps: Size = 0
     narrowed = @blocks[slot].quickly_shared_with(newcomer.alone, edit steps) catch refusal {
       match refusal {
-        :conflict => {
-          waste.leads += 1
-          if @blocks[slot].outline is not none { waste.steps += steps }
-        }
+        :conflict => waste.add_conflict(@blocks[slot], steps)
         :too_costly => newcomer.patience -= 1
       }
 
@@ -178,7 +192,7 @@ fn Shelf.find_host(self, edit newcomer: Newcomer, edit waste: Waste) -> (Slot, S
       continue
     }
 
-    return (slot, narrowed)
+    return Host { slot, change: :becomes(narrowed) }
   }
 
   none
@@ -195,6 +209,7 @@ pub fn Shelf.find_ready(self, newcomer: Newcomer) -> Slot? {
   if @blocks[slot].is_sketch_within(newcomer.alone) { slot } else { none }
 }
 
+// Returns the first slot whose present values suit the newcomer.
 fn Shelf.find_filling(self, newcomer: Newcomer, edit waste: Waste) -> Slot? {
   claim if result is some(slot) {
     slot < @blocks.size and @blocks[slot].suits(newcomer.alone.block)

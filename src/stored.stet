@@ -71,7 +71,7 @@ pub fn Stored.shared_with(self, newcomer: Stored) -> Stored fails Refusal {
 }
 
 // Gives the same answer as `shared_with`. But if either block has wide entries, their outlines are
-// compared first, so that a refusal is quick. It adds the number of values that took to `steps`.
+// compared first, so that a refusal is quick. It adds how many values it tried to `steps`.
 pub inline fn Stored.quickly_shared_with(self, newcomer: Stored, edit steps: Size) -> Stored
     fails Refusal {
   if @outline is not none or newcomer.outline is not none {
