@@ -49,27 +49,16 @@ pub fn Writer.new() -> Writer {
 pub fn Writer.add(edit self, stored: Stored) {
   claim @added == old @added + [stored]
 
-  group_id = @group_for(stored.plan.shape())
-  @places.push(Place { group_id, in_group: u32(@groups[group_id].count) })
-  @groups[group_id].add(stored)
-  @added = proof_only(@added + [stored])
+  @add_from(:planned(stored), proof_only(stored))
 }
 
-// Adds a block that another writer has written, from bit `at` on.
-fn Writer.add_copy(
-  edit self,
-  group_shape: Shape,
-  bytes: [u8],
-  at: Size,
-  stored: ProofOnly<Stored>,
-) {
-  proved require stored.plan.shape() == group_shape
-  proved require shape.is_written(bytes, at, stored.block, stored.plan)
+fn Writer.add_from(edit self, source: Source, stored: ProofOnly<Stored>) {
+  proved require source.is_for(stored)
   claim @added == old @added + [stored]
 
-  group_id = @group_for(group_shape)
+  group_id = @group_for(source.shape())
   @places.push(Place { group_id, in_group: u32(@groups[group_id].count) })
-  @groups[group_id].add_copy(bytes, at, stored)
+  @groups[group_id].add(source, stored)
   @added = proof_only(@added + [stored])
 }
 
@@ -87,39 +76,54 @@ fn GroupWriter.new(group_shape: Shape) -> GroupWriter {
   GroupWriter { shape: group_shape, bits: low_bits.Writer.new() }
 }
 
-fn GroupWriter.add(edit self, stored: Stored) {
-  proved require stored.plan.shape() == @shape
+fn GroupWriter.add(edit self, source: Source, stored: ProofOnly<Stored>) {
+  proved require source.is_for(stored) and stored.plan.shape() == @shape
   claim @shape == old @shape and @members == old @members + [stored]
 
-  shape.write(stored.block, stored.plan, edit @bits)
+  source.write(edit @bits, stored)
   proof copies_are_written(written(@bits), 0, written(old @bits), @shape, @members)
   @count += 1
   @members = proof_only(@members + [stored])
 }
 
-fn GroupWriter.add_copy(edit self, bytes: [u8], at: Size, stored: ProofOnly<Stored>) {
-  proved require stored.plan.shape() == @shape
-  proved require shape.is_written(bytes, at, stored.block, stored.plan)
-  claim @shape == old @shape and @members == old @members + [stored]
+// Where a stored block's bits come from: its plan, or what another writer wrote for it.
+type Source = planned(read Stored) | copied(WrittenBlock)
 
-  spec to = @bits.position()
-  fields.put_copy(edit @bits, bytes, at, @shape.bits())
-  proof {
-    shape.copy_is_written(
-      written(@bits),
-      to,
-      bytes,
-      at,
-      @shape.bits(),
-      at,
-      stored.block,
-      stored.plan,
-    )
-    copies_are_written(written(@bits), 0, written(old @bits), @shape, @members)
+// A block that starts at bit `at`.
+data WrittenBlock { shape: Shape, bytes: [u8], at: Size }
+
+spec fn Source.is_for(self, stored: Stored) -> Bool {
+  match self {
+    :planned(planned) => planned == stored
+    :copied(original) => {
+      original.shape == stored.plan.shape()
+        and shape.is_written(original.bytes, original.at, stored.block, stored.plan)
+    }
   }
+}
 
-  @count += 1
-  @members = proof_only(@members + [stored])
+fn Source.shape(self) -> Shape {
+  match self {
+    :planned(planned) => planned.plan.shape()
+    :copied(original) => original.shape
+  }
+}
+
+fn Source.write(self, edit out: low_bits.Writer, stored: ProofOnly<Stored>) {
+  proved require @is_for(stored)
+
+  spec to = (old out).position()
+  claim shape.is_written(written(out), to, stored.block, stored.plan)
+  claim fields.follows(out, old out) and out.position() == to + stored.plan.shape().bits()
+
+  match self {
+    :planned(planned) => shape.write(planned.block, planned.plan, edit out)
+    :copied(WrittenBlock { bytes, at, .. }) => {
+      size = @shape().bits()
+      fields.put_copy(edit out, bytes, at, size)
+      proof shape.copy_is_written(written(out), to, bytes, at, size, at, stored.block, stored.plan)
+    }
+  }
 }
 
 // A saved index numbers the blocks by group, and not in the order that they were added. Returns the
@@ -199,7 +203,8 @@ fn Writer.copy_in_order(self, order: [u32]) -> Writer {
       @groups[id].members,
     )
     at = (saved - first) * group_shape.bits()
-    writer.add_copy(group_shape, sources[id], at, proof_only(stored))
+    original = WrittenBlock { shape: group_shape, bytes: sources[id], at }
+    writer.add_from(:copied(original), proof_only(stored))
   }
 
   writer
