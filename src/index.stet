@@ -85,8 +85,9 @@ pub fn Spans.repeat(edit self, count: Size) {
   @size += count
 }
 
-// Whether each 64 blocks that have any slots have at least 32, on average.
-fn Spans.is_dense(self) -> Bool {
+// Whether at least half of the blocks have slots of their own. It goes by parts of 64 blocks, and
+// leaves out the parts that have none, so a long gap or stretch makes no difference.
+pub fn Spans.is_dense(self) -> Bool {
   var parts = 0, last_part = -1
   for span in @list {
     first_part = max(span.start / block_size, last_part + 1)
@@ -94,7 +95,7 @@ fn Spans.is_dense(self) -> Bool {
     parts += last_part + 1 - first_part
   }
 
-  @slot_count >= 32 * parts
+  2 * @slot_count >= block_size * parts
 }
 
 // `numbers` has a stored block's number for each slot.
@@ -109,57 +110,21 @@ pub spec fn Index.is_below(self, limit: Int) -> Bool {
   every number in @numbers { number < limit }
 }
 
-// Whether to try packing the index like a table. One that would save less than a 32nd stays flat,
-// which is far quicker to write and to read.
+// A flat index is far quicker to write and to read, so packing has to save one bit in this many.
+const flat_bits_per_saved_bit = 32
+
+// Whether to try packing the index like a table.
 pub fn Index.is_worth_packing(self) -> Bool {
   if @spans.size < block_size { return false }
   if @spans.size - @numbers.size >= block_size { return true }
 
   numbers = @flat()
-  32 * estimate_bits(numbers) <= 31 * numbers.size * width_of(numbers)
-}
-
-// `order` has the stored blocks' numbers, and `ranks` has each slot's place in that.
-pub data Ranking { order: List<u32>, ranks: List<u32> }
-
-// Puts the stored blocks in order of use, with the most used first. Returns none unless the index
-// is dense, and numbering them that way would save enough to matter.
-pub fn Index.ranking(self, stored_blocks: Size) -> Ranking? {
-  proved require @is_below(stored_blocks)
-  claim if result is some(Ranking { order, ranks }) {
-    order.size == stored_blocks
-      and (every number in order { number < stored_blocks })
-      and ranks.size == @numbers.size > 0
-      and every slot, rank in ranks { rank < order.size and order[rank] == @numbers[slot] }
-  }
-
-  if @numbers.size < block_size or not @spans.is_dense() { return none }
-  var uses = List.filled(stored_blocks, 0)
-  for number in @numbers { uses[number] += 1 }
-
-  var order = List.filled_by(stored_blocks, number => u32(number))
-  order.sort_by_int(number => -uses[number])
-  prove every number in 0..stored_blocks { order.has(u32(number)) }
-
-  var rank_of = List.filled(stored_blocks, u32(0))
-  for rank, number in order {
-    invariant every done in order[..rank] { rank_of[done] < rank and order[rank_of[done]] == done }
-
-    rank_of[number] = u32(rank)
-  }
-
-  ranks = @numbers.map(number => rank_of[number])
-  bits = estimate_bits(@numbers)
-
-  // A stretch may cost 24 bits for each 64 numbers. If the index could be flat without the stretch,
-  // the layer above it takes most of those.
-  spare_bits = if bits >= @numbers.size * (width_of(@numbers) - 2) { 4 } else { 22 }
-  if (bits - estimate_bits(ranks)) * block_size < spare_bits * @numbers.size { return none }
-  Ranking { order, ranks }
+  flat_bits = numbers.size * width_of(numbers)
+  (flat_bits - estimate_bits(numbers)) * flat_bits_per_saved_bit >= flat_bits
 }
 
 // Returns about the room that these numbers would take as the stored blocks of a layer.
-fn estimate_bits(numbers: [u32]) -> Int {
+pub fn estimate_bits(numbers: [u32]) -> Int {
   var seen = Set<[u32]>(), bits = 0
   for chunk in numbers.chunks(block_size) {
     if not seen.add(chunk) { continue }
@@ -170,7 +135,7 @@ fn estimate_bits(numbers: [u32]) -> Int {
   bits
 }
 
-fn width_of(numbers: [u32]) -> Width { (numbers.max() else 0).bit_width() }
+pub fn width_of(numbers: [u32]) -> Width { (numbers.max() else 0).bit_width() }
 
 // Returns a number for every block. An irrelevant one gets 0.
 pub fn Index.flat(self) -> List<u32> {

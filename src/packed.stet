@@ -16,7 +16,7 @@
 //
 // Varints are LEB128. The index and each group are written lowest bit first, and padded to a whole
 // byte.
-part layer, writer, packed_proof
+part layer, writer, by_use, packed_proof
 
 import crc
 import cursor
@@ -25,7 +25,7 @@ import cursor/low_bits { number_at }
 import ./block { Block, Position, block_size }
 import ./fields { written }
 import ./header { Header }
-import ./index { Index, Ranking }
+import ./index { Index }
 import ./shape { Shape, Width }
 import ./stored { Stored }
 

@@ -143,73 +143,6 @@ pub fn Writer.renumber(self, take numbers: List<u32>) -> List<u32> {
   numbers
 }
 
-// In a packed index, 64 numbers are each as wide as their largest. So if a block that's seldom
-// used, such as a stretch's, has a low number, it can cost every other block a bit. This returns
-// the same blocks with the most used first, and their index, or none if that would save little.
-pub fn Writer.in_order_of_use(self, index: Index) -> (Writer, Index)? {
-  proved require index.is_below(@stored_blocks())
-  claim if result is some((writer, renumbered)) {
-    renumbered.spans == index.spans
-      and renumbered.is_below(writer.stored_blocks())
-      and writer.stored_blocks() > 0
-  }
-
-  claim if result is some((writer, renumbered)) {
-    every slot, number in index.numbers {
-      every block: Block {
-        if @serves(number, block) { writer.serves(renumbered.numbers[slot], block) }
-      }
-    }
-  }
-
-  claim every limit: Int {
-    if result is some((writer, _)) and @is_below(limit) { writer.is_below(limit) }
-  }
-
-  Ranking { order, ranks } = try index.ranking(@header(0, has_index: false).stored_blocks)
-  writer = @copy_in_order(order)
-  numbers = writer.renumber(ranks)
-  prove numbers[0] < writer.stored_blocks()
-  (writer, Index { spans: index.spans, numbers })
-}
-
-// Returns a writer that has been given the blocks with these saved numbers. Each gets a saved
-// number that's as wide as its place in the order.
-fn Writer.copy_in_order(self, order: [u32]) -> Writer {
-  proved require every saved in order { saved < @stored_blocks() }
-  claim result.added.size == order.size
-  claim every rank, stored in result.added { @has_only(order[rank], stored) }
-
-  head = @header(0, has_index: false)
-  sources = @groups.map(group => fields.finish(copy group.bits))
-  var writer = Writer.new()
-  for rank, saved in order {
-    invariant writer.added.size == rank
-
-    // Each copy is of the one block that had its saved number.
-    invariant every done, stored in writer.added { @has_only(order[done], stored) }
-
-    // Numbers count through the groups, so wider ones need groups of their own.
-    if rank.count_ones() == 1 { writer.group_ids.clear() }
-    id = head.groups.partition_point(group => group.first <= saved) - 1
-    header.Group { shape: group_shape, first, .. } = head.groups[id]
-    spec stored = @groups[id].members[saved - first]
-    proof is_only_one(self, head, id, saved)
-    proof copies_are_written(
-      sources[id],
-      0,
-      written(@groups[id].bits),
-      group_shape,
-      @groups[id].members,
-    )
-    at = (saved - first) * group_shape.bits()
-    original = WrittenBlock { shape: group_shape, bytes: sources[id], at }
-    writer.add_from(:copied(original), proof_only(stored))
-  }
-
-  writer
-}
-
 // Returns the bytes that the index of a layer of `size` entries would take if it were written out.
 pub fn Writer.index_size(self, size: Size) -> Size { @header(size, has_index: true).index_size() }
 
