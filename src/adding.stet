@@ -1,0 +1,75 @@
+// Collects a packer's entries into blocks, and hands each block on when it's full.
+part of hintpack
+
+// Adds entries that all accept these values, or are irrelevant if there are none.
+inline fn Packer.add_alike(edit self, count: Size, values: [u32]) {
+  claim @size == old @size + count and @keeps(old self)
+  claim every entry in old @size..@size {
+    every value: u32 {
+      @accepts(entry, value) == (values.is_empty() or values.has(value))
+    }
+  }
+
+  claim every limit: Int {
+    if (old self).is_below(limit) and every value in values { value < limit } { @is_below(limit) }
+  }
+
+  end: Size = @size + count
+  while @size < end {
+    invariant old @size <= @size <= end and @blocks.size() == @size / block_size
+    invariant every entry in 0..@size {
+      every value: u32 {
+        accepts(@draft, @blocks, entry, value)
+          == if entry < old @size {
+            (old self).accepts(entry, value)
+          } else {
+            values.is_empty() or values.has(value)
+          }
+      }
+    }
+
+    invariant every position in @size % block_size..block_size { @draft.is_blank(position) }
+    invariant every limit: Int {
+      if (old self).is_below(limit) and every value in values { value < limit } {
+        @draft.is_below(limit) and @blocks.is_below(limit)
+      }
+    }
+
+    left = end - @size
+    position = @size % block_size
+    in_block = min(left, block_size - position)
+    @draft.allow_each(entries_from(position, in_block), values)
+
+    // A draft that the stretch fills stands for all of the whole blocks that are left.
+    @size += if in_block == block_size { left - left % block_size } else { in_block }
+    hand_on_if_full(edit @draft, edit @blocks, @size)
+  }
+}
+
+// If the table's first `size` entries end a block, hands the draft on as each block that's missing.
+inline fn hand_on_if_full(edit draft: Draft, edit blocks: Indexer, size: Size) {
+  proved require if size % block_size == 0 {
+    blocks.size() < size / block_size
+  } else {
+    blocks.size() == size / block_size
+      and every position in size % block_size..block_size { draft.is_blank(position) }
+  }
+
+  claim blocks.size() == size / block_size
+  claim every position in size % block_size..block_size { draft.is_blank(position) }
+  claim every entry in 0..size {
+    every value: u32 {
+      accepts(draft, blocks, entry, value) == accepts(old draft, old blocks, entry, value)
+    }
+  }
+
+  claim every limit: Int {
+    if (old draft).is_below(limit) and (old blocks).is_below(limit) {
+      draft.is_below(limit) and blocks.is_below(limit)
+    }
+  }
+
+  if size % block_size == 0 {
+    blocks.add(draft.take_block(), size / block_size - blocks.size())
+  }
+}
