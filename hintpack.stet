@@ -167,6 +167,6 @@ pub fn Packer.finish(take self) -> Table {
   // The table is just what loading its bytes gives.
   claim Table.from_bytes(result.bytes) == result
 
-  saved = @into_layers(is_index: false)
+  saved = @into_layers()
   Table.from_bytes(packed.save(saved)) catch e { panic("a new table didn't load: {e}") }
 }

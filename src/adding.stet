@@ -73,3 +73,21 @@ inline fn hand_on_if_full(edit draft: Draft, edit blocks: Indexer, size: Size) {
     blocks.add(draft.take_block(), size / block_size - blocks.size())
   }
 }
+
+// Returns all of the blocks. The entries that a last, short one lacks are irrelevant.
+fn Packer.into_blocks(take self) -> Indexer {
+  claim result.size() == (old @size).ceil_div(block_size)
+  claim every entry in 0..old @size {
+    every value: u32 {
+      (old self).accepts(entry, value)
+        == result.accepts(entry / block_size, entry % block_size, value)
+    }
+  }
+
+  claim every limit: Int {
+    if (old self).is_below(limit) { result.is_below(limit) }
+  }
+
+  if @size % block_size != 0 { @blocks.add(@draft.take_block(), 1) }
+  @blocks
+}

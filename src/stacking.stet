@@ -6,41 +6,54 @@ part of hintpack
 const index_window = 4096
 const index_patience = 16
 
-// An index is itself a table, whose entries are exact or irrelevant. So wherever it takes less room
-// that way, it's packed as one, and so is that one's index in turn.
-// allow(may-not-terminate): each index has a 64th of the entries, and one under 64 isn't packed.
-fn Packer.into_layers(take self, is_index: Bool) -> List<SavedLayer> {
+// Returns the table's layers. Its stored blocks are numbered by use if that comes out smaller.
+fn Packer.into_layers(take self) -> List<SavedLayer> {
   claim packed.are_stacked(result) and result[result.size - 1].head.size == old @size
   claim every entry in 0..old @size { (old self).is_answered_by(result, entry) }
   claim every limit: Int {
     if limit > 0 and (old self).is_below(limit) { result[result.size - 1].is_below(limit) }
   }
 
-  // The entries that a last, short block lacks are irrelevant.
-  if @size % block_size != 0 { @blocks.add(@draft.take_block(), 1) }
-  spec blocks = @blocks
-  prove every entry in 0..@size {
-    every value: u32 {
-      (old self).accepts(entry, value)
-        == blocks.accepts(entry / block_size, entry % block_size, value)
-    }
-  }
-
-  (writer, index) = @blocks.finish()
-
-  // An index's own blocks are left in order, or each layer would double the time.
-  by_use = if is_index { none } else { writer.in_order_of_use(index) }
-  var layers = stack(writer, index, @size, proof_only(blocks))
+  size = @size
+  blocks = @into_blocks()
+  spec given = blocks
+  (writer, index) = blocks.finish()
+  by_use = writer.in_order_of_use(index)
+  var layers = stack(writer, index, size, proof_only(given))
   if take by_use is some((reordered, renumbered)) {
-    other = stack(reordered, renumbered, @size, proof_only(blocks))
+    other = stack(reordered, renumbered, size, proof_only(given))
     if room(other) < room(layers) { layers = other }
   }
 
   layers
 }
 
+// An index is itself a table, whose entries are exact or irrelevant. Returns that table's layers.
+// Its blocks are never numbered by use, or each layer would double the time.
+// allow(may-not-terminate): each index has a 64th of the entries, and one under 64 isn't packed.
+fn pack_index(index: Index) -> List<SavedLayer> {
+  claim packed.are_stacked(result) and result[result.size - 1].head.size == index.spans.size
+  claim every at in 0..index.spans.size {
+    if index.number(at) is some(number) { packed.has_value(result, at, number) }
+  }
+
+  claim every limit: Int {
+    if limit > 0 and index.is_below(limit) { result[result.size - 1].is_below(limit) }
+  }
+
+  packer = index_packer(index)
+  spec numbers = packer
+  blocks = packer.into_blocks()
+  spec given = blocks
+  (writer, next_index) = blocks.finish()
+  layers = stack(writer, next_index, index.spans.size, proof_only(given))
+  proof has_numbers(layers, numbers, index)
+  layers
+}
+
 // Returns a layer of `size` entries that has these stored blocks, after any that have its index.
-// allow(may-not-terminate): as for `into_layers`.
+// The index is packed only if it takes less room that way.
+// allow(may-not-terminate): as for `pack_index`.
 fn stack(
   take writer: Writer,
   take index: Index,
@@ -63,10 +76,7 @@ fn stack(
 
   var layers = List<SavedLayer>()
   if index.is_worth_packing() {
-    packer = index_packer(index)
-    spec numbers = packer
-    layers = packer.into_layers(is_index: true)
-    proof has_numbers(layers, numbers, index)
+    layers = pack_index(index)
     if room(layers) >= writer.index_size(size) { layers.clear() }
   }
 
