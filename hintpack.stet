@@ -106,7 +106,7 @@ pub fn Packer.add_irrelevant(edit self, count: Size = 1) {
     every value: u32 { @accepts(entry, value) }
   }
 
-  @add_alike(count, [])
+  @add_alike(count, :anything)
 }
 
 // Adds `count` entries, each of which may be answered with any of these values. It's the same as
@@ -120,7 +120,7 @@ pub fn Packer.add_stretch(edit self, count: Size, values: [u32]) fails NoAccepta
   }
 
   if values.is_empty() { fail NoAcceptableValue { entry: @size } }
-  @add_alike(count, values)
+  @add_alike(count, :one_of(values))
 }
 
 // Brings the table up to `size` entries. A listed entry accepts only the values that all of its
@@ -138,23 +138,7 @@ pub fn Packer.add_listed(edit self, size: Int, take items: List<Item>) fails Lis
   }
 
   if size < @size { fail :size_too_small }
-  items.sort_by_int(item => item.entry)
-  prove every entry: Int { agree(items, entry) == agree(given, entry) } by {
-    agree_alike(items, given, entry)
-  }
-
-  merged = merge(items, @size, size)
-  for i, item in merged {
-    invariant @size == (if i == 0 { start } else { merged[i - 1].entry + 1 }) and @keeps(old self)
-    invariant every entry in start..@size {
-      every value: u32 { @accepts(entry, value) == list_accepts(merged, entry, value) }
-    }
-
-    @add_irrelevant(item.entry - @size)
-    @add_alike(1, item.values)
-  }
-
-  @add_irrelevant(size - @size)
+  @add_merged(check_and_merge(items, @size, size), size)
 }
 
 // Chooses every entry's value, and returns the packed table.

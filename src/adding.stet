@@ -1,17 +1,19 @@
 // Collects a packer's entries into blocks, and hands each block on when it's full.
 part of hintpack
 
-// Adds entries that all accept these values, or are irrelevant if there are none.
-inline fn Packer.add_alike(edit self, count: Size, values: [u32]) {
+// What an entry accepts. An irrelevant one accepts anything.
+type Acceptable = anything | one_of([u32])
+
+// Adds entries that all accept the same values.
+inline fn Packer.add_alike(edit self, count: Size, values: Acceptable) {
+  proved require values is not :one_of([])
   claim @size == old @size + count and @keeps(old self)
   claim every entry in old @size..@size {
-    every value: u32 {
-      @accepts(entry, value) == (values.is_empty() or values.has(value))
-    }
+    every value: u32 { @accepts(entry, value) == values.has(value) }
   }
 
   claim every limit: Int {
-    if (old self).is_below(limit) and every value in values { value < limit } { @is_below(limit) }
+    if (old self).is_below(limit) and values.is_below(limit) { @is_below(limit) }
   }
 
   end: Size = @size + count
@@ -20,17 +22,13 @@ inline fn Packer.add_alike(edit self, count: Size, values: [u32]) {
     invariant every entry in 0..@size {
       every value: u32 {
         accepts(@draft, @blocks, entry, value)
-          == if entry < old @size {
-            (old self).accepts(entry, value)
-          } else {
-            values.is_empty() or values.has(value)
-          }
+          == if entry < old @size { (old self).accepts(entry, value) } else { values.has(value) }
       }
     }
 
     invariant every position in @size % block_size..block_size { @draft.is_blank(position) }
     invariant every limit: Int {
-      if (old self).is_below(limit) and every value in values { value < limit } {
+      if (old self).is_below(limit) and values.is_below(limit) {
         @draft.is_below(limit) and @blocks.is_below(limit)
       }
     }
@@ -38,7 +36,7 @@ inline fn Packer.add_alike(edit self, count: Size, values: [u32]) {
     left = end - @size
     position = @size % block_size
     in_block = min(left, block_size - position)
-    @draft.allow_each(entries_from(position, in_block), values)
+    if values is :one_of(listed) { @draft.allow_each(entries_from(position, in_block), listed) }
 
     // A draft that the stretch fills stands for all of the whole blocks that are left.
     @size += if in_block == block_size { left - left % block_size } else { in_block }

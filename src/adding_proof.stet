@@ -27,3 +27,16 @@ pub spec fn Packer.keeps(self, before: Packer) -> Bool {
     every value: u32 { @accepts(entry, value) == before.accepts(entry, value) }
   }
 }
+
+spec fn Acceptable.has(self, value: u32) -> Bool {
+  if self is :one_of(listed) { listed.has(value) } else { true }
+}
+
+// Whether every value that's listed is less than a limit.
+spec fn Acceptable.is_below(self, limit: Int) -> Bool {
+  if self is :one_of(listed) {
+    every value in listed { value < limit }
+  } else {
+    true
+  }
+}

@@ -38,6 +38,28 @@ proof fn agree_alike(a: [Item], b: [Item], entry: Int) {
   claim agree(a, entry) == agree(b, entry)
 }
 
+// Whether items can be added in turn, by a call that adds the entries from `start` up to `end`.
+spec fn are_ready(items: [Item], start: Int, end: Int) -> Bool {
+  every i, item in items {
+    item.fits(start, end) and every earlier in items[..i] { earlier.entry < item.entry }
+  }
+}
+
+// Whether `merged` has one item for each number in a list, in order, and accepts what that does.
+spec fn are_merged(merged: [Item], items: [Item]) -> Bool {
+  accept_the_same(merged, items) and every i, item in merged {
+    not item.values.is_empty()
+      and (any other in items { other.entry == item.entry })
+      and every earlier in merged[..i] { earlier.entry < item.entry }
+  }
+}
+
+spec fn is_first_to_disagree(entry: Int, items: [Item]) -> Bool {
+  not agree(items, entry)
+    and (any item in items { item.entry == entry })
+    and every item in items { item.entry >= entry or agree(items, item.entry) }
+}
+
 // Whether an item has just the values that all of a list's items for its entry accept.
 spec fn Item.sums_up(self, items: [Item]) -> Bool {
   every value: u32 { @values.has(value) == list_accepts(items, @entry, value) }

@@ -113,16 +113,16 @@ fn index_packer(index: Index) -> Packer {
   for i, span in index.spans.list {
     invariant packer.size == index.spans.end_before(i) and packer.follows(index)
 
-    packer.add_alike(span.start - packer.size, [])
+    packer.add_alike(span.start - packer.size, :anything)
     for slot in span.first..span.last {
       invariant packer.size == span.start + slot - span.first and packer.follows(index)
 
-      packer.add_alike(1, [index.numbers[slot]])
+      packer.add_alike(1, :one_of([index.numbers[slot]]))
     }
 
-    packer.add_alike(span.end - packer.size, [index.numbers[span.last]])
+    packer.add_alike(span.end - packer.size, :one_of([index.numbers[span.last]]))
   }
 
-  packer.add_alike(index.spans.size - packer.size, [])
+  packer.add_alike(index.spans.size - packer.size, :anything)
   packer
 }
