@@ -1,5 +1,5 @@
-// Decides which stored block serves each block of the table: one from the earliest shelf that can,
-// or else a new one.
+// Decides which stored block serves each block that it's given: one from the earliest shelf that
+// can, or else a new one. It isn't given a table's irrelevant blocks or repeats (see indexer.stet).
 //
 // The shelves form a pipeline. In each round, every shelf places what it can of a batch of blocks,
 // and passes the rest to the next. So the shelves work on separate cores, and each sieve stays in
@@ -9,6 +9,7 @@ part store_proof
 
 import parallel
 
+import ./batch { BatchMeter, BatchSize }
 import ./block { Block }
 import ./packed
 import ./shelf { Newcomer, Shelf }
@@ -18,17 +19,18 @@ import ./stored { Stored }
 const prefetch_distance = 4
 
 // A table's commonest blocks are on its first shelves. If a window dropped those, they'd be stored
-// again on the newest, and every use would search the whole window. So a closed shelf is kept for
-// searching if it has served a 16th of the blocks, and several times as many as it has.
+// again on the newest, and every use would search the whole window. So up to this many closed
+// shelves are kept for searching, if they were busy.
 const max_kept = 16
-const busy_uses = 4
 
-type BatchSize = Size where it > 0
+// A busy shelf has served one in this many of all the blocks, and this many for each of its own.
+const busy_one_in = 16
+const busy_uses_each = 4
 
 // Tests make these small, to fill many shelves with few blocks.
 pub data Tuning { batch_size: BatchSize = 1024, shelf_capacity: shelf.Capacity = sieve.capacity }
 
-// `at` is the block's place in the index.
+// `at` counts the blocks that were given before this one.
 type Arrival { at: Size, block: Block }
 type Waiting { at: Size, newcomer: Newcomer }
 type Placed { at: Size, number: u32 }
@@ -47,19 +49,17 @@ pub type Store {
   window: Size?,
   patience: Size,
   tuning: Tuning,
-  index: List<u32> = [],
+  // For each block that was given, the number of its stored block, or 0 until it has been placed.
+  numbers: List<u32> = [],
   arrivals: List<Arrival> = [],
-  // How full the next batch is, and how many times the last block has been counted again.
-  batched: Size = 0,
-  repeats: Size = 0,
-  // How many repeats of all the blocks have been counted.
-  all_repeats: Size = 0,
+  meter: BatchMeter,
   stages: List<Stage> = [],
   next_first: Size = 0,
   // The shelves that have been closed.
   writer: packed.Writer,
+  // The closed shelves that are still searched.
   kept: List<Stage> = [],
-  // The table's blocks, as they were added.
+  // The blocks that have been added, in order.
   pub readonly given: ProofOnly<List<Block>> = proof_only([]),
 }
 
@@ -67,10 +67,16 @@ pub fn Store.new(window: Size?, patience: Size, tuning: Tuning = Tuning {}) -> S
   claim result.is_valid() and result.given == []
   claim every limit: Int { result.is_below(limit) }
 
-  Store { window, patience, tuning, writer: packed.Writer.new() }
+  Store {
+    window,
+    patience,
+    tuning,
+    meter: BatchMeter.new(tuning.batch_size),
+    writer: packed.Writer.new(),
+  }
 }
 
-// Adds the table's next block.
+// Adds the next block that needs a place.
 pub fn Store.add(edit self, take block: Block) {
   proved require @is_valid()
   claim @is_valid() and @given == old @given + [old block]
@@ -78,36 +84,29 @@ pub fn Store.add(edit self, take block: Block) {
     if (old self).is_below(limit) and (old block).is_below(limit) { @is_below(limit) }
   }
 
-  at = @index.size
-  @index.push(0)
+  at = @numbers.size
+  @numbers.push(0)
   @given = proof_only(@given + [block])
   @arrivals.push(Arrival { at, block })
-  @repeats = 0
-  @fill_batch(1)
+  @meter.count_block()
+  @send_full_batches()
 }
 
-// Notes that the last block came `count` more times, which needn't be placed. A window closes its
-// shelves between batches, so they still take their room in one, or a short stretch would change
-// what other blocks can share. A long stretch takes the room of just one batch. Nearly empty
-// batches are slow, so after the first, repeats never take more room than the blocks have.
+// Notes that the last block came `count` more times, which matters only to when shelves close.
 pub fn Store.note_repeats(edit self, count: Size) {
   proved require @is_valid()
   claim @is_valid() and @given == old @given and @stays_below(old self)
 
   if @window is none { return }
-  spare = @tuning.batch_size + @index.size - @all_repeats
-  counted = min(min(count, @tuning.batch_size - @repeats), spare)
-  @repeats += counted
-  @all_repeats += counted
-  @fill_batch(counted)
+  @meter.count_repeats(count)
+  @send_full_batches()
 }
 
-fn Store.fill_batch(edit self, count: Size) {
+fn Store.send_full_batches(edit self) {
   proved require @is_valid()
   claim @is_valid() and @given == old @given and @stays_below(old self)
 
-  @batched += count
-  while @batched >= @tuning.batch_size { @run_round() }
+  while @meter.is_full() { @run_round() }
 }
 
 fn Store.run_round(edit self) {
@@ -165,14 +164,14 @@ fn Store.record_placed(edit self) {
 
   for i, stage in @stages {
     for j, placed in stage.placed {
-      invariant every at in 0..@index.size {
+      invariant every at in 0..@numbers.size {
         @is_served(at)
           or not (old self).is_served(at)
             and not is_placed(stage.placed[..j], at)
             and every done in @stages[..i] { not is_placed(done.placed, at) }
       }
 
-      @index[placed.at] = placed.number
+      @numbers[placed.at] = placed.number
     }
   }
 
@@ -201,9 +200,12 @@ fn Store.close_oldest_shelf(edit self) -> List<Waiting> {
   var oldest = @stages.remove(0)
   oldest.shelf.write(edit @writer)
   unplaced = replace(edit oldest.waiting, [])
-  is_busy = oldest.served >= max(@index.size / max_kept, busy_uses * oldest.shelf.capacity)
-  if is_busy and @kept.size < max_kept { @kept.push(oldest) }
+  if oldest.is_busy(@numbers.size) and @kept.size < max_kept { @kept.push(oldest) }
   unplaced
+}
+
+fn Stage.is_busy(self, all_blocks: Size) -> Bool {
+  @served >= all_blocks / busy_one_in and @served >= busy_uses_each * @shelf.capacity
 }
 
 // Places the blocks that a kept shelf serves as it was written, and returns the others.
@@ -215,16 +217,16 @@ fn Store.try_kept(edit self, take batch: List<Waiting>) -> List<Waiting> {
   }
 
   if @kept.is_empty() { return batch }
-  numbers = parallel.map(batch, each => find_kept(@kept, each.newcomer))
+  found = parallel.map(batch, each => find_kept(@kept, each.newcomer))
   var unplaced = List<Waiting>()
   for i, each in take batch {
-    invariant every at in 0..@index.size {
+    invariant every at in 0..@numbers.size {
       @is_served(at)
         or not (old self).is_served(at)
           and (is_waiting(unplaced, at) or not is_waiting((old batch)[..i], at))
     }
 
-    if numbers[i] is some(number) { @index[each.at] = number } else { unplaced.push(each) }
+    if found[i] is some(number) { @numbers[each.at] = number } else { unplaced.push(each) }
   }
 
   unplaced
@@ -249,7 +251,7 @@ fn Store.admit_arrivals(edit self) -> List<Waiting> {
     if (old self).is_below(limit) { @is_below(limit) and are_below(result, limit) }
   }
 
-  @batched = max(@batched - @tuning.batch_size, 0)
+  @meter.start_next()
   batch = parallel.map(replace(edit @arrivals, []), arrival => {
     Waiting { at: arrival.at, newcomer: Newcomer.new(arrival.block, @patience) }
   })
@@ -258,7 +260,7 @@ fn Store.admit_arrivals(edit self) -> List<Waiting> {
     batch[i].at == arrival.at and batch[i].newcomer.alone.block == arrival.block
   }
 
-  prove every at in 0..@index.size {
+  prove every at in 0..@numbers.size {
     if (old self).has_arrived(at) { is_waiting(batch, at) }
   }
 
@@ -327,6 +329,6 @@ pub fn Store.finish(take self) -> (packed.Writer, List<u32>) {
   }
 
   proof all_are_served(placed, @writer.added)
-  numbers = @writer.renumber(@index)
-  (@writer, numbers)
+  saved_numbers = @writer.renumber(@numbers)
+  (@writer, saved_numbers)
 }

@@ -72,13 +72,13 @@ spec fn Store.is_at_rest(self) -> Bool {
 
 // What holds throughout, where `batch` is on its way to the first shelf.
 spec fn Store.is_consistent(self, batch: [Waiting]) -> Bool {
-  @index.size == @given.size
+  @numbers.size == @given.size
     and @is_numbered()
     and (every stage in @kept { stage.is_in(@writer.added) })
     and are_given(batch, @given)
     and (every each in @arrivals { each.at < @given.size and each.block == @given[each.at] })
     and (every stage in @stages { stage.is_right(@given) })
-    and every at in 0..@index.size {
+    and every at in 0..@numbers.size {
       @is_served(at)
         or @has_arrived(at)
         or is_waiting(batch, at)
@@ -105,10 +105,10 @@ spec fn Store.has_arrived(self, at: Int) -> Bool {
   any each in @arrivals { each.at == at }
 }
 
-// Whether the index has a number that suits this block.
+// Whether this block has the number of a stored one that suits it.
 spec fn Store.is_served(self, at: Int) -> Bool {
-  0 <= at < min(@index.size, @given.size)
-    and is_served_by(@writer.added, @stages, @index[at], @given[at])
+  0 <= at < min(@numbers.size, @given.size)
+    and is_served_by(@writer.added, @stages, @numbers[at], @given[at])
 }
 
 spec fn is_served_by(closed: [Stored], stages: [Stage], number: u32, block: Block) -> Bool {
@@ -152,7 +152,7 @@ proof fn nothing_is_dropped(after: Store, before: Store, batch: [Waiting]) {
   require before.is_consistent(batch),
     before.is_at_rest(),
     after.has_lists_of(before),
-    after.index == before.index
+    after.numbers == before.numbers
   require after.stages.size
     == count + if passed_to(before.stages, batch, count).size > 0 { 1 } else { 0 }
   require every i, stage in after.stages { stage.waiting == passed_to(before.stages, batch, i) }
@@ -163,11 +163,11 @@ proof fn nothing_is_dropped(after: Store, before: Store, batch: [Waiting]) {
 
   claim after.is_consistent([])
 
-  prove every at in 0..before.index.size {
+  prove every at in 0..before.numbers.size {
     if before.is_served(at) { after.is_served(at) }
   }
 
-  prove every at in 0..before.index.size {
+  prove every at in 0..before.numbers.size {
     if is_waiting(batch, at) or any stage in before.stages { stage.has(at) } {
       any stage in after.stages { stage.has(at) }
     }
@@ -184,7 +184,7 @@ spec fn Store.has_lists_of(self, other: Store) -> Bool {
 }
 
 proof fn placing_keeps_track(after: Store, before: Store) {
-  require before.is_consistent([]), after.has_lists_of(before), after.index == before.index
+  require before.is_consistent([]), after.has_lists_of(before), after.numbers == before.numbers
   require after.next_first == before.next_first, after.stages.size == before.stages.size
   require every i, stage in after.stages {
     stage.follows(before.stages[i]) and stage.is_right(after.given)
@@ -192,22 +192,22 @@ proof fn placing_keeps_track(after: Store, before: Store) {
 
   claim after.is_consistent([])
 
-  prove every at in 0..before.index.size {
+  prove every at in 0..before.numbers.size {
     if before.is_served(at) { after.is_served(at) }
   } by {
     prove every i, stage in before.stages {
-      if stage.serves(before.index[at], before.given[at]) {
-        after.stages[i].serves(before.index[at], before.given[at])
+      if stage.serves(before.numbers[at], before.given[at]) {
+        after.stages[i].serves(before.numbers[at], before.given[at])
       }
     }
   }
 }
 
-// Once nothing is waiting and every shelf has been written, the index suits every block.
+// Once nothing is waiting and every shelf has been written, every block has a number that suits it.
 proof fn all_are_served(store: Store, added: [Stored]) {
   require store.is_valid(), store.arrivals.size == 0, store.writer.added.is_prefix_of(added)
   require every stage in store.stages { stage.waiting.size == 0 and stage.is_in(added) }
-  claim every at, number in store.index {
+  claim every at, number in store.numbers {
     number < added.size and added[number].block.is_within(store.given[at])
   }
 }
