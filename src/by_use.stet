@@ -30,9 +30,9 @@ pub fn Writer.in_order_of_use(self, index: Index) -> (Writer, Index)? {
   }
 
   claim if result is some((writer, renumbered)) {
-    every slot, number in index.numbers {
+    every cell, number in index.numbers {
       every block: Block {
-        if @serves(number, block) { writer.serves(renumbered.numbers[slot], block) }
+        if @serves(number, block) { writer.serves(renumbered.numbers[cell], block) }
       }
     }
   }

@@ -1,36 +1,36 @@
 // An index that takes no more room for a long stretch of blocks than for one.
 //
-// Each block that matters has a slot, which is where the number of its stored block is kept.
+// Each block that matters has a cell in the index, where the number of its stored block is kept.
 // Irrelevant blocks have none, and the blocks of a stretch all have the same one.
 import ./block { block_size }
 import ./shape { Shape, Width }
 
-// The blocks from `start` up to `end` have the slots from `first` to `last` in turn, and any that
+// The blocks from `start` up to `end` have the cells from `first` to `last` in turn, and any that
 // are left over have the last one too.
 pub data Span { start: Size, end: Size, first: Size, last: Size }
 
-spec fn Span.slot(self, block: Int) -> Int { min(@first + block - @start, @last) }
+spec fn Span.cell(self, block: Int) -> Int { min(@first + block - @start, @last) }
 
-// Says which slot each block has.
+// Says which cell each block has.
 pub type Spans {
   // The number of blocks.
   pub readonly size: Size = 0,
-  pub readonly slot_count: Size = 0,
+  pub readonly cell_count: Size = 0,
   pub readonly list: List<Span> = [],
-  pub readonly slots: ProofOnly<List<Size?>> = proof_only([]),
+  pub readonly cells: ProofOnly<List<Size?>> = proof_only([]),
 }
-  claim @slots.size == @size
-  claim every each in @slots {
-    if each is some(slot) { slot < @slot_count }
+  claim @cells.size == @size
+  claim every each in @cells {
+    if each is some(cell) { cell < @cell_count }
   }
-  claim @list.is_empty() or @list[@list.size - 1].last == @slot_count - 1
+  claim @list.is_empty() or @list[@list.size - 1].last == @cell_count - 1
   claim every i, span in @list {
     end_before(@list, i) <= span.start < span.end <= @size
-      and span.first <= span.last < min(@slot_count, span.first + span.end - span.start)
-      and (every block in end_before(@list, i)..span.start { @slots[block] is none })
-      and every block in span.start..span.end { @slots[block] == span.slot(block) }
+      and span.first <= span.last < min(@cell_count, span.first + span.end - span.start)
+      and (every block in end_before(@list, i)..span.start { @cells[block] is none })
+      and every block in span.start..span.end { @cells[block] == span.cell(block) }
   }
-  claim every block in end_before(@list, @list.size)..@size { @slots[block] is none }
+  claim every block in end_before(@list, @list.size)..@size { @cells[block] is none }
 
 pub spec fn Spans.end_before(self, i: Int) -> Int { end_before(@list, i) }
 
@@ -38,54 +38,54 @@ spec fn end_before(spans: [Span], i: Int) -> Int {
   if 0 < i <= spans.size { spans[i - 1].end } else { 0 }
 }
 
-// Whether these are the blocks that there were before, and then `count` that have one slot or none.
-pub spec fn Spans.extends(self, before: Spans, count: Int, slot: Size?) -> Bool {
-  @size == before.size + count and every block, each in @slots {
-    each == if block < before.size { before.slots[block] } else { slot }
+// Whether these are the blocks that there were before, and then `count` that have one cell or none.
+pub spec fn Spans.extends(self, before: Spans, count: Int, cell: Size?) -> Bool {
+  @size == before.size + count and every block, each in @cells {
+    each == if block < before.size { before.cells[block] } else { cell }
   }
 }
 
 pub fn Spans.new() -> Spans {
-  claim result.size == 0 and result.slot_count == 0
+  claim result.size == 0 and result.cell_count == 0
 
   Spans {}
 }
 
 // Adds blocks that are irrelevant.
 pub fn Spans.skip(edit self, count: Size) {
-  claim @extends(old self, count, none) and @slot_count == old @slot_count
+  claim @extends(old self, count, none) and @cell_count == old @cell_count
 
   @size += count
-  @slots = proof_only(@slots + range_list(0, count).map(_ => none))
+  @cells = proof_only(@cells + range_list(0, count).map(_ => none))
 }
 
-// Adds a block that has a new slot.
+// Adds a block that has a new cell.
 pub fn Spans.push(edit self) {
-  claim @extends(old self, 1, old @slot_count) and @slot_count == old @slot_count + 1
+  claim @extends(old self, 1, old @cell_count) and @cell_count == old @cell_count + 1
 
   if edit @list.last() is some(span) and span.start + span.last - span.first == @size - 1 {
     span.end += 1
     span.last += 1
   } else {
-    @list.push(Span { start: @size, end: @size + 1, first: @slot_count, last: @slot_count })
+    @list.push(Span { start: @size, end: @size + 1, first: @cell_count, last: @cell_count })
   }
 
-  @slots = proof_only(@slots + [some(@slot_count)])
+  @cells = proof_only(@cells + [some(@cell_count)])
   @size += 1
-  @slot_count += 1
+  @cell_count += 1
 }
 
-// Adds blocks that have the same slot as the one before them.
+// Adds blocks that have the same cell as the one before them.
 pub fn Spans.repeat(edit self, count: Size) {
-  proved require @size > 0 and @slots[@size - 1] is not none
-  claim @extends(old self, count, (old @slots)[old @size - 1]) and @slot_count == old @slot_count
+  proved require @size > 0 and @cells[@size - 1] is not none
+  claim @extends(old self, count, (old @cells)[old @size - 1]) and @cell_count == old @cell_count
 
   @list[@list.size - 1].end += count
-  @slots = proof_only(@slots + range_list(0, count).map(_ => @slots[@size - 1]))
+  @cells = proof_only(@cells + range_list(0, count).map(_ => @cells[@size - 1]))
   @size += count
 }
 
-// Whether at least half of the blocks have slots of their own. It goes by parts of 64 blocks, and
+// Whether at least half of the blocks have cells of their own. It goes by parts of 64 blocks, and
 // leaves out the parts that have none, so a long gap or stretch makes no difference.
 pub fn Spans.is_dense(self) -> Bool {
   var parts = 0, last_part = -1
@@ -95,15 +95,15 @@ pub fn Spans.is_dense(self) -> Bool {
     parts += last_part + 1 - first_part
   }
 
-  2 * @slot_count >= block_size * parts
+  2 * @cell_count >= block_size * parts
 }
 
-// `numbers` has a stored block's number for each slot.
-pub data Index { spans: Spans, numbers: List<u32> } where numbers.size == spans.slot_count
+// `numbers` has a stored block's number for each cell.
+pub data Index { spans: Spans, numbers: List<u32> } where numbers.size == spans.cell_count
 
 // A block's number, or none if any will do.
 pub spec fn Index.number(self, block: Int) -> u32? {
-  @numbers.get(try (try @spans.slots.get(block)))
+  @numbers.get(try (try @spans.cells.get(block)))
 }
 
 pub spec fn Index.is_below(self, limit: Int) -> Bool {

@@ -25,7 +25,7 @@ test "an index has each block's number, however the blocks were added" (steps: L
   expect Index { spans, numbers }.flat() == expected
 }
 
-test "an index is dense if its slots lie close together, whatever long gaps it has" {
+test "an index is dense if its cells lie close together, whatever long gaps it has" {
   var spans = Spans.new()
   gap = each(0, 2, 8, 1000)
   for i in 0..1000 {

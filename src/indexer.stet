@@ -8,14 +8,14 @@ import ./packed { Writer }
 import ./store { Store }
 
 pub type Indexer {
-  // It has been given a block for each slot.
+  // It has been given a block for each cell.
   store: Store,
   spans: Spans,
   // The last block, if a stretch could go on from it.
   stretch: Block? = none,
 }
-  claim @store.is_valid() and @store.given.size == @spans.slot_count
-  claim @spans.size == 0 or @spans.slot_count > 0
+  claim @store.is_valid() and @store.given.size == @spans.cell_count
+  claim @spans.size == 0 or @spans.cell_count > 0
   claim if @stretch is some(block) { @spans.size > 0 and @given(@spans.size - 1) == block }
 
 // The number of blocks so far.
@@ -23,7 +23,7 @@ pub fn Indexer.size(self) -> Size { @spans.size }
 
 // A block that has been added, or none if it was left out as irrelevant.
 pub spec fn Indexer.given(self, at: Int) -> Block? {
-  @store.given.get(try (try @spans.slots.get(at)))
+  @store.given.get(try (try @spans.cells.get(at)))
 }
 
 pub spec fn Indexer.accepts(self, at: Int, position: Int, value: u32) -> Bool {

@@ -114,10 +114,10 @@ fn index_packer(index: Index) -> Packer {
     invariant packer.size == index.spans.end_before(i) and packer.follows(index)
 
     packer.add_alike(span.start - packer.size, :anything)
-    for slot in span.first..span.last {
-      invariant packer.size == span.start + slot - span.first and packer.follows(index)
+    for cell in span.first..span.last {
+      invariant packer.size == span.start + cell - span.first and packer.follows(index)
 
-      packer.add_alike(1, :one_of([index.numbers[slot]]))
+      packer.add_alike(1, :one_of([index.numbers[cell]]))
     }
 
     packer.add_alike(span.end - packer.size, :one_of([index.numbers[span.last]]))
