@@ -375,7 +375,7 @@ test "the largest table is refused if it's cut short or has any bit flipped" {
   helpers.expect_any_damage_is_refused(largest_table())
 }
 
-// Earlier releases refuse any table that doesn't begin with HPK1.
+// A release that knows only of one layer refuses any table that doesn't begin with HPK1.
 test "only a table that gains by layers has the new format" {
   expect largest_table().starts_with("HPK2")
   expect pack_stretches([exactly(1 << 56, 7)]).bytes.starts_with("HPK1")

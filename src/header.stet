@@ -7,11 +7,11 @@ import ./block { block_size }
 import ./shape { RunCount, Shape, Width }
 
 // A stored block's number has to fit in the index's widest field.
-pub const max_stored = 1 << 32
+const max_stored = 1 << 32
 
-type StoredCount = Int where 0 <= it <= max_stored
+internal type StoredCount = Int where 0 <= it <= max_stored
 
-// The stored blocks of one shape, which are numbered from `first` on.
+// Some stored blocks that have the same shape, and are numbered from `first` on.
 pub data Group { shape: Shape, first: StoredCount, count: StoredCount }
 
 pub type Header {

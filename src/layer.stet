@@ -1,8 +1,6 @@
 // A layer of a loaded table: a set of stored blocks, and an index that says which one to read.
 part of packed
 
-type StoredCount = Int where 0 <= it <= header.max_stored
-
 // `first` is the number of the group's first block, which starts at bit `at`.
 type Group { shape: Shape, block_bits: u16, first: StoredCount, count: StoredCount, at: Size }
 

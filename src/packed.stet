@@ -5,14 +5,18 @@
 //   4 bytes  the CRC-32 of everything before, little-endian
 //
 // The last layer has the table's values. A layer's index has, for each 64 of its entries, the
-// number of their stored block, counting through its groups. The first layer writes its index out.
-// For each of the others, the index is the entries of the layer before. A layer is:
+// number of their stored block. The first layer writes its index out. For each of the others, the
+// index is the entries of the layer before. A layer is:
 //
 //   varint   the number of entries
-//   varint   the number of groups. A group is all the stored blocks of one shape
-//   for each group: a byte for its runs, a byte for its width, and a varint for its blocks
+//   varint   the number of groups
+//   for each group: a byte for its runs, a byte for its width, and a varint that counts its blocks
 //   in the first layer only: the index, in numbers just wide enough for the last stored block
 //   for each group: its blocks, one after another (shape.stet)
+//
+// The stored blocks of a group all have the same shape, which is its runs and width. Several groups
+// may have that shape, and they needn't be next to each other. Blocks are numbered from 0, through
+// the groups in the order that they're listed, so a reader mustn't merge or sort them.
 //
 // Varints are LEB128. The index and each group are written lowest bit first, and padded to a whole
 // byte.
@@ -24,7 +28,7 @@ import cursor/low_bits { number_at }
 
 import ./block { Block, Position, block_size }
 import ./fields { written }
-import ./header { Header }
+import ./header { Header, StoredCount }
 import ./index { Index }
 import ./shape { Shape, Width }
 import ./stored { Stored }

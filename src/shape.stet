@@ -1,8 +1,8 @@
 // How one block is stored. Every field is written lowest bit first.
 //
-// A block's shape is its number of runs and the width of its values. It has no header, since the
-// table keeps blocks of one shape together. It says where its runs start, and then has each run's
-// value. The first run always starts at entry 0, and the others are given in the shorter way:
+// A block's shape is its number of runs and the width of its values. It has no header, since its
+// group gives its shape. It says where its runs start, and then has each run's value. The first run
+// always starts at entry 0, and the others are given in the shorter way:
 //
 //   1 to 11 runs    listed: 6 bits for each
 //   12 to 63 runs   bitmap: a bit for each of entries 1 to 63

@@ -109,7 +109,7 @@ fn place_plainly(edit hosts: List<Stored>, newcomer: Stored, patience: Size) -> 
   hosts.size - 1
 }
 
-test "outlines change no block's place or values, whatever the finders have" (
+test "outlines change no block's place or values, whatever the finders' detail" (
   mix: plain.Mix,
   patience: u8,
   change_at: [u8; 2],

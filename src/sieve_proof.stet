@@ -63,17 +63,6 @@ pub spec fn Sieve.keeps_others(self, before: Sieve, slot: Slot) -> Bool {
   every other: Slot { other == slot or @keeps_marks(before, other) }
 }
 
-pub proof fn others_stay_covered(
-  after: Sieve,
-  before: Sieve,
-  slot: Slot,
-  other: Slot,
-  block: Block,
-) {
-  require after.keeps_others(before, slot), other != slot, before.covers(other, block)
-  claim after.covers(other, block)
-}
-
 proof fn drops_lowest_bit(word: u64) {
   require word != 0
   claim has_bit(word, word.trailing_zeros())

@@ -9,6 +9,7 @@ pub type SavedLayer { pub readonly head: Header, pub readonly bytes: List<u8> }
 // Collects stored blocks, which are numbered from 0 in the order that they're added.
 pub type Writer {
   groups: List<GroupWriter> = [],
+  // The group that the next block of each shape goes in.
   group_ids: Map<Shape, u16> = Map(),
   places: List<Place> = [],
   pub readonly added: ProofOnly<List<Stored>> = proof_only([]),
