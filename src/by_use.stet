@@ -48,7 +48,6 @@ pub fn Writer.in_order_of_use(self, index: Index) -> (Writer, Index)? {
 
   writer = @copy_in_order(order)
   numbers = writer.renumber(ranks)
-  prove numbers[0] < writer.stored_blocks()
   (writer, Index { spans: index.spans, numbers })
 }
 

@@ -13,9 +13,7 @@ fn check_and_merge(take items: List<Item>, start: Size, end: Int) -> List<Item> 
   }
 
   items.sort_by_int(item => item.entry)
-  prove every entry: Int { agree(items, entry) == agree(given, entry) } by {
-    agree_alike(items, given, entry)
-  }
+  prove every entry: Int { agree(items, entry) == agree(given, entry) }
 
   for i, item in items {
     invariant every done in items[..i] { done.fits(start, end) }
