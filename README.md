@@ -114,10 +114,10 @@ These are proved, for every input and with any options:
   values are as narrow as that many runs allow. A block is saved with a value for each entry only if
   that's smaller, or if it needs 64 runs anyway.
 - **A block isn't stored again if a search reaches an open block whose values already suit it,**
-  whatever the patience. With no window, every stored block stays open for sharing. This doesn't
-  hold for the older blocks that a window has closed, even if it keeps searching them. Each search
-  covers up to 1,024 open blocks. That the searches together reach every stored block, or all of
-  your window, is only tested.
+  whatever the patience. Every stored block stays open for sharing unless a `window` closes it. A
+  closed block isn't covered by this proof, and may be passed over even if it's still searched. Each
+  search covers up to 1,024 open blocks. That the searches together reach every stored block, or all
+  of your window, is only tested.
 - **Loading never panics or goes on forever, whatever the bytes.** Nor does a lookup in a table that
   has loaded. A table loads only if its checksum is right, its index names only blocks that are
   stored, and each of those has a value for each of its runs.
